@@ -1,0 +1,48 @@
+// What the office fixes about an election before any return arrives.
+import json { Json }
+import unicode
+
+pub const max_districts = 300
+pub const max_parties = 100
+pub const max_seats = 3_000
+
+pub type Seats = Int where 1 <= it <= max_seats
+pub type Hundredths = Decimal(2)
+pub type Percent = Hundredths where 0 <= it <= 100
+
+pub type Name = Text
+  where is_name(it), "must be 1 to 200 bytes, with no control characters or spaces around it"
+
+fn is_name(text: Str) -> Bool {
+  1 <= text.size <= 200
+    and unicode.trim(text) == text
+    and not text.chars.any(c => c.is_unsafe_to_print())
+}
+
+pub data District is Json { name: Name, seats: Seats }
+
+pub type Districts = List<District>
+  where is_assembly(it), "must be 1 to 300 districts with distinct names, and 3,000 seats at most"
+
+pub type Parties = List<Name>
+  where 1 <= it.size <= max_parties and are_distinct(it), "must be 1 to 100 distinct names"
+
+fn is_assembly(districts: [District]) -> Bool {
+  1 <= districts.size <= max_districts
+    and districts.sum(district => district.seats) <= max_seats
+    and are_distinct(districts.map(district => district.name))
+}
+
+fn are_distinct(names: [Name]) -> Bool {
+  Set.of(names.map(name => unicode.name_key(name))).size == names.size
+}
+
+// Everything else refers to a district or a party by its position in these lists, whose order also
+// settles ties.
+pub data Election is Json {
+  name: Name,
+  closes_at: Moment,
+  threshold_percent: Percent,
+  districts: Districts,
+  parties: Parties,
+}
