@@ -7,7 +7,10 @@ import server/verbs { Verbs }
 import ./election { Election }
 import ./state { database }
 
-pub fn add_routes(edit router: http.Router<Text>) { router.write("POST /elections", create) }
+pub fn add_routes(edit router: http.Router<Text>) {
+  // allow(mass-assignment): the office sets every one of an election's terms.
+  router.write("POST /elections", create)
+}
 
 data ElectionReply is Json { id: Text, election: format.Flat<Election> }
 
