@@ -1,0 +1,70 @@
+// The count's first step, which divides all of the seats among the parties that qualify.
+import ./election { Percent }
+import ./fraction { Fraction }
+import ./placement { Placement }
+import ./poll { Poll }
+import ./rounding { Award, award, fit_divisor }
+
+// A party that doesn't qualify has an award of no seats.
+pub data Entitlement { qualifies: List<Bool>, divisor: Fraction, awards: List<Award> }
+
+pub type Division =
+  | placeable(Entitlement)
+  | unplaceable(Entitlement, short_districts: List<Bool>)
+  | no_party_qualifies
+
+fn reaches(threshold: Percent, votes: Int, all_votes: Int) -> Bool {
+  votes > 0 and votes * 10_000 >= threshold.units * all_votes
+}
+
+// The votes that can win seats, which leaves out those for parties that don't qualify.
+pub fn counted_votes(poll: Poll, qualifies: [Bool]) -> List<List<Int>> {
+  poll.votes.map(row => List.filled_by(row.size, party => if qualifies[party] {
+    row[party]
+  } else {
+    0
+  }))
+}
+
+pub fn divide_among_parties(poll: Poll) -> Division {
+  totals = List.filled_by(poll.election.parties.size, party => poll.party_votes(party))
+  qualifies = totals.map(votes => reaches(poll.election.threshold_percent, votes, totals.sum()))
+  if not qualifies.has(true) { return :no_party_qualifies }
+
+  weights =
+    List.filled_by(totals.size, party => Fraction(if qualifies[party] { totals[party] } else { 0 }))
+  var seats = List.filled(totals.size, 0)
+  divisor = fit_divisor(weights, edit seats, poll.district_seats().sum())
+  var awards =
+    List.filled_by(seats.size, party => award(weights[party].over(divisor), seats[party]))
+
+  var placement = Placement(counted_votes(poll, qualifies), poll.district_seats())
+  place_and_settle_ties(edit awards, edit placement)
+  entitlement = Entitlement { qualifies, divisor, awards }
+  short = placement.short_districts()
+  if short.has(true) { :unplaceable(entitlement, short) } else { :placeable(entitlement) }
+}
+
+// Tied seats go to the parties that are listed first, but pass over one that has no room for
+// another. Otherwise a tie could make a table impossible where one exists.
+fn place_and_settle_ties(edit awards: [Award], edit placement: Placement) {
+  var tied_seats = 0
+  for party, edit each_award in awards {
+    if each_award.tie is some(:won) {
+      each_award = Award { seats: each_award.seats - 1, tie: :lost }
+      tied_seats += 1
+    }
+
+    for _ in 0..each_award.seats { _ = placement.place(party) }
+  }
+
+  // The second pass hands out what nobody had room for, so that the awards still add up.
+  for needs_room in [true, false] {
+    for party, edit each_award in awards {
+      if tied_seats == 0 or each_award.tie is not some(:lost) { continue }
+      if needs_room and not placement.place(party) { continue }
+      each_award = Award { seats: each_award.seats + 1, tie: :won }
+      tied_seats -= 1
+    }
+  }
+}

@@ -1,0 +1,30 @@
+// Whether seats can be placed at all, however unfairly: each party only where it had votes, and no
+// district over its size.
+import ./grid { Grid }
+
+pub type Placement { grid: Grid, vacancies: List<Int> }
+
+pub fn Placement.new(take votes: List<List<Int>>, take district_seats: List<Int>) -> Placement {
+  Placement { grid: Grid(votes), vacancies: district_seats }
+}
+
+// Finds room for one more of the party's seats, moving others if it has to. Once that fails for a
+// party it always will, whatever else is placed.
+pub fn Placement.place(edit self, party: Int) -> Bool {
+  moves = @grid.graph_of_moves(_ => true)
+  path = moves.shortest_path(@grid.party_line(party), line => @has_vacancy(line)) else return false
+  @grid.move_along(path)
+  @vacancies[path[path.size - 1]] -= 1
+  true
+}
+
+fn Placement.has_vacancy(self, line: Int) -> Bool {
+  @grid.is_district(line) and @vacancies[line] > 0
+}
+
+// Once every seat has been tried, this marks the districts that have a vacancy or could pass a seat
+// on to one. The parties with votes in them have no seats elsewhere, and still can't fill them.
+pub fn Placement.short_districts(self) -> List<Bool> {
+  is_vacant = List.filled_by(@grid.line_count(), line => @has_vacancy(line))
+  copy @grid.graph_of_moves(_ => true).ancestors(is_vacant)[..@grid.district_count]
+}

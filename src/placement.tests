@@ -1,0 +1,13 @@
+test "a seat makes way for a party that has nowhere else to go" {
+  var placement = Placement([[5, 5], [5, 0]], [1, 1])
+  expect placement.place(0) and placement.place(1)
+  expect placement.grid.seats == [[0, 1], [1, 0]]
+  expect placement.short_districts() == [false, false]
+  expect not placement.place(0)
+}
+
+test "districts that share too few seats are short together" {
+  var placement = Placement([[5, 0], [5, 0], [5, 5]], [1, 1, 1])
+  expect placement.place(0) and placement.place(1) and not placement.place(1)
+  expect placement.short_districts() == [true, true, false]
+}
