@@ -34,9 +34,14 @@ pub fn Grid.crossing(self, line: Int) -> (Size, Size) {
   if @is_district(line) { (@district_count, @line_count()) } else { (0, @district_count) }
 }
 
+// The district and the party at which two lines cross.
+pub fn Grid.cell(self, line: Size, other: Size) -> (Size, Size) {
+  (min(line, other), max(line, other) - @district_count)
+}
+
 // Returns none if it would give a party a seat where it had no votes, or take one that it lacks.
 pub fn Grid.move(self, from: Size, to: Size) -> Move? {
-  (district, party) = (min(from, to), max(from, to) - @district_count)
+  (district, party) = @cell(from, to)
   is_gain = to == district
   is_possible = if is_gain { @votes[district][party] > 0 } else { @seats[district][party] > 0 }
   if is_possible { Move { from, to, district, party, is_gain } } else { none }
