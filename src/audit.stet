@@ -1,0 +1,171 @@
+// Checks an outcome as a member of the public would, without any of the count's own arithmetic.
+// The count may then be changed freely, since no outcome leaves here unless it's right.
+import big { Nat }
+import ./count { Outcome, Table, count }
+import ./entitlement { Entitlement }
+import ./fraction { Fraction }
+import ./poll { Poll }
+import ./promises
+import ./rounding { Award }
+
+pub fn audited_count(poll: Poll) -> Outcome {
+  claim promises.is_right(poll, result)
+
+  outcome = count(poll)
+  if not passes(poll, outcome) { panic("the count failed its audit") }
+  outcome
+}
+
+fn passes(poll: Poll, outcome: Outcome) -> Bool {
+  claim if result { promises.is_right(poll, outcome) }
+
+  match outcome {
+    :awarded(found, seats) => is_entitlement(poll, found)
+      and totals_fit(poll, found.awards, seats.awards)
+      and is_reproducible(poll, found, seats)
+    :unplaceable(found, short) => is_entitlement(poll, found)
+      and short.size == poll.votes.size
+      and shortage(poll, found.awards, short).is_real()
+    :no_party_qualifies => {
+      for party in 0..poll.election.parties.size {
+        if qualifies(poll, party) { return false }
+      }
+
+      true
+    }
+  }
+}
+
+fn overall_vote(poll: Poll, party: Size) -> Int {
+  require party < poll.election.parties.size
+  claim result == promises.overall_vote(poll, party)
+
+  poll.votes.sum(row => row[party])
+}
+
+fn qualifies(poll: Poll, party: Size) -> Bool {
+  require party < poll.election.parties.size
+  claim result == promises.qualifies(poll, party)
+
+  (votes, all_votes) = (overall_vote(poll, party), poll.votes.sum(row => row.sum()))
+  votes > 0 and votes * 10_000 >= poll.election.threshold_percent.units * all_votes
+}
+
+fn rounds_to(votes: Int, top: Nat, bottom: Nat, award: Award) -> Bool {
+  claim if result {
+    promises.rounds_to(votes, top.value(), bottom.value(), award)
+  }
+
+  if top.is_zero() or bottom.is_zero() or award.seats < 0 { return false }
+  twice = bottom.to_integer().mul_int(2 * votes)
+  versus_below = twice.compare(top.to_integer().mul_int(2 * award.seats - 1))
+  versus_above = twice.compare(top.to_integer().mul_int(2 * award.seats + 1))
+  match award.tie {
+    none => versus_below > 0 and versus_above < 0
+    some(:won) => versus_below == 0
+    some(:lost) => versus_above == 0
+  }
+}
+
+fn is_entitlement(poll: Poll, found: Entitlement) -> Bool {
+  claim if result { promises.is_entitlement(poll, found) }
+
+  parties = poll.election.parties.size
+  if found.qualifies.size != parties or found.awards.size != parties { return false }
+  for party in 0..parties {
+    if found.qualifies[party] != qualifies(poll, party) { return false }
+    votes = if found.qualifies[party] { overall_vote(poll, party) } else { 0 }
+    if not rounds_to(votes, found.divisor.top, found.divisor.bottom, found.awards[party]) {
+      return false
+    }
+  }
+
+  found.awards.sum(award => award.seats) == poll.election.districts.sum(it => it.seats)
+}
+
+fn has_shape(poll: Poll, awards: [List<Award>]) -> Bool {
+  claim result == promises.has_shape(poll, awards)
+
+  awards.size == poll.election.districts.size
+    and awards.all(row => row.size == poll.election.parties.size)
+}
+
+fn totals_fit(poll: Poll, entitled: [Award], awards: [List<Award>]) -> Bool {
+  claim if result { promises.totals_fit(poll, entitled, awards) }
+
+  if not has_shape(poll, awards) or entitled.size != poll.election.parties.size { return false }
+  for district, row in awards {
+    if row.sum(award => award.seats) != poll.election.districts[district].seats { return false }
+  }
+
+  for party, award in entitled {
+    if awards.sum(row => row[party].seats) != award.seats { return false }
+  }
+
+  true
+}
+
+fn entry_rounds(votes: Int, district: Fraction, party: Fraction, award: Award) -> Bool {
+  claim if result { promises.entry_rounds(votes, district, party, award) }
+
+  rounds_to(votes, district.top.mul(party.top), district.bottom.mul(party.bottom), award)
+}
+
+fn is_reproducible(poll: Poll, found: Entitlement, seats: Table) -> Bool {
+  claim if result { promises.is_reproducible(poll, found, seats) }
+
+  (districts, parties) = (poll.election.districts.size, poll.election.parties.size)
+  if not has_shape(poll, seats.awards) or found.qualifies.size != parties { return false }
+  if seats.district_divisors.size != districts or seats.party_divisors.size != parties {
+    return false
+  }
+
+  for district in 0..districts {
+    for party in 0..parties {
+      if not entry_rounds(
+        if found.qualifies[party] { poll.votes[district][party] } else { 0 },
+        seats.district_divisors[district],
+        seats.party_divisors[party],
+        seats.awards[district][party],
+      ) {
+        return false
+      }
+    }
+  }
+
+  true
+}
+
+// Some districts' seats, the parties that had votes there, and what those are entitled to in all.
+pub data Shortage { needed: Int, parties: List<Bool>, available: Int }
+
+fn Shortage.is_real(self) -> Bool { @available < @needed }
+
+pub fn shortage(poll: Poll, entitled: [Award], short: [Bool]) -> Shortage {
+  require short.size == poll.votes.size, entitled.size == poll.election.parties.size
+  claim result.is_real() == promises.is_shortage(poll, entitled, short)
+
+  var found = Shortage { needed: 0, parties: [], available: 0 }
+  for district, is_short in short {
+    if is_short { found.needed += poll.election.districts[district].seats }
+  }
+
+  for party, award in entitled {
+    has_votes = has_votes_in(poll, short, party)
+    found.parties.push(has_votes)
+    if has_votes { found.available += award.seats }
+  }
+
+  found
+}
+
+fn has_votes_in(poll: Poll, districts: [Bool], party: Size) -> Bool {
+  require districts.size == poll.votes.size, party < poll.election.parties.size
+  claim result == promises.has_votes_in(poll, districts, party)
+
+  for district, row in poll.votes {
+    if districts[district] and row[party] > 0 { return true }
+  }
+
+  false
+}

@@ -1,0 +1,36 @@
+import ./samples { poll_of }
+
+fn sample() -> Poll {
+  poll_of([7, 5, 8], [[123, 912, 312], [45, 714, 255], [815, 414, 215]])
+}
+
+// Returns whether the audit accepts the right outcome once `tamper` has changed it.
+fn accepts(poll: Poll, tamper: fn(edit Entitlement, edit Table)) -> Bool {
+  var outcome = audited_count(poll)
+  if edit outcome is :awarded(found, seats) { tamper(edit found, edit seats) }
+  passes(poll, outcome)
+}
+
+test "the audit refuses a wrong total, divisor, tie or qualification" {
+  expect accepts(sample(), (_, _) => {})
+  expect not accepts(sample(), (_, seats) => seats.awards[0][0].seats += 1)
+  expect not accepts(sample(), (_, seats) => seats.awards[0][0].tie = :won)
+  expect not accepts(sample(), (_, seats) => seats.party_divisors[1] = Fraction(2))
+  expect not accepts(sample(), (_, seats) => seats.district_divisors[2] = Fraction(0))
+  expect not accepts(sample(), (found, _) => found.divisor = Fraction(100))
+  expect not accepts(sample(), (found, _) => found.qualifies[0] = false)
+}
+
+test "the audit refuses a tie that isn't declared" {
+  tied = poll_of([3, 3], [[100, 100], [100, 100]])
+  expect accepts(tied, (_, _) => {})
+  expect not accepts(tied, (_, seats) => seats.awards[1][1].tie = none)
+}
+
+test "the audit refuses to call a possible case impossible" {
+  :awarded(found, _) = count(sample()) else panic("the sample has a table")
+  expect not passes(sample(), :no_party_qualifies)
+  expect not passes(sample(), :unplaceable(found, [each(true, false), each(true, false), true]))
+  expect audited_count(poll_of([1, 3], [[90, 0], [0, 30]])) is :unplaceable(_, _)
+  expect audited_count(poll_of([1], [[0]])) is :no_party_qualifies
+}

@@ -1,0 +1,115 @@
+// What a right outcome is, in exact arithmetic. Nothing here runs, or shares code with the count.
+import ./count { Outcome, Table }
+import ./entitlement { Entitlement }
+import ./fraction { Fraction }
+import ./poll { Poll }
+import ./rounding { Award }
+
+pub spec fn overall_vote(poll: Poll, party: Int) -> Int {
+  poll.votes.sum(row => row.get(party) else 0)
+}
+
+// The threshold's units are hundredths of a percent.
+pub spec fn qualifies(poll: Poll, party: Int) -> Bool {
+  all_votes = poll.votes.sum(row => row.sum())
+  overall_vote(poll, party) > 0
+    and overall_vote(poll, party) * 10_000 >= poll.election.threshold_percent.units * all_votes
+}
+
+// The quotient votes / (top / bottom) is less than half a seat from the award, or exactly half a
+// seat away and declared as a tie.
+pub spec fn rounds_to(votes: Int, top: Int, bottom: Int, award: Award) -> Bool {
+  twice = 2 * votes * bottom
+  (below, above) = ((2 * award.seats - 1) * top, (2 * award.seats + 1) * top)
+  top > 0 and bottom > 0 and award.seats >= 0 and match award.tie {
+    none => below < twice < above
+    some(:won) => twice == below
+    some(:lost) => twice == above
+  }
+}
+
+pub spec fn is_entitlement(poll: Poll, found: Entitlement) -> Bool {
+  found.qualifies.size == poll.election.parties.size
+    and found.awards.size == poll.election.parties.size
+    and found.awards.sum(award => award.seats) == poll.election.districts.sum(it => it.seats)
+    and every party in 0..poll.election.parties.size {
+      found.qualifies[party] == qualifies(poll, party)
+        and rounds_to(
+          if found.qualifies[party] { overall_vote(poll, party) } else { 0 },
+          found.divisor.top.value(),
+          found.divisor.bottom.value(),
+          found.awards[party],
+        )
+    }
+}
+
+pub spec fn has_shape(poll: Poll, awards: [List<Award>]) -> Bool {
+  awards.size == poll.election.districts.size
+    and every row in awards { row.size == poll.election.parties.size }
+}
+
+pub spec fn totals_fit(poll: Poll, entitled: [Award], awards: [List<Award>]) -> Bool {
+  has_shape(poll, awards)
+    and entitled.size == poll.election.parties.size
+    and (every district in 0..awards.size {
+      awards[district].sum(award => award.seats) == poll.election.districts[district].seats
+    })
+    and every party in 0..entitled.size {
+      awards.sum(row => row.get(party)?.seats else 0) == entitled[party].seats
+    }
+}
+
+pub spec fn is_reproducible(poll: Poll, found: Entitlement, seats: Table) -> Bool {
+  has_shape(poll, seats.awards)
+    and found.qualifies.size == poll.election.parties.size
+    and seats.district_divisors.size == poll.election.districts.size
+    and seats.party_divisors.size == poll.election.parties.size
+    and every district in 0..poll.election.districts.size {
+      every party in 0..poll.election.parties.size {
+        entry_rounds(
+          if found.qualifies[party] { poll.votes[district][party] } else { 0 },
+          seats.district_divisors[district],
+          seats.party_divisors[party],
+          seats.awards[district][party],
+        )
+      }
+    }
+}
+
+pub spec fn entry_rounds(votes: Int, district: Fraction, party: Fraction, award: Award) -> Bool {
+  top = district.top.value() * party.top.value()
+  rounds_to(votes, top, district.bottom.value() * party.bottom.value(), award)
+}
+
+pub spec fn has_votes_in(poll: Poll, districts: [Bool], party: Int) -> Bool {
+  any district in 0..poll.votes.size {
+    districts.get(district) == true and (poll.votes[district].get(party) else 0) > 0
+  }
+}
+
+// The marked districts have more seats than all the parties with votes in them are entitled to.
+pub spec fn is_shortage(poll: Poll, entitled: [Award], short: [Bool]) -> Bool {
+  districts = poll.election.districts
+  needed = range_list(0, districts.size).sum(district => {
+    if short.get(district) == true { districts.get(district)?.seats else 0 } else { 0 }
+  })
+
+  available = range_list(0, entitled.size).sum(party => {
+    if has_votes_in(poll, short, party) { entitled.get(party)?.seats else 0 } else { 0 }
+  })
+
+  available < needed
+}
+
+pub spec fn is_right(poll: Poll, outcome: Outcome) -> Bool {
+  match outcome {
+    :awarded(found, seats) => is_entitlement(poll, found)
+      and totals_fit(poll, found.awards, seats.awards)
+      and is_reproducible(poll, found, seats)
+    :unplaceable(found, short) =>
+      is_entitlement(poll, found) and is_shortage(poll, found.awards, short)
+    :no_party_qualifies => every party in 0..poll.election.parties.size {
+      not qualifies(poll, party)
+    }
+  }
+}
