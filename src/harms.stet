@@ -1,0 +1,89 @@
+// What must never happen to a voter or a party, proved from the promises that every count keeps.
+import ./count { Table }
+import ./entitlement { Entitlement }
+import ./poll { Poll }
+import ./promises { has_votes_in, is_right, is_shortage, qualifies, totals_fit }
+import ./rounding { Award }
+
+// A party never wins a seat where it had no votes, or anywhere if it missed the threshold.
+pub proof fn no_seat_without_votes(
+  poll: Poll,
+  found: Entitlement,
+  seats: Table,
+  district: Size,
+  party: Size,
+) {
+  require is_right(poll, :awarded(found, seats))
+  require district < poll.election.districts.size, party < poll.election.parties.size
+  claim seats.awards[district][party].seats >= 0
+  claim if seats.awards[district][party].seats > 0 {
+    poll.votes[district][party] > 0 and qualifies(poll, party)
+  }
+}
+
+// A party with more votes overall is never entitled to fewer seats.
+pub proof fn more_votes_never_hurt(poll: Poll, found: Entitlement, larger: Size, smaller: Size) {
+  require promises.is_entitlement(poll, found)
+  require larger < poll.election.parties.size, smaller < poll.election.parties.size
+  require promises.overall_vote(poll, larger) > promises.overall_vote(poll, smaller)
+  claim found.awards[larger].seats >= found.awards[smaller].seats
+}
+
+spec fn seats_at(awards: [List<Award>], district: Int, party: Int) -> Int {
+  awards.get(district)?.get(party)?.seats else 0
+}
+
+// When districts are reported as short, no table at all has the right totals, however unfair.
+pub proof fn a_shortage_leaves_no_table(
+  poll: Poll,
+  entitled: [Award],
+  short: [Bool],
+  awards: [List<Award>],
+) {
+  require totals_fit(poll, entitled, awards)
+  require every district in 0..poll.election.districts.size {
+    every party in 0..poll.election.parties.size {
+      awards[district][party].seats >= 0
+        and (poll.votes[district][party] > 0 or awards[district][party].seats == 0)
+    }
+  }
+
+  claim not is_shortage(poll, entitled, short)
+
+  // Add up the short districts' seats by row, and then by column.
+  spec districts = range_list(0, awards.size)
+  spec parties = range_list(0, entitled.size)
+  prove every district in districts {
+    row_total(awards, short, entitled.size, district)
+      == if short.get(district) == true {
+        poll.election.districts.get(district)?.seats else 0
+      } else {
+        0
+      }
+  }
+
+  prove every party in parties {
+    column_total(awards, short, party)
+      <= if has_votes_in(poll, short, party) { entitled.get(party)?.seats else 0 } else { 0 }
+  }
+
+  sum_by_rows_or_columns(
+    districts,
+    parties,
+    (district, party) => short_seats_at(awards, short, district, party),
+    district => row_total(awards, short, entitled.size, district),
+    party => column_total(awards, short, party),
+  )
+}
+
+spec fn short_seats_at(awards: [List<Award>], short: [Bool], district: Int, party: Int) -> Int {
+  if short.get(district) == true { seats_at(awards, district, party) } else { 0 }
+}
+
+spec fn row_total(awards: [List<Award>], short: [Bool], parties: Int, district: Int) -> Int {
+  range_list(0, parties).sum(party => short_seats_at(awards, short, district, party))
+}
+
+spec fn column_total(awards: [List<Award>], short: [Bool], party: Int) -> Int {
+  range_list(0, awards.size).sum(district => short_seats_at(awards, short, district, party))
+}
