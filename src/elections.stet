@@ -2,7 +2,7 @@
 import error
 import format
 import json { Json }
-import server/http { Created, Reply, Request, Response, Staff }
+import server/http { Anyone, Created, Reply, Request, Response, Staff }
 import server/verbs { Verbs }
 import ./election { Election }
 import ./state { database }
@@ -10,6 +10,8 @@ import ./state { database }
 pub fn add_routes(edit router: http.Router<Text>) {
   // allow(mass-assignment): the office sets every one of an election's terms.
   router.write("POST /elections", create)
+  router.read("GET /elections", list)
+  router.read("GET /elections/:id", show)
 }
 
 data ElectionReply is Json { id: Text, election: format.Flat<Election> }
@@ -20,5 +22,28 @@ fn create(office: Staff<Text>, request: Request, election: Election) -> Response
     id = tx.new_id()
     state.elections.insert(id, election)
     Created(ElectionReply { id, election: format.Flat { value: election } }).respond()
+  })
+}
+
+fn show(_: Anyone, request: Request, id: Str) -> ElectionReply {
+  database.read(request, state => {
+    ElectionReply { id, election: format.Flat { value: error.found(state.elections.get(id)) } }
+  })
+}
+
+type PageSize = Int where 1 <= it <= 200
+data Wanted is http.Query { from: Text = "", limit: PageSize = 50 }
+
+data Summary { id: Text, name: Text, closes_at: Moment }
+data Listing { elections: List<Summary>, next: Text? }
+Listing is Json { writes_null = true }
+
+fn list(_: Anyone, request: Request, wanted: Wanted) -> Listing {
+  database.read(request, state => {
+    page = state.elections.all().page(wanted.from, wanted.limit, (id, election) => {
+      Summary { id, name: election.name, closes_at: election.closes_at }
+    })
+
+    Listing { elections: page.items, next: page.next }
   })
 }

@@ -32,6 +32,19 @@ test "only the office calls an election" with scenarios {
   })
 }
 
+test "anyone can list the elections and read their terms" with scenarios {
+  with_server(() => {
+    office = log_in("office")
+    ids = List.filled_by(3, _ => office.post("/elections", terms).text_at("id"))
+    first = anonymous().get("/elections?limit=2")
+    expect first.int_at("elections.size") == 2 and first.text_at("elections.0.id") == ids[0]
+    rest = anonymous().get("/elections?from={first.text_at("next")}")
+    expect rest.int_at("elections.size") == 1 and rest.json_at("next") == "null"
+    expect anonymous().get("/elections/{ids[1]}").text_at("parties.2") == "Tiny"
+    expect anonymous().get("/elections/unknown").status() == 404
+  })
+}
+
 test "terms that make no sense are refused" with scenarios {
   with_server(() => {
     office = log_in("office")
@@ -60,9 +73,14 @@ fn set_up_customer(name: Str) -> Customer {
   Customer { people: [sign_up(name)], staff: [office], staff_only: ["POST /elections"] }
 }
 
+const public_routes: List<access_test.Exception> = [
+  :shared("GET /elections"),
+  :shared("GET /elections/:id"),
+]
+
 test "each route refuses those that it isn't for" with scenarios {
   set_time_limit(5m)
-  access_test.run(with_server, set_up_customer)
+  access_test.run(with_server, set_up_customer, public_routes)
 }
 
 // This sends thousands of generated requests, and fails if one breaks a rule in state.stet, causes
