@@ -13,11 +13,13 @@ import server/members
 import server/saved_state
 import ./accounts
 import ./elections
+import ./officers
 import ./state { database, office_role }
 
 fn add_routes(edit router: http.Router<Text>) {
   accounts.add_routes(edit router)
   elections.add_routes(edit router)
+  officers.add_routes(edit router)
   router.health("/healthz", () => true)
 }
 
@@ -32,7 +34,7 @@ fn main() {
   http_config = http.Config {
     max_body: 524_288,  // This fits the largest election, even if its names are all escapes.
     staff_role: office_role,
-    logged_params: ["id"],
+    logged_params: ["id", "district", "name"],
   }
 
   // Check the settings first, since opening the data may upgrade it, and that can't be undone.

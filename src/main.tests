@@ -67,10 +67,55 @@ test "terms that make no sense are refused" with scenarios {
   })
 }
 
+// Calls an election, and returns its path.
+fn call_election(office: TestClient) -> Text {
+  "/elections/{office.post("/elections", terms).text_at("id")}"
+}
+
+test "the office appoints and dismisses a district's officers" with scenarios {
+  with_server(() => {
+    (office, ann) = (log_in("office"), sign_up("ann"))
+    election = call_election(office)
+    officers = "{election}/districts/2/officers"
+    expect ann.put("{officers}/ann", "").status() == 403
+    expect office.put("{officers}/nobody", "").status() == 404
+    expect office.put("{officers}/office", "").status() == 409
+    for number in [0, 3] {
+      expect office.put("{election}/districts/{number}/officers/ann", "").status() == 404
+    }
+
+    for name in ["ann", "ANN"] { expect office.put("{officers}/{name}", "").status() == 204 }
+    expect office.get(officers).json_at("officers") == `["ann"]`
+    expect office.get("{election}/districts/1/officers").json_at("officers") == "[]"
+    expect office.delete("{officers}/ann").status() == 204
+    expect office.delete("{officers}/ann").status() == 404
+    expect office.get(officers).json_at("officers") == "[]"
+  })
+}
+
+test "a new password ends the old sessions" with scenarios {
+  with_server(() => {
+    office = log_in("office")
+    changed =
+      office.post("/password", `{"old_password":"office password","password":"a better one"}`)
+    expect office.post("/elections", terms).status() == 401
+    expect as_user("office").with_login(changed).post("/elections", terms).status() == 201
+  })
+}
+
 fn set_up_customer(name: Str) -> Customer {
-  office = log_in("office")
-  _ = office.post("/elections", terms)
-  Customer { people: [sign_up(name)], staff: [office], staff_only: ["POST /elections"] }
+  _ = sign_up(name).post(
+    "/password",
+    `{"old_password":"NAME password","password":"NAME password"}`.replace("NAME", name),
+  )
+  (office, officer) = (log_in("office"), log_in(name))
+  election = call_election(office)
+  _ = office.put("{election}/districts/1/officers/{name}", "")
+  Customer {
+    people: [officer],
+    staff: [office],
+    staff_only: ["POST /elections", "/elections/:id/districts/:district/officers/*"],
+  }
 }
 
 const public_routes: List<access_test.Exception> = [

@@ -42,3 +42,13 @@ test "an election never changes" {
   expect refusal(called(), "office", state => state.elections.remove("e"))
     == "an election never changes"
 }
+
+fn appoint(edit state: State, name: Str) {
+  state.officers.put(("e", 0, name), Appointment { at: Moment.epoch() })
+}
+
+test "only the office appoints and dismisses officers" {
+  expect refusal(called(), "office", state => appoint(edit state, "ann")) is none
+  expect refusal(called(), "ann", state => appoint(edit state, "ann"))
+    == "only the office appoints and dismisses officers"
+}

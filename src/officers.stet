@@ -1,0 +1,50 @@
+// The routes by which the office says who a district's officers are.
+import error
+import json { Json }
+import server/http { Request, Response, Staff }
+import server/verbs { Verbs }
+import ./state { Appointment, database, office_role }
+
+pub fn add_routes(edit router: http.Router<Text>) {
+  router.read("GET /elections/:id/districts/:district/officers", list)
+  router.write("PUT /elections/:id/districts/:district/officers/:name", appoint)
+  router.write("DELETE /elections/:id/districts/:district/officers/:name", dismiss)
+}
+
+data Officers is Json { officers: List<Text> }
+
+fn list(_: Staff<Text>, request: Request, id: Str, district: Int) -> Officers {
+  keys = database.read(request, state => {
+    state.officers.all().under(state.district_key(id, district)).keys()
+  })
+
+  Officers { officers: keys.map(((_, _, member_id)) => name_of(member_id)) }
+}
+
+pub fn name_of(member_id: Str) -> Text {
+  (database.members().get(member_id) else panic("accounts are never removed")).name
+}
+
+fn appoint(office: Staff<Text>, request: Request, id: Str, district: Int, name: Str) -> Response {
+  database.write(request, office, (state, tx) => {
+    (_, position) = state.district_key(id, district)
+    member = error.found(tx.members.by_name(name))
+    if member.role >= office_role {
+      fail error.conflict("the office can't be a district's officer", code: "is_office")
+    }
+
+    key = (id, position, member.id)
+    if not state.officers.has(key) { state.officers.insert(key, Appointment { at: tx.now }) }
+    http.empty(204)
+  })
+}
+
+fn dismiss(office: Staff<Text>, request: Request, id: Str, district: Int, name: Str) -> Response {
+  database.write(request, office, (state, tx) => {
+    (_, position) = state.district_key(id, district)
+    key = (id, position, error.found(tx.members.by_name(name)).id)
+    if not state.officers.has(key) { fail error.not_found() }
+    state.officers.remove(key)
+    http.empty(204)
+  })
+}
