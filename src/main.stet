@@ -14,12 +14,14 @@ import server/saved_state
 import ./accounts
 import ./elections
 import ./officers
+import ./returns
 import ./state { database, office_role }
 
 fn add_routes(edit router: http.Router<Text>) {
   accounts.add_routes(edit router)
   elections.add_routes(edit router)
   officers.add_routes(edit router)
+  returns.add_routes(edit router)
   router.health("/healthz", () => true)
 }
 

@@ -103,24 +103,111 @@ test "a new password ends the old sessions" with scenarios {
   })
 }
 
+// Ann and Bo are the officers of both districts.
+data Staffed { office: TestClient, ann: TestClient, bo: TestClient, election: Text }
+
+fn staffed() -> Staffed {
+  (office, ann, bo) = (log_in("office"), sign_up("ann"), sign_up("bo"))
+  election = call_election(office)
+  for path in ["1/officers/ann", "1/officers/bo", "2/officers/ann", "2/officers/bo"] {
+    expect office.put("{election}/districts/{path}", "").status() == 204
+  }
+
+  Staffed { office, ann, bo, election }
+}
+
+fn figures(red: Int, blue: Int, tiny: Int) -> Text {
+  "\{\"votes\": \{\"Tiny\": {tiny}, \"Red\": {red}, \"Blue\": {blue}}}"
+}
+
+fn status_of(election: Str, district: Int) -> Text {
+  anonymous().get("{election}/districts").text_at("districts.{district - 1}.status")
+}
+
+test "a second officer confirms a return by entering the same figures" with scenarios {
+  with_server(() => {
+    Staffed { office, ann, bo, election } = staffed()
+    (sheet, confirmation) = ("{election}/districts/1/return", "{election}/districts/1/confirmation")
+    expect bo.post(confirmation, figures(5, 4, 0)).text_at("error") == "not_submitted"
+    expect ann.put(sheet, figures(4, 5, 0)).status() == 204
+    expect ann.put(sheet, figures(5, 4, 0)).status() == 204
+    expect status_of(election, 1) == "submitted" and status_of(election, 2) == "missing"
+
+    expect ann.post(confirmation, figures(5, 4, 0)).text_at("error") == "own_return"
+    expect bo.post(confirmation, figures(4, 5, 0)).text_at("error") == "figures_differ"
+    expect bo.post(confirmation, figures(5, 4, 0)).status() == 204
+    expect status_of(election, 1) == "confirmed"
+    expect office.get(sheet).body == `{"submitted_by":"ann","confirmed_by":"bo"}`
+
+    expect ann.put(sheet, figures(9, 4, 0)).text_at("error") == "already_confirmed"
+    expect bo.post(confirmation, figures(9, 4, 0)).text_at("error") == "already_confirmed"
+    expect ann.delete(sheet).status() == 403
+    expect office.delete(sheet).status() == 204 and status_of(election, 1) == "missing"
+  })
+}
+
+test "only a district's present officers can act for it" with scenarios {
+  with_server(() => {
+    Staffed { office, ann, bo, election } = staffed()
+    north = "{election}/districts/1"
+    expect ann.put("{north}/return", figures(5, 4, 0)).status() == 204
+    expect office.delete("{north}/officers/ann").status() == 204
+    for outsider in [ann, office, sign_up("cy")] {
+      expect outsider.put("{north}/return", figures(5, 4, 0)).status() == 403
+      expect outsider.post("{north}/confirmation", figures(5, 4, 0)).status() == 403
+    }
+
+    expect bo.post("{north}/confirmation", figures(5, 4, 0)).text_at("error")
+      == "submitter_dismissed"
+  })
+}
+
+test "figures have to name each party once, with a possible number of votes" with scenarios {
+  with_server(() => {
+    Staffed { ann, election, .. } = staffed()
+    for body in [
+      `{"votes": {"Red": 1, "Blue": 1}}`,
+      `{"votes": {"Red": 1, "Blue": 1, "Green": 1}}`,
+      `{"votes": {"Red": 1, "Blue": 1, "Tiny": 1, "Green": 1}}`,
+      `{"votes": {"Red": 1, "Blue": 1, "Tiny": 1, "Red": 2}}`,
+      `{"votes": {"Red": 1, "Blue": 1, "Tiny": 1.5}}`,
+      figures(-1, 1, 1),
+      figures(1_000_000_001, 1, 1),
+    ] {
+      expect ann.put("{election}/districts/1/return", body).status() == 400
+    }
+  })
+}
+
 fn set_up_customer(name: Str) -> Customer {
   _ = sign_up(name).post(
     "/password",
     `{"old_password":"NAME password","password":"NAME password"}`.replace("NAME", name),
   )
-  (office, officer) = (log_in("office"), log_in(name))
+  (office, first, second) = (log_in("office"), log_in(name), sign_up("{name}2"))
   election = call_election(office)
-  _ = office.put("{election}/districts/1/officers/{name}", "")
+  for district in [1, 2] {
+    path = "{election}/districts/{district}"
+    for officer in [name, "{name}2"] { _ = office.put("{path}/officers/{officer}", "") }
+    _ = first.put("{path}/return", figures(50, 40, 1))
+  }
+
+  _ = second.post("{election}/districts/1/confirmation", figures(50, 40, 1))
   Customer {
-    people: [officer],
+    people: [first, second],
     staff: [office],
-    staff_only: ["POST /elections", "/elections/:id/districts/:district/officers/*"],
+    staff_only: [
+      "POST /elections",
+      "/elections/:id/districts/:district/officers/*",
+      "GET DELETE /elections/:id/districts/:district/return",
+    ],
   }
 }
 
 const public_routes: List<access_test.Exception> = [
   :shared("GET /elections"),
   :shared("GET /elections/:id"),
+  :shared("GET /elections/:id/districts"),
 ]
 
 test "each route refuses those that it isn't for" with scenarios {

@@ -1,8 +1,10 @@
 // The stored data, and the rules that every change to it follows.
 import error
+import server/private_rows { Private }
 import server/saved_state { Tx }
 import server/store
 import ./election { Election }
+import ./poll { Votes }
 
 // The role of the election office's accounts. Everyone else has role 0.
 pub const office_role = 1
@@ -12,10 +14,20 @@ pub type DistrictKey = (Text, Int)
 
 pub data Appointment { at: Moment }
 
+// Any module can compare sealed votes with a guess, but only access.stet can open them.
+pub type Sealed = Private<List<Votes>>
+
+pub fn seal(election_id: Str, take votes: List<Votes>) -> Sealed { Private(election_id, votes) }
+
+pub data Return { votes: Sealed, submitted_by: Text, confirmed_by: Text? = none }
+
+pub fn Return.is_confirmed(self) -> Bool { @confirmed_by is not none }
+
 pub type State {
   pub elections: store.Table<Text, Election> = store.Table(),
   // by election, district and member
   pub officers: store.Table<(Text, Int, Text), Appointment> = store.Table(),
+  pub returns: store.Table<DistrictKey, Return> = store.Table(),
 }
 
 pub State is store.Tables
@@ -27,6 +39,10 @@ pub fn State.district_key(self, id: Str, number: Int) -> DistrictKey {
   (id, number - 1)
 }
 
+pub fn State.is_officer(self, key: DistrictKey, member_id: Str) -> Bool {
+  @officers.has((key.0, key.1, member_id))
+}
+
 pub const database = saved_state.Database<State>.new()
 
 pub State is saved_state.Stored {
@@ -35,7 +51,7 @@ pub State is saved_state.Stored {
   // This runs after every change. If a rule is broken, nothing is saved.
   fn rules(before: State, after: State, edit tx: Tx) {
     // A new table won't compile until it's listed here.
-    State { elections, officers } = after
+    State { elections, officers, returns } = after
 
     called_by_office = elections.all_changes(before.elections, (_, _, _) => tx.role >= office_role)
     tx.guard_rule("only the office calls an election", called_by_office)
@@ -45,5 +61,33 @@ pub State is saved_state.Stored {
 
     appointed_by_office = officers.all_changes(before.officers, (_, _, _) => tx.role >= office_role)
     tx.guard_rule("only the office appoints and dismisses officers", appointed_by_office)
+
+    submitted_by_officer = returns.all_changes(before.returns, (key, _, new) => {
+      sent = new else return true
+      sent.is_confirmed()
+        or (sent.submitted_by == tx.user_id and before.is_officer(key, tx.user_id))
+    })
+
+    tx.guard_rule("only a district's officer submits its return", submitted_by_officer)
+
+    confirmed_by_second = returns.all_changes(before.returns, (key, was, new) => {
+      confirmed = new else return true
+      confirmer = confirmed.confirmed_by else return true
+      submitted = was else return false
+      confirmer == tx.user_id
+        and confirmer != submitted.submitted_by
+        and before.is_officer(key, confirmer)
+        and before.is_officer(key, submitted.submitted_by)
+        and confirmed.submitted_by == submitted.submitted_by
+        and confirmed.votes == submitted.votes
+    })
+
+    tx.guard_rule("a second officer confirms a return as it was submitted", confirmed_by_second)
+
+    confirmed_stands = returns.all_changes(before.returns, (_, was, new) => {
+      if new is none { tx.role >= office_role } else { was?.confirmed_by is none }
+    })
+
+    tx.guard_rule("a confirmed return stands, and only the office discards one", confirmed_stands)
   }
 }

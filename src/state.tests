@@ -52,3 +52,44 @@ test "only the office appoints and dismisses officers" {
   expect refusal(called(), "ann", state => appoint(edit state, "ann"))
     == "only the office appoints and dismisses officers"
 }
+
+fn file_return(edit state: State, votes: Votes, submitted_by: Str, confirmed_by: Str? = none) {
+  state.returns.put(("e", 0), Return { votes: seal("e", [votes]), submitted_by, confirmed_by })
+}
+
+// Ann has submitted 7 votes, and Bo is the other officer.
+fn submitted() -> State {
+  var state = called()
+  for name in ["ann", "bo"] { appoint(edit state, name) }
+  file_return(edit state, 7, "ann")
+  state
+}
+
+fn confirmed() -> State {
+  var state = submitted()
+  file_return(edit state, 7, "ann", "bo")
+  state
+}
+
+test "only a district's officer submits its return" {
+  rule = "only a district's officer submits its return"
+  expect refusal(submitted(), "bo", state => file_return(edit state, 8, "bo")) is none
+  expect refusal(submitted(), "cy", state => file_return(edit state, 8, "cy")) == rule
+  expect refusal(submitted(), "bo", state => file_return(edit state, 8, "ann")) == rule
+}
+
+test "a second officer confirms a return as it was submitted" {
+  rule = "a second officer confirms a return as it was submitted"
+  expect refusal(submitted(), "bo", state => file_return(edit state, 7, "ann", "bo")) is none
+  expect refusal(submitted(), "ann", state => file_return(edit state, 7, "ann", "ann")) == rule
+  expect refusal(submitted(), "ann", state => file_return(edit state, 7, "ann", "bo")) == rule
+  expect refusal(submitted(), "cy", state => file_return(edit state, 7, "ann", "cy")) == rule
+  expect refusal(submitted(), "bo", state => file_return(edit state, 8, "ann", "bo")) == rule
+}
+
+test "a confirmed return stands, and only the office discards one" {
+  rule = "a confirmed return stands, and only the office discards one"
+  expect refusal(confirmed(), "office", state => state.returns.remove(("e", 0))) is none
+  expect refusal(confirmed(), "ann", state => state.returns.remove(("e", 0))) == rule
+  expect refusal(confirmed(), "ann", state => file_return(edit state, 8, "ann")) == rule
+}

@@ -1,0 +1,135 @@
+// The routes by which a district's votes come in. No reply here shows a vote.
+import error
+import json { Json }
+import server/http { Anyone, Request, Response, SignedIn, Staff }
+import server/verbs { Verbs }
+import ./access
+import ./election { Election }
+import ./officers { name_of }
+import ./poll { Votes }
+import ./state { DistrictKey, Return, State, database, seal }
+
+pub fn add_routes(edit router: http.Router<Text>) {
+  router.read("GET /elections/:id/districts", progress)
+  router.read("GET /elections/:id/districts/:district/return", signatures)
+  router.write("PUT /elections/:id/districts/:district/return", submit)
+  router.write("POST /elections/:id/districts/:district/confirmation", confirm)
+  router.write("DELETE /elections/:id/districts/:district/return", send_back)
+}
+
+type Status = missing | submitted | confirmed
+data DistrictStatus is Json { number: Int, name: Text, status: Status }
+data Progress is Json { districts: List<DistrictStatus> }
+
+fn status_of(state: State, key: DistrictKey) -> Status {
+  sent = state.returns.get(key) else return :missing
+  if sent.is_confirmed() { :confirmed } else { :submitted }
+}
+
+fn progress(_: Anyone, request: Request, id: Str) -> Progress {
+  database.read(request, state => {
+    districts = error.found(state.elections.get(id)).districts
+    Progress {
+      districts: List.filled_by(districts.size, at => {
+        DistrictStatus {
+          number: at + 1,
+          name: districts[at].name,
+          status: status_of(state, (id, at)),
+        }
+      }),
+    }
+  })
+}
+
+data Signatures is Json { submitted_by: Text, confirmed_by: Text? }
+
+fn signatures(_: Staff<Text>, request: Request, id: Str, district: Int) -> Signatures {
+  sent = database.read(request, state => {
+    error.found(state.returns.get(state.district_key(id, district)))
+  })
+
+  Signatures {
+    submitted_by: name_of(sent.submitted_by),
+    confirmed_by: sent.confirmed_by.map(member_id => name_of(member_id)),
+  }
+}
+
+data Figures is Json { votes: Map<Text, Votes> }
+
+// A party can't be left out, since an oversight would then pass for no votes.
+fn Figures.in_party_order(self, election: Election) -> List<Votes> {
+  votes = election.parties.filter_map(party => @votes.get(party))
+  error.check(
+    votes.size == election.parties.size and @votes.size == votes.size,
+    "votes must name each of the election's parties, and no others",
+    code: "wrong_parties",
+  )
+  votes
+}
+
+fn already_confirmed() -> error.Error {
+  error.conflict("the district's return is already confirmed", code: "already_confirmed")
+}
+
+// This replaces a return that hasn't been confirmed.
+fn submit(
+  caller: SignedIn<Text>,
+  request: Request,
+  id: Str,
+  district: Int,
+  figures: Figures,
+) -> Response {
+  database.write(request, caller, (state, tx) => {
+    key = access.officers_district(state, tx, id, district)
+    votes = figures.in_party_order(error.found(state.elections.get(id)))
+    if status_of(state, key) is :confirmed { fail already_confirmed() }
+    state.returns.put(key, Return { votes: seal(id, votes), submitted_by: tx.user_id })
+    http.empty(204)
+  })
+}
+
+// The second officer enters the figures again, so they needn't see the sealed ones, and can't
+// confirm a return that was replaced in the meantime.
+fn confirm(
+  caller: SignedIn<Text>,
+  request: Request,
+  id: Str,
+  district: Int,
+  figures: Figures,
+) -> Response {
+  database.write(request, caller, (state, tx) => {
+    key = access.officers_district(state, tx, id, district)
+    votes = figures.in_party_order(error.found(state.elections.get(id)))
+    sent = state.returns.get(key)
+      else fail error.conflict("no return has been submitted", code: "not_submitted")
+    if sent.is_confirmed() { fail already_confirmed() }
+    if sent.submitted_by == tx.user_id {
+      fail error.forbidden("a second officer has to confirm it", code: "own_return")
+    }
+
+    if not state.is_officer(key, sent.submitted_by) {
+      fail error.conflict(
+        "the officer who submitted it has been dismissed",
+        code: "submitter_dismissed",
+      )
+    }
+
+    // This comes last, so that only someone who could confirm the return can test a guess at it.
+    if sent.votes != seal(id, votes) {
+      fail error.conflict("these figures differ from the submitted ones", code: "figures_differ")
+    }
+
+    state.returns.put(key, Return { ..sent, confirmed_by: tx.user_id })
+    http.empty(204)
+  })
+}
+
+// The office discards a return unseen, so that the district can correct it.
+fn send_back(office: Staff<Text>, request: Request, id: Str, district: Int) -> Response {
+  database.write(request, office, (state, _) => {
+    key = state.district_key(id, district)
+    if not state.returns.has(key) { fail error.not_found() }
+    state.returns.remove(key)
+    http.empty(204)
+  })
+}
