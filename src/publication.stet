@@ -1,0 +1,133 @@
+// The form in which an outcome is published. It has all that's needed to check it by hand.
+import json { Json }
+import ./audit
+import ./count { Outcome, Table }
+import ./election { Percent }
+import ./entitlement { Entitlement }
+import ./poll { Poll }
+import ./rounding { Tie }
+
+pub type Verdict = awarded | impossible
+
+// Divisors are text, as in "12.5" or "200/3", since a JSON reader may round a number.
+pub data Publication is Json {
+  name: Text,
+  outcome: Verdict,
+  explanation: Text,
+  has_ties: Bool,
+  threshold_percent: Percent,
+  total_votes: Int,
+  overall_divisor: Text?,
+  parties: List<PartyResult>,
+  districts: List<DistrictResult>,
+  shortage: ShortageResult? = none,
+}
+
+pub data PartyResult {
+  name: Text,
+  votes: Int,
+  qualifies: Bool,
+  seats: Int,
+  tie: Tie?,
+  divisor: Text?,
+}
+
+pub data DistrictResult is Json { name: Text, seats: Int, divisor: Text?, entries: List<Entry> }
+pub data Entry { party: Text, votes: Int, seats: Int?, tie: Tie? }
+
+pub data ShortageResult {
+  districts: List<Text>,
+  seats_to_fill: Int,
+  parties: List<Text>,
+  seats_available: Int,
+}
+
+const how_to_check = "A qualifying party's seats are its votes divided by overall_divisor. Its "
+  + "seats in a district are its votes there divided by the district's divisor and by its own. "
+  + "Round each to the nearest whole number. An exact half is a tie, marked won if it was rounded "
+  + "up and lost if down."
+
+const why_short = "No seat table exists. The districts under shortage have more seats to fill than "
+  + "all the parties with votes in them are entitled to."
+
+const why_none = "No seat table exists, because no party qualifies."
+
+pub fn publish(poll: Poll, outcome: Outcome) -> Publication {
+  match outcome {
+    :awarded(entitlement, seats) => describe(poll, entitlement, seats, how_to_check)
+    :unplaceable(entitlement, short) => Publication {
+      ..describe(poll, entitlement, none, why_short),
+      shortage: describe_shortage(poll, entitlement, short),
+    }
+    :no_party_qualifies => describe(poll, none, none, why_none)
+  }
+}
+
+fn describe(poll: Poll, entitlement: Entitlement?, seats: Table?, explanation: Str) -> Publication {
+  parties = List.filled_by(poll.election.parties.size, party => {
+    qualifies = entitlement?.qualifies[party] else false
+    award = entitlement?.awards[party]
+    PartyResult {
+      name: poll.election.parties[party],
+      votes: poll.party_votes(party),
+      qualifies,
+      seats: award?.seats else 0,
+      tie: award?.tie,
+      divisor: if qualifies {
+        seats.map(it => it.party_divisors[party].exact_text())
+      } else {
+        none
+      },
+    }
+  })
+
+  districts = List.filled_by(poll.votes.size, district => describe_district(poll, seats, district))
+  Publication {
+    name: poll.election.name,
+    outcome: if seats is none { :impossible } else { :awarded },
+    explanation,
+    has_ties: parties.any(party => party.tie is not none)
+      or districts.any(district => district.entries.any(entry => entry.tie is not none)),
+    threshold_percent: poll.election.threshold_percent,
+    total_votes: parties.sum(party => party.votes),
+    overall_divisor: entitlement.map(it => it.divisor.exact_text()),
+    parties,
+    districts,
+  }
+}
+
+fn describe_district(poll: Poll, seats: Table?, district: Int) -> DistrictResult {
+  DistrictResult {
+    name: poll.election.districts[district].name,
+    seats: poll.election.districts[district].seats,
+    divisor: seats.map(it => it.district_divisors[district].exact_text()),
+    entries: List.filled_by(poll.election.parties.size, party => {
+      award = seats.map(it => it.awards[district][party])
+      Entry {
+        party: poll.election.parties[party],
+        votes: poll.votes[district][party],
+        seats: award?.seats,
+        tie: award?.tie,
+      }
+    }),
+  }
+}
+
+fn describe_shortage(poll: Poll, entitlement: Entitlement, short: [Bool]) -> ShortageResult {
+  shortage = audit.shortage(poll, entitlement.awards, short)
+  ShortageResult {
+    districts: marked(poll.election.districts.map(district => district.name), short),
+    seats_to_fill: shortage.needed,
+    parties: marked(poll.election.parties, shortage.parties),
+    seats_available: shortage.available,
+  }
+}
+
+fn marked(names: [Text], is_marked: [Bool]) -> List<Text> {
+  var found = List<Text>()
+  for at, name in names {
+    if is_marked[at] { found.push(name) }
+  }
+
+  found
+}
