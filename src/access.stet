@@ -1,14 +1,51 @@
 // Who may act for a district, and the seal on its votes.
 import error
+import server/private_rows
 import server/saved_state { Tx }
+import ./poll { Poll, Votes }
 import ./state { DistrictKey, State }
 
-// Returns the district's key if the change is by one of its officers.
+// Returns the district's key if the change is by one of its officers, and isn't too late.
 pub fn officers_district(state: State, tx: Tx, id: Str, number: Int) -> DistrictKey {
   key = state.district_key(id, number)
   if not state.is_officer(key, tx.user_id) {
     fail error.forbidden("you aren't an officer of this district", code: "not_an_officer")
   }
 
+  require_uncounted(state, id)
   key
+}
+
+pub fn require_uncounted(state: State, id: Str) {
+  if state.counts.has(id) {
+    fail error.conflict("the election has been counted", code: "counted")
+  }
+}
+
+pub fn require_closed(state: State, id: Str, now: Moment) {
+  closes_at = error.found(state.elections.get(id)).closes_at
+  if now < closes_at {
+    fail error.conflict("polls are open until {closes_at}", code: "polls_open")
+  }
+}
+
+// The only way to read a sealed return.
+pub fn open_returns(state: State, id: Str, now: Moment) -> Poll {
+  claim if succeeds {
+    state.elections.row(id) is some(election) and election.closes_at <= now
+  }
+
+  require_closed(state, id, now)
+  election = error.found(state.elections.get(id))
+  reader = private_rows.read_as(id)
+  var votes = List<List<Votes>>()
+  for district in 0..election.districts.size {
+    sent = state.confirmed_return((id, district)) else fail error.conflict(
+      "district {district + 1} has no confirmed return",
+      code: "unconfirmed_returns",
+    )
+    votes.push(sent.votes.read(reader) else panic("a return is sealed for its own election"))
+  }
+
+  Poll { election, votes }
 }

@@ -4,7 +4,7 @@ import big { Nat }
 
 // Arithmetic doesn't reduce its result, since most results are only compared. So use `compare`
 // and not `==`, and call `reduced` on a fraction that will be built on.
-pub type Fraction { pub readonly top: Nat, pub readonly bottom: Nat } where not bottom.is_zero()
+pub data Fraction { top: Nat, bottom: Nat } where not bottom.is_zero()
 
 pub fn Fraction.new(top: Int, bottom: Int = 1) -> Fraction {
   require top >= 0, bottom > 0

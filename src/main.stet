@@ -1,7 +1,11 @@
 // An election office's server, which awards an assembly's seats by party and by district at once.
 //
 // What must never happen, and what stops it:
-// - An election's terms change once it's called. `State.rules` refuses that.
+// - A result has wrong totals, an entry that its divisors don't give, a seat without votes, or a
+//   false report that no table exists. `audit.audited_count` lets no such outcome through.
+// - Someone reads a return before polls close. Only `access.open_returns` can, by the claim below.
+// - One officer's word gets counted, or an election or its result changes. `State.rules` refuses
+//   those, whichever route tries.
 
 import cores
 import settings
@@ -10,18 +14,24 @@ import server/auth
 import server/config
 import server/http
 import server/members
+import server/private_rows
 import server/saved_state
+import ./access
 import ./accounts
 import ./elections
 import ./officers
+import ./results
 import ./returns
 import ./state { database, office_role }
+
+claim never uses private_rows.read_as except [access.open_returns]
 
 fn add_routes(edit router: http.Router<Text>) {
   accounts.add_routes(edit router)
   elections.add_routes(edit router)
   officers.add_routes(edit router)
   returns.add_routes(edit router)
+  results.add_routes(edit router)
   router.health("/healthz", () => true)
 }
 

@@ -2,7 +2,7 @@
 // 09:00 on 2027-03-01.
 import server/access_test { Customer }
 import server/request_search
-import server/scenarios { TestClient, anonymous, as_user }
+import server/scenarios { TestClient, anonymous, as_user, move_clock, power_loss, start }
 
 fn with_server(scene: fn()) {
   scenarios.run(main, settings: ["OFFICE_NAME=office", "OFFICE_PASSWORD=office password"], scene)
@@ -179,6 +179,78 @@ test "figures have to name each party once, with a possible number of votes" wit
   })
 }
 
+fn Staffed.send_in(self, district: Int, votes: Str) {
+  expect @ann.put("{@election}/districts/{district}/return", votes).status() == 204
+  expect @bo.post("{@election}/districts/{district}/confirmation", votes).status() == 204
+}
+
+// Both returns are confirmed, and polls have closed.
+fn ready_to_count() -> Staffed {
+  staff = staffed()
+  staff.send_in(1, figures(5_100, 3_900, 200))
+  staff.send_in(2, figures(1_300, 4_400, 100))
+  move_clock(9h)
+  staff
+}
+
+test "the count waits for polls to close, and for every district to confirm" with scenarios {
+  with_server(() => {
+    staff = staffed()
+    (count, south) = ("{staff.election}/count", "{staff.election}/districts/2")
+    staff.send_in(1, figures(5, 4, 0))
+    staff.send_in(2, figures(5, 4, 0))
+    move_clock(8h + 59m)
+    expect staff.office.post(count, "").text_at("error") == "polls_open"
+
+    move_clock(1m)
+    expect staff.office.delete("{south}/return").status() == 204
+    expect staff.office.post(count, "").text_at("error") == "unconfirmed_returns"
+    expect staff.bo.put("{south}/return", figures(4, 5, 0)).status() == 204
+    expect staff.office.post(count, "").text_at("error") == "unconfirmed_returns"
+    expect staff.ann.post("{south}/confirmation", figures(4, 5, 0)).status() == 204
+    expect anonymous().get("{staff.election}/result").text_at("error") == "sealed"
+
+    expect staff.ann.post(count, "").status() == 403
+    expect staff.office.post(count, "").status() == 204
+    expect anonymous().get("{staff.election}/result").int_at("districts.1.entries.1.votes") == 5
+  })
+}
+
+test "a result is public and final, even through a power failure" with scenarios {
+  with_server(() => {
+    Staffed { office, ann, election, .. } = ready_to_count()
+    expect office.post("{election}/count", "").status() == 204
+    published = anonymous().get("{election}/result")
+    expect published.text_at("outcome") == "awarded"
+    expect published.int_at("parties.0.seats") == 3 and published.int_at("parties.1.seats") == 4
+    expect published.json_at("parties.2.qualifies") == "false"
+    expect published.int_at("districts.0.entries.0.seats") == 2
+
+    power_loss()
+    start([])
+    move_clock(-2h)
+    sheet = "{election}/districts/1/return"
+    expect office.delete(sheet).text_at("error") == "counted"
+    expect ann.put(sheet, figures(1, 1, 1)).text_at("error") == "counted"
+    expect office.post("{election}/count", "").status() == 204
+    expect anonymous().get("{election}/result").body == published.body
+  })
+}
+
+test "an impossible case is published with its reason" with scenarios {
+  with_server(() => {
+    staff = staffed()
+    staff.send_in(1, figures(900, 100, 0))
+    staff.send_in(2, figures(0, 0, 10))
+    move_clock(9h)
+    expect staff.office.post("{staff.election}/count", "").status() == 204
+    published = anonymous().get("{staff.election}/result")
+    expect published.text_at("outcome") == "impossible"
+    expect published.json_at("shortage")
+      == `{"districts":["South"],"seats_to_fill":3,"parties":["Tiny"],"seats_available":0}`
+  })
+}
+
 fn set_up_customer(name: Str) -> Customer {
   _ = sign_up(name).post(
     "/password",
@@ -198,6 +270,7 @@ fn set_up_customer(name: Str) -> Customer {
     staff: [office],
     staff_only: [
       "POST /elections",
+      "POST /elections/:id/count",
       "/elections/:id/districts/:district/officers/*",
       "GET DELETE /elections/:id/districts/:district/return",
     ],
@@ -208,6 +281,7 @@ const public_routes: List<access_test.Exception> = [
   :shared("GET /elections"),
   :shared("GET /elections/:id"),
   :shared("GET /elections/:id/districts"),
+  :shared("GET /elections/:id/result"),
 ]
 
 test "each route refuses those that it isn't for" with scenarios {

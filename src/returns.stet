@@ -128,6 +128,7 @@ fn confirm(
 fn send_back(office: Staff<Text>, request: Request, id: Str, district: Int) -> Response {
   database.write(request, office, (state, _) => {
     key = state.district_key(id, district)
+    access.require_uncounted(state, id)
     if not state.returns.has(key) { fail error.not_found() }
     state.returns.remove(key)
     http.empty(204)

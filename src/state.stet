@@ -3,8 +3,9 @@ import error
 import server/private_rows { Private }
 import server/saved_state { Tx }
 import server/store
+import ./count { Outcome }
 import ./election { Election }
-import ./poll { Votes }
+import ./poll { Poll, Votes }
 
 // The role of the election office's accounts. Everyone else has role 0.
 pub const office_role = 1
@@ -23,11 +24,15 @@ pub data Return { votes: Sealed, submitted_by: Text, confirmed_by: Text? = none 
 
 pub fn Return.is_confirmed(self) -> Bool { @confirmed_by is not none }
 
+// The outcome is stored, so that a later release can't count the same votes another way.
+pub data Count { at: Moment, poll: Poll, outcome: Outcome }
+
 pub type State {
   pub elections: store.Table<Text, Election> = store.Table(),
   // by election, district and member
   pub officers: store.Table<(Text, Int, Text), Appointment> = store.Table(),
   pub returns: store.Table<DistrictKey, Return> = store.Table(),
+  pub counts: store.Table<Text, Count> = store.Table(),
 }
 
 pub State is store.Tables
@@ -43,6 +48,21 @@ pub fn State.is_officer(self, key: DistrictKey, member_id: Str) -> Bool {
   @officers.has((key.0, key.1, member_id))
 }
 
+pub fn State.confirmed_return(self, key: DistrictKey) -> Return? {
+  sent = try @returns.get(key)
+  if sent.is_confirmed() { sent } else { none }
+}
+
+// Whether each row of `votes` is exactly its district's confirmed return.
+pub fn State.has_confirmed(self, id: Str, votes: [List<Votes>]) -> Bool {
+  for district, row in votes {
+    sent = @confirmed_return((id, district)) else return false
+    if sent.votes != seal(id, row) { return false }
+  }
+
+  true
+}
+
 pub const database = saved_state.Database<State>.new()
 
 pub State is saved_state.Stored {
@@ -51,7 +71,7 @@ pub State is saved_state.Stored {
   // This runs after every change. If a rule is broken, nothing is saved.
   fn rules(before: State, after: State, edit tx: Tx) {
     // A new table won't compile until it's listed here.
-    State { elections, officers, returns } = after
+    State { elections, officers, returns, counts } = after
 
     called_by_office = elections.all_changes(before.elections, (_, _, _) => tx.role >= office_role)
     tx.guard_rule("only the office calls an election", called_by_office)
@@ -89,5 +109,23 @@ pub State is saved_state.Stored {
     })
 
     tx.guard_rule("a confirmed return stands, and only the office discards one", confirmed_stands)
+
+    counted_after_close = counts.all_changes(before.counts, (id, _, new) => {
+      count = new else return true
+      elections.get(id) == some(count.poll.election) and count.poll.election.closes_at <= tx.now
+    })
+
+    tx.guard_rule("an election is counted on its own terms, after polls close", counted_after_close)
+
+    counted_as_confirmed = counts.all_changes(before.counts, (id, _, new) => {
+      count = new else return true
+      before.has_confirmed(id, count.poll.votes)
+    })
+
+    tx.guard_rule("a count is of the confirmed returns", counted_as_confirmed)
+
+    counts_are_final = counts.all_old_rows(before.counts, _ => false)
+      and returns.all_changes(before.returns, ((id, _), _, _) => not counts.has(id))
+    tx.guard_rule("a count and its returns never change", counts_are_final)
   }
 }

@@ -93,3 +93,31 @@ test "a confirmed return stands, and only the office discards one" {
   expect refusal(confirmed(), "ann", state => state.returns.remove(("e", 0))) == rule
   expect refusal(confirmed(), "ann", state => file_return(edit state, 8, "ann")) == rule
 }
+
+fn add_count(edit state: State, votes: Votes, take election: Election = assembly()) {
+  poll = Poll { election, votes: [[votes]] }
+  state.counts.put("e", Count { at: closing, poll, outcome: :no_party_qualifies })
+}
+
+test "an election is counted on its own terms, after polls close" {
+  rule = "an election is counted on its own terms, after polls close"
+  other_terms = Election { ..assembly(), threshold_percent: 50 }
+  expect refusal(confirmed(), "office", state => add_count(edit state, 7)) is none
+  expect refusal(confirmed(), "office", state => add_count(edit state, 7), closing - 1ms) == rule
+  expect refusal(confirmed(), "office", state => add_count(edit state, 7, other_terms)) == rule
+}
+
+test "a count is of the confirmed returns" {
+  rule = "a count is of the confirmed returns"
+  expect refusal(called(), "office", state => add_count(edit state, 7)) == rule
+  expect refusal(submitted(), "office", state => add_count(edit state, 7)) == rule
+  expect refusal(confirmed(), "office", state => add_count(edit state, 8)) == rule
+}
+
+test "a count and its returns never change" {
+  rule = "a count and its returns never change"
+  var counted = confirmed()
+  add_count(edit counted, 7)
+  expect refusal(counted, "office", state => state.counts.remove("e")) == rule
+  expect refusal(counted, "office", state => state.returns.remove(("e", 0))) == rule
+}

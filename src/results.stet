@@ -1,0 +1,52 @@
+// The routes that count an election and publish its result.
+import error
+import format
+import json { Json }
+import server/http { Anyone, Request, Response, Staff }
+import server/verbs { Verbs }
+import ./access
+import ./audit
+import ./publication { Publication, publish }
+import ./state { Count, database }
+
+pub fn add_routes(edit router: http.Router<Text>) {
+  router.read("GET /elections/:id/result", show)
+  router.with(http.Options { time_limit: 10m }, group => {
+    group.write("POST /elections/:id/count", count)
+  })
+}
+
+// The count is too slow to run inside a change, so the change checks that its returns still stand.
+// Asking again does no harm.
+fn count(office: Staff<Text>, request: Request, id: Str) -> Response {
+  counted = http.empty(204).header("location", "/elections/{id}/result")
+  now = Clock.now()
+  opened = database.read(request, state => {
+    if state.counts.has(id) { none } else { some(access.open_returns(state, id, now)) }
+  })
+
+  poll = opened else return counted
+  outcome = request.compute(() => audit.audited_count(poll))
+  database.write(request, office, (state, tx) => {
+    if state.counts.has(id) { return counted }
+    access.require_closed(state, id, tx.now)
+    if not state.has_confirmed(id, poll.votes) {
+      fail error.conflict("a return changed during the count", code: "returns_changed")
+    }
+
+    state.counts.insert(id, Count { at: tx.now, poll, outcome })
+    counted
+  })
+}
+
+data ResultReply is Json { id: Text, counted_at: Moment, result: format.Flat<Publication> }
+
+fn show(_: Anyone, request: Request, id: Str) -> Response {
+  database.read(request, state => {
+    if not state.elections.has(id) { fail error.not_found() }
+    saved = state.counts.get(id)
+      else fail error.conflict("the returns are sealed until the count", code: "sealed")
+    result = format.Flat { value: publish(saved.poll, saved.outcome) }
+    http.json_of(200, ResultReply { id, counted_at: saved.at, result })
+  })
+}
