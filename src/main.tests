@@ -1,8 +1,12 @@
 // These tests run the real server on a simulated network, disk and clock, which starts just after
 // 09:00 on 2027-03-01.
+import tasks
 import server/access_test { Customer }
 import server/request_search
-import server/scenarios { TestClient, anonymous, as_user, move_clock, power_loss, start }
+import server/scenarios {
+  Reply, TestClient, anonymous, as_user, checkpoint, move_clock, power_loss, start,
+}
+import server/two_worlds
 
 fn with_server(scene: fn()) {
   scenarios.run(main, settings: ["OFFICE_NAME=office", "OFFICE_PASSWORD=office password"], scene)
@@ -251,6 +255,89 @@ test "an impossible case is published with its reason" with scenarios {
   })
 }
 
+// Bo is in on the secret, since he learns which of his two tries confirms the return.
+test "until polls close, nobody else can tell one return from another" with scenarios {
+  set_time_limit(5m)
+  two_worlds.run(with_server, worlds => {
+    staff = staffed()
+    (north, one, other) = ("{staff.election}/districts/1", figures(5, 4, 0), figures(4, 5, 0))
+    staff.send_in(2, figures(1, 1, 0))
+    _ = worlds.secretly_either(
+      owner: staff.bo,
+      outsiders: [staff.office, sign_up("cy"), anonymous()],
+      () => staff.ann.put("{north}/return", one),
+      () => staff.ann.put("{north}/return", other),
+    )
+
+    for votes in [one, other] { _ = staff.bo.post("{north}/confirmation", votes) }
+    expect staff.office.post("{staff.election}/count", "").text_at("error") == "polls_open"
+  })
+}
+
+test "a confirmation that races with a replacement never confirms the replacement" with scenarios {
+  with_server(() => {
+    staff = staffed()
+    north = "{staff.election}/districts/1"
+    staff.send_in(2, figures(1, 1, 0))
+    expect staff.ann.put("{north}/return", figures(5, 4, 0)).status() == 204
+    (replaced, confirmed) = simulate(
+      only: [],
+      () => tasks.all(
+        () => staff.ann.put("{north}/return", figures(9, 0, 0)).status(),
+        () => staff.bo.post("{north}/confirmation", figures(5, 4, 0)).status(),
+      ),
+    )
+
+    expect (replaced, confirmed) is (204, 409) | (409, 204)
+    expect status_of(staff.election, 1) == if confirmed == 204 { "confirmed" } else { "submitted" }
+  })
+}
+
+test "a return that's sent back during the count is either counted or gone" with scenarios {
+  with_server(() => {
+    Staffed { office, election, .. } = ready_to_count()
+    (first, second, sent_back) = simulate(
+      only: [],
+      () => tasks.all(
+        () => office.post("{election}/count", "").status(),
+        () => office.post("{election}/count", "").status(),
+        () => office.delete("{election}/districts/1/return").status(),
+      ),
+    )
+
+    result = anonymous().get("{election}/result").status()
+    expect (first, second, sent_back, result) is (204, 204, 409, 200) | (409, 409, 204, 409)
+  })
+}
+
+// This runs many times, each with a different crash, power loss or disk fault.
+test "whatever fails, what was acknowledged is kept and the count can be finished" with scenarios {
+  with_server(() => {
+    staff = staffed()
+    (south, votes) = ("{staff.election}/districts/2", figures(1_300, 4_400, 100))
+    staff.send_in(1, figures(5_100, 3_900, 200))
+    move_clock(9h)
+    (submitted, confirmed, counted) = simulate(
+      () => (
+        staff.ann.put("{south}/return", votes),
+        staff.bo.post("{south}/confirmation", votes),
+        staff.office.post("{staff.election}/count", ""),
+      )
+    )
+
+    status = status_of(staff.election, 2)
+    if submitted.end is :status(204) { expect status != "missing" }
+    if confirmed.end is :status(204) { expect status == "confirmed" }
+    if counted.end is :status(204) {
+      expect anonymous().get("{staff.election}/result").status() == 200
+    }
+
+    if status != "confirmed" { staff.send_in(2, votes) }
+    expect staff.office.post("{staff.election}/count", "").status() == 204
+    expect anonymous().get("{staff.election}/result").int_at("parties.1.votes") == 8_300
+  })
+}
+
 fn set_up_customer(name: Str) -> Customer {
   _ = sign_up(name).post(
     "/password",
@@ -265,6 +352,8 @@ fn set_up_customer(name: Str) -> Customer {
   }
 
   _ = second.post("{election}/districts/1/confirmation", figures(50, 40, 1))
+  _ = office.post("{close_another(office, first, second, name)}/count", "")
+  _ = close_another(office, first, second, name)
   Customer {
     people: [first, second],
     staff: [office],
@@ -275,6 +364,23 @@ fn set_up_customer(name: Str) -> Customer {
       "GET DELETE /elections/:id/districts/:district/return",
     ],
   }
+}
+
+// Makes another election ready to count, and returns its path.
+fn close_another(office: TestClient, first: TestClient, second: TestClient, name: Str) -> Text {
+  soon = Moment.from_ms(checkpoint().at) + 5s
+  id = office.post("/elections", terms.replace("2027-03-01T18:00:00Z", "{soon}")).text_at("id")
+  staff = Staffed { office, ann: first, bo: second, election: "/elections/{id}" }
+  for district in [1, 2] {
+    for officer in [name, "{name}2"] {
+      _ = office.put("{staff.election}/districts/{district}/officers/{officer}", "")
+    }
+
+    staff.send_in(district, figures(50, 40, 1))
+  }
+
+  move_clock(5s)
+  staff.election
 }
 
 const public_routes: List<access_test.Exception> = [
