@@ -262,15 +262,16 @@ test "until polls close, nobody else can tell one return from another" with scen
     staff = staffed()
     (north, one, other) = ("{staff.election}/districts/1", figures(5, 4, 0), figures(4, 5, 0))
     staff.send_in(2, figures(1, 1, 0))
+    outsiders = [staff.office, sign_up("cy"), anonymous()]
     _ = worlds.secretly_either(
       owner: staff.bo,
-      outsiders: [staff.office, sign_up("cy"), anonymous()],
+      outsiders,
       () => staff.ann.put("{north}/return", one),
       () => staff.ann.put("{north}/return", other),
     )
 
     for votes in [one, other] { _ = staff.bo.post("{north}/confirmation", votes) }
-    expect staff.office.post("{staff.election}/count", "").text_at("error") == "polls_open"
+    expect outsiders.map(it => it.post("{staff.election}/count", "").status()) == [409, 403, 401]
   })
 }
 

@@ -29,6 +29,7 @@ fn count(office: Staff<Text>, request: Request, id: Str) -> Response {
   outcome = request.compute(() => audit.audited_count(poll))
   database.write(request, office, (state, tx) => {
     if state.counts.has(id) { return counted }
+    if state.elections.get(id) != some(poll.election) { panic("an election never changes") }
     access.require_closed(state, id, tx.now)
     if not state.has_confirmed(id, poll.votes) {
       fail error.conflict("a return changed during the count", code: "returns_changed")

@@ -55,6 +55,12 @@ pub fn State.confirmed_return(self, key: DistrictKey) -> Return? {
 
 // Whether each row of `votes` is exactly its district's confirmed return.
 pub fn State.has_confirmed(self, id: Str, votes: [List<Votes>]) -> Bool {
+  claim result == every district in 0..votes.size {
+    @returns.row((id, district)) is some(sent)
+      and sent.confirmed_by is not none
+      and sent.votes == Private(id, votes[district])
+  }
+
   for district, row in votes {
     sent = @confirmed_return((id, district)) else return false
     if sent.votes != seal(id, row) { return false }
@@ -74,13 +80,17 @@ pub State is saved_state.Stored {
     State { elections, officers, returns, counts } = after
 
     called_by_office = elections.all_changes(before.elections, (_, _, _) => tx.role >= office_role)
-    tx.guard_rule("only the office calls an election", called_by_office)
+    kept_called_by_office = tx.keeps_rule("only the office calls an election", called_by_office)
+    proved require kept_called_by_office
 
     elections_are_fixed = elections.all_old_rows(before.elections, _ => false)
-    tx.guard_rule("an election never changes", elections_are_fixed)
+    kept_elections_are_fixed = tx.keeps_rule("an election never changes", elections_are_fixed)
+    proved require kept_elections_are_fixed
 
     appointed_by_office = officers.all_changes(before.officers, (_, _, _) => tx.role >= office_role)
-    tx.guard_rule("only the office appoints and dismisses officers", appointed_by_office)
+    kept_appointed_by_office =
+      tx.keeps_rule("only the office appoints and dismisses officers", appointed_by_office)
+    proved require kept_appointed_by_office
 
     submitted_by_officer = returns.all_changes(before.returns, (key, _, new) => {
       sent = new else return true
@@ -88,7 +98,9 @@ pub State is saved_state.Stored {
         or (sent.submitted_by == tx.user_id and before.is_officer(key, tx.user_id))
     })
 
-    tx.guard_rule("only a district's officer submits its return", submitted_by_officer)
+    kept_submitted_by_officer =
+      tx.keeps_rule("only a district's officer submits its return", submitted_by_officer)
+    proved require kept_submitted_by_officer
 
     confirmed_by_second = returns.all_changes(before.returns, (key, was, new) => {
       confirmed = new else return true
@@ -102,30 +114,41 @@ pub State is saved_state.Stored {
         and confirmed.votes == submitted.votes
     })
 
-    tx.guard_rule("a second officer confirms a return as it was submitted", confirmed_by_second)
+    kept_confirmed_by_second =
+      tx.keeps_rule("a second officer confirms a return as it was submitted", confirmed_by_second)
+    proved require kept_confirmed_by_second
 
     confirmed_stands = returns.all_changes(before.returns, (_, was, new) => {
       if new is none { tx.role >= office_role } else { was?.confirmed_by is none }
     })
 
-    tx.guard_rule("a confirmed return stands, and only the office discards one", confirmed_stands)
+    kept_confirmed_stands =
+      tx.keeps_rule("a confirmed return stands, and only the office discards one", confirmed_stands)
+    proved require kept_confirmed_stands
 
     counted_after_close = counts.all_changes(before.counts, (id, _, new) => {
       count = new else return true
       elections.get(id) == some(count.poll.election) and count.poll.election.closes_at <= tx.now
     })
 
-    tx.guard_rule("an election is counted on its own terms, after polls close", counted_after_close)
+    kept_counted_after_close = tx.keeps_rule(
+      "an election is counted on its own terms, after polls close",
+      counted_after_close,
+    )
+    proved require kept_counted_after_close
 
     counted_as_confirmed = counts.all_changes(before.counts, (id, _, new) => {
       count = new else return true
       before.has_confirmed(id, count.poll.votes)
     })
 
-    tx.guard_rule("a count is of the confirmed returns", counted_as_confirmed)
+    kept_counted_as_confirmed =
+      tx.keeps_rule("a count is of the confirmed returns", counted_as_confirmed)
+    proved require kept_counted_as_confirmed
 
     counts_are_final = counts.all_old_rows(before.counts, _ => false)
       and returns.all_changes(before.returns, ((id, _), _, _) => not counts.has(id))
-    tx.guard_rule("a count and its returns never change", counts_are_final)
+    kept_counts_are_final = tx.keeps_rule("a count and its returns never change", counts_are_final)
+    proved require kept_counts_are_final
   }
 }
