@@ -1,3 +1,5 @@
+import random
+import ./poll { Votes }
 import ./samples { poll_of }
 
 fn sample() -> Poll {
@@ -33,4 +35,36 @@ test "the audit refuses to call a possible case impossible" {
   expect not passes(sample(), :unplaceable(found, [each(true, false), each(true, false), true]))
   expect audited_count(poll_of([1, 3], [[90, 0], [0, 30]])) is :unplaceable(_, _)
   expect audited_count(poll_of([1], [[0]])) is :no_party_qualifies
+}
+
+// These are too large for the search in count.tests. Their votes span many orders of magnitude.
+test "a middling election always passes its audit" (seed: u64) {
+  set_time_limit(2m)
+  var rng = random.new(seed)
+  (districts, parties) = (1 + rng.below(15), 1 + rng.below(10))
+  (most_seats, empty_tenths, digits) = (1 + rng.below(20), rng.below(8), 1 + rng.below(9))
+  seats = List.filled_by(districts, _ => 1 + rng.below(most_seats))
+  votes = List.filled_by(districts, _ => List.filled_by(parties, _ => {
+    is_empty = rng.below(10) < empty_tenths
+    Votes(if is_empty { 0 } else { 1 + rng.below(Int(10).pow(rng.below(digits + 1))) })
+  }))
+
+  poll = poll_of(seats, votes)
+  expect passes(poll, count(poll))
+}
+
+// Each party wins its votes in one district, and has to take its seats in the next.
+test "seats that are passed along all of a hundred parties pass the audit" {
+  set_time_limit(2m)
+  var rng = random.new(1)
+  seats = List.filled_by(101, district => if district == 0 { 1 } else { 29 })
+  votes = List.filled_by(101, district => List.filled_by(100, party => {
+    Votes(match district - party {
+      0 => 999_000_000 + rng.below(1_000_000)
+      1 => 1 + rng.below(9)
+      else => 0
+    })
+  }))
+
+  expect audited_count(poll_of(seats, votes)) is :awarded(_, _)
 }

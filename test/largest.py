@@ -1,0 +1,156 @@
+#!/usr/bin/env python3
+"""Runs the largest elections through the built server, and checks each result from its JSON alone,
+as a member of the public could. Then kills the server, to see that the results are on disk."""
+import http.client
+import json
+import os
+import random
+import subprocess
+import time
+from datetime import datetime, timedelta, timezone
+from fractions import Fraction
+
+DISTRICTS, PARTIES, SEATS, MOST_VOTES = 300, 100, 3000, 10**9
+PASSWORD = "a long test password"
+HALF = Fraction(1, 2)
+rng = random.Random(2027)
+
+
+def ordinary():
+    strength = [rng.paretovariate(1) for _ in range(PARTIES)]
+    return lambda d, p: min(MOST_VOTES, int(strength[p] * rng.uniform(100, 3000) * (1 + d % 7)))
+
+
+def all_tied():
+    return lambda d, p: MOST_VOTES
+
+
+def wild():
+    return lambda d, p: int(10 ** rng.uniform(0, 9))
+
+
+def chain():
+    """Each district has a huge vote and a tiny one, and seats must pass along all the parties."""
+    def votes(d, p):
+        home = d % PARTIES
+        if p == home:
+            return rng.randint(MOST_VOTES // 3, MOST_VOTES // 2) * (2 if p == 0 else 1)
+        return rng.randint(1, 99) if p == (home - 1) % PARTIES or p == (home + 1) % PARTIES else 0
+    return votes
+
+
+def lopsided():
+    """A few districts cast nearly all the votes, for parties that are weakest everywhere else."""
+    def votes(d, p):
+        if d < 3:
+            return rng.randint(MOST_VOTES // 2, MOST_VOTES)
+        return rng.randint(1, 3) + int(1.12 ** ((p * (1 + d % 3)) % PARTIES) * rng.uniform(1, 2))
+    return votes
+
+
+def impossible():
+    return lambda d, p: (1 if p == 0 else 0) if d < 100 else rng.randint(1, 10**6)
+
+
+def start():
+    settings = dict(os.environ, OFFICE_NAME="office", OFFICE_PASSWORD=PASSWORD)
+    server = subprocess.Popen([os.environ["PROGRAM"]], env=settings, stdout=subprocess.PIPE,
+                              stderr=open("server.log", "a"))
+    assert server.stdout.readline(), "the server didn't start"
+    return server
+
+
+def call(method, path, body=None, token=None):
+    connection = http.client.HTTPConnection("127.0.0.1", int(os.environ["PORT"]), timeout=600)
+    headers = {"content-type": "application/json"}
+    if token:
+        headers["authorization"] = f"Bearer {token}"
+    connection.request(method, path, None if body is None else json.dumps(body), headers)
+    reply = connection.getresponse()
+    text = reply.read()
+    connection.close()
+    assert reply.status < 300, (method, path, reply.status, text)
+    return json.loads(text) if text else None
+
+
+def check_rounding(votes, divisor, award):
+    gap = votes / divisor - award["seats"]
+    assert abs(gap) <= HALF and award.get("tie") == {HALF: "lost", -HALF: "won"}.get(gap), award
+
+
+def check(result, seats, votes):
+    parties, districts = result["parties"], result["districts"]
+    assert [[entry["votes"] for entry in district["entries"]] for district in districts] == votes
+    assert sum(party["seats"] for party in parties) == sum(seats)
+    for p, party in enumerate(parties):
+        assert party["votes"] == sum(row[p] for row in votes) and party["qualifies"]
+        check_rounding(party["votes"], Fraction(result["overall_divisor"]), party)
+
+    if result["outcome"] == "impossible":
+        short = [d for d in range(DISTRICTS) if districts[d]["name"] in result["shortage"]["districts"]]
+        present = [p for p in range(PARTIES) if any(votes[d][p] for d in short)]
+        assert sum(parties[p]["seats"] for p in present) < sum(seats[d] for d in short)
+        return
+
+    party_divisors = [Fraction(party["divisor"]) for party in parties]
+    for district, size in zip(districts, seats):
+        assert sum(entry["seats"] for entry in district["entries"]) == size
+        divisor = Fraction(district["divisor"])
+        for entry, party_divisor in zip(district["entries"], party_divisors):
+            check_rounding(entry["votes"], divisor * party_divisor, entry)
+    for p, party in enumerate(parties):
+        assert sum(district["entries"][p]["seats"] for district in districts) == party["seats"]
+
+
+def hold_election(shape, office, ann, bo):
+    cell = shape()
+    votes = [[cell(d, p) for p in range(PARTIES)] for d in range(DISTRICTS)]
+    seats = [SEATS // DISTRICTS] * DISTRICTS
+    parties = [f"Party {p} ".ljust(200, "x") for p in range(PARTIES)]
+    closes = datetime.now(timezone.utc) + timedelta(seconds=3)
+    path = "/elections/" + call("POST", "/elections", {
+        "name": shape.__name__, "closes_at": closes.isoformat(), "threshold_percent": 0,
+        "districts": [{"name": f"District {d} ".ljust(200, "x"), "seats": size}
+                      for d, size in enumerate(seats)],
+        "parties": parties}, office)["id"]
+
+    for number, row in enumerate(votes, 1):
+        district, figures = f"{path}/districts/{number}", {"votes": dict(zip(parties, row))}
+        for name in ["ann", "bo"]:
+            call("PUT", f"{district}/officers/{name}", token=office)
+        call("PUT", f"{district}/return", figures, ann)
+        call("POST", f"{district}/confirmation", figures, bo)
+
+    assert all(it["status"] == "confirmed" for it in call("GET", f"{path}/districts")["districts"])
+    time.sleep(max(0, (closes - datetime.now(timezone.utc)).total_seconds()))
+    began = time.monotonic()
+    call("POST", f"{path}/count", token=office)
+    counted = time.monotonic()
+    result = call("GET", f"{path}/result")
+    longest = max(len(line.get("divisor", "")) for line in result["parties"] + result["districts"])
+    print(f"{shape.__name__}: counted in {counted - began:.1f} s, read in "
+          f"{time.monotonic() - counted:.1f} s, longest divisor {longest}", flush=True)
+
+    assert result["outcome"] == ("impossible" if shape is impossible else "awarded")
+    check(result, seats, votes)
+    return path, result
+
+
+server = start()
+try:
+    office = call("POST", "/login", {"name": "office", "password": PASSWORD})["token"]
+    ann, bo = (call("POST", "/join", {"name": name, "password": PASSWORD})["token"]
+               for name in ["ann", "bo"])
+    held = [hold_election(shape, office, ann, bo)
+            for shape in [ordinary, all_tied, wild, impossible, chain, lopsided]]
+
+    server.kill()
+    server.wait()
+    server = start()
+    for path, result in held:
+        assert call("GET", f"{path}/result") == result
+    server.terminate()
+    assert server.wait(20) == 0, "the server didn't stop cleanly"
+finally:
+    server.kill()
+    server.wait()
