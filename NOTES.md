@@ -24,3 +24,21 @@
 5. Nobody sees a return's votes before polls close.
 6. No return counts until a second officer of its district has confirmed those very figures.
 7. A published result never changes, and nor does the election or a return that it came from.
+
+## Other rules
+- An election's terms can't be edited or removed, and polls have to close in the future. To mend a
+  mistake, the office calls another election.
+- Names of districts and of parties must differ by more than case.
+- The threshold has up to two decimal places. Exactly reaching it is enough, and the votes of
+  parties that miss it are part of the total.
+- A tied seat in the overall division passes over a party that has no room for another in the
+  districts where it had votes, so a tie never makes a table impossible when one exists.
+- Of tables that tie, the one published gives the most to the first district's first party, then its
+  second, and so on.
+- A district's strongest party isn't promised a seat there.
+- Returns may be submitted and confirmed before or after polls close, until the count.
+- A person may be an officer of several districts. The office's account can't be an officer.
+- A dismissed officer's return can't be confirmed. One that was already confirmed stands.
+- An impossible outcome is published with the votes, and is as final as any other.
+- Anyone may sign up under any free name, so the office should ask each officer for theirs before it
+  appoints them. Accounts can't be deleted.
