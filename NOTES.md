@@ -9,7 +9,8 @@
   the election's lists, which are fixed before any return arrives. An office that wants lots draws
   them to order those lists.
 - **How does an officer confirm what's sealed?** By entering the same figures, without seeing the
-  first officer's.
+  first officer's. Each try is also a guess at them, so a return allows three, and then has to be
+  submitted again. The spec gives no number.
 - **Do returns open at the moment that polls close?** They open with the count, which the office
   starts after polls close, once every district has confirmed. So a late district can't see the
   others' figures first.
@@ -21,8 +22,10 @@
    declared.
 3. A party never wins a seat where it had no votes.
 4. When no seat table can exist, the result says so and why. It never says so when one can.
-5. Nobody sees a return's votes before polls close.
-6. No return counts until a second officer of its district has confirmed those very figures.
+5. Nobody sees a return's votes before the count, which is after polls close. All that anyone can
+   learn is whether a try at confirming it matched, and each submission allows three tries.
+6. No return counts until a second officer of its district has entered those very figures, in one of
+   those tries.
 7. A published result never changes, and nor does the election or a return that it came from.
 
 ## Other rules
@@ -37,6 +40,8 @@
   second, and so on.
 - A district's strongest party isn't promised a seat there.
 - Returns may be submitted and confirmed before or after polls close, until the count.
+- A return's three tries are shared by all of its district's officers. A request that's refused
+  before its figures are compared takes none, and nor does a repeat with the same `idempotency-key`.
 - A person may be an officer of several districts. The office's account can't be an officer.
 - A dismissed officer's return can't be confirmed. One that was already confirmed stands.
 - An impossible outcome is published with the votes, and is as final as any other.

@@ -61,13 +61,13 @@ the election's list. A refusal is `{"error": CODE, "message": …}`.
 |-|-|-|
 | Anyone | `POST /join`, `POST /login` | Takes `name` and `password`, and gives a bearer `token` |
 | Anyone | `GET /elections`, `GET E` | Lists elections (`?limit=`, and `?from=` the last page's `next`), or shows one |
-| Anyone | `GET E/districts` | Says whether each return is `missing`, `submitted` or `confirmed` |
+| Anyone | `GET E/districts` | Says whether each return is `missing`, `submitted`, `locked` or `confirmed` |
 | Anyone | `GET E/result` | Gives the votes, seats, divisors and ties, or 409 `sealed` before the count |
 | Signed in | `POST /logout`, `POST /password` | The second takes `old_password` and `password` |
 | Office | `POST /elections` | Calls an election |
 | Office | `PUT` or `DELETE D/officers/NAME`, `GET D/officers` | Appoints, dismisses or lists officers |
 | Officer | `PUT D/return` | Submits every party's votes, in place of any unconfirmed return |
-| Second officer | `POST D/confirmation` | Confirms by entering the same votes, or gets 409 `figures_differ` |
+| Second officer | `POST D/confirmation` | Confirms by entering the same votes, or gets 409 `figures_differ`. After three of those it's `locked`, until it's submitted again |
 | Office | `GET` or `DELETE D/return` | Shows who submitted and confirmed it, or discards it unseen |
 | Office | `POST E/count` | Opens the returns and publishes the result, once polls have closed and all are confirmed |
 

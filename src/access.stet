@@ -1,14 +1,13 @@
 // Who may act for a district, and the seal on its votes.
 import error
 import server/private_rows
-import server/saved_state { Tx }
 import ./poll { Poll, Votes }
 import ./state { DistrictKey, State }
 
-// Returns the district's key if the change is by one of its officers, and isn't too late.
-pub fn officers_district(state: State, tx: Tx, id: Str, number: Int) -> DistrictKey {
+// Returns the district's key if the user is one of its officers, and isn't too late.
+pub fn officers_district(state: State, user: Str, id: Str, number: Int) -> DistrictKey {
   key = state.district_key(id, number)
-  if not state.is_officer(key, tx.user_id) {
+  if not state.is_officer(key, user) {
     fail error.forbidden("you aren't an officer of this district", code: "not_an_officer")
   }
 

@@ -4,7 +4,7 @@ import tasks
 import server/access_test { Customer }
 import server/request_search
 import server/scenarios {
-  Reply, TestClient, anonymous, as_user, checkpoint, move_clock, power_loss, start,
+  Reply, TestClient, anonymous, as_user, checkpoint, move_clock, power_loss, set_disk_fault, start,
 }
 import server/two_worlds
 
@@ -166,6 +166,77 @@ test "only a district's present officers can act for it" with scenarios {
   })
 }
 
+// Returns "confirmed", or the code of the refusal.
+fn answer_to(reply: Reply) -> Text {
+  if reply.status() == 204 { "confirmed" } else { reply.text_at("error") }
+}
+
+test "three wrong tries lock a return, until it's submitted again" with scenarios {
+  with_server(() => {
+    Staffed { office, ann, bo, election } = staffed()
+    (north, cy) = ("{election}/districts/1", sign_up("cy"))
+    expect office.put("{north}/officers/cy", "").status() == 204
+    expect ann.put("{north}/return", figures(5_100, 3_900, 0)).status() == 204
+    for red, guesser in [bo, cy, bo] {
+      expect status_of(election, 1) == "submitted"
+      guess = figures(red, 3_900, 0)
+      expect answer_to(guesser.post("{north}/confirmation", guess)) == "figures_differ"
+    }
+
+    // Neither a restart nor a new appointment renews them.
+    power_loss()
+    start([])
+    expect office.delete("{north}/officers/bo").status() == 204
+    expect office.put("{north}/officers/bo", "").status() == 204
+    expect status_of(election, 1) == "locked"
+    for red in [3, 5_100] {
+      expect answer_to(bo.post("{north}/confirmation", figures(red, 3_900, 0))) == "locked"
+    }
+
+    expect ann.put("{north}/return", figures(5_100, 3_900, 0)).status() == 204
+    answers =
+      [0, 1, 5_100].map(red => answer_to(bo.post("{north}/confirmation", figures(red, 3_900, 0))))
+    expect answers == ["figures_differ", "figures_differ", "confirmed"]
+    expect status_of(election, 1) == "confirmed"
+  })
+}
+
+test "guesses that are sent at once get three answers between them" with scenarios {
+  with_server(() => {
+    Staffed { ann, bo, election, .. } = staffed()
+    north = "{election}/districts/1"
+    expect ann.put("{north}/return", figures(9, 0, 0)).status() == 204
+    answers = simulate(only: [], () => tasks.map([1, 2, 3, 4, 5], red => {
+      answer_to(bo.post("{north}/confirmation", figures(red, 0, 0)))
+    }))
+
+    expect answers.sorted()
+      == ["figures_differ", "figures_differ", "figures_differ", "locked", "locked"]
+  })
+}
+
+test "a try that can't be saved gets no answer, and one that's repeated is spent once"
+    with scenarios {
+  with_server(() => {
+    Staffed { ann, bo, election, .. } = staffed()
+    confirmation = "{election}/districts/1/confirmation"
+    expect ann.put("{election}/districts/1/return", figures(9, 0, 0)).status() == 204
+    set_disk_fault(:full)
+    for red in [1, 9] {
+      expect bo.post(confirmation, figures(red, 0, 0)).status() == 507
+    }
+
+    set_disk_fault(:ok)
+
+    for (red, answer) in [(1, "figures_differ"), (9, "confirmed")] {
+      retrying = bo.with_header("idempotency-key", "try-{red}")
+      for _ in 0..4 {
+        expect answer_to(retrying.post(confirmation, figures(red, 0, 0))) == answer
+      }
+    }
+  })
+}
+
 test "figures have to name each party once, with a possible number of votes" with scenarios {
   with_server(() => {
     Staffed { ann, election, .. } = staffed()
@@ -255,24 +326,31 @@ test "an impossible case is published with its reason" with scenarios {
   })
 }
 
-// Bo is in on the secret, since he learns which of his two tries confirms the return.
+// Only Ann is in on the secret, since repeating her request shows which figures it had.
 test "until polls close, nobody else can tell one return from another" with scenarios {
   set_time_limit(5m)
   two_worlds.run(with_server, worlds => {
     staff = staffed()
     (north, one, other) = ("{staff.election}/districts/1", figures(5, 4, 0), figures(4, 5, 0))
     staff.send_in(2, figures(1, 1, 0))
-    outsiders = [staff.office, sign_up("cy"), anonymous()]
+    outsiders = [staff.office, staff.bo, sign_up("cy"), anonymous()]
     _ = worlds.secretly_either(
-      owner: staff.bo,
+      owner: staff.ann,
       outsiders,
-      () => staff.ann.put("{north}/return", one),
-      () => staff.ann.put("{north}/return", other),
+      () => staff.send_in_secretly(north, one),
+      () => staff.send_in_secretly(north, other),
     )
 
-    for votes in [one, other] { _ = staff.bo.post("{north}/confirmation", votes) }
-    expect outsiders.map(it => it.post("{staff.election}/count", "").status()) == [409, 403, 401]
+    _ = staff.ann.with_header("idempotency-key", "north").put("{north}/return", one)
+    expect outsiders.map(it => it.post("{staff.election}/count", "").status())
+      == [409, 403, 403, 401]
   })
+}
+
+fn Staffed.send_in_secretly(self, district: Str, votes: Str) -> Reply {
+  expect @ann.with_header("idempotency-key", "north").put("{district}/return", votes).status()
+    == 204
+  @bo.post("{district}/confirmation", votes)
 }
 
 test "a confirmation that races with a replacement never confirms the replacement" with scenarios {

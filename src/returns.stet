@@ -7,7 +7,7 @@ import ./access
 import ./election { Election }
 import ./officers { name_of }
 import ./poll { Votes }
-import ./state { DistrictKey, Return, State, database, seal }
+import ./state { DistrictKey, Return, State, database, max_tries, seal }
 
 pub fn add_routes(edit router: http.Router<Text>) {
   router.read("GET /elections/:id/districts", progress)
@@ -17,13 +17,19 @@ pub fn add_routes(edit router: http.Router<Text>) {
   router.write("DELETE /elections/:id/districts/:district/return", send_back)
 }
 
-type Status = missing | submitted | confirmed
+type Status = missing | submitted | locked | confirmed
 data DistrictStatus is Json { number: Int, name: Text, status: Status }
 data Progress is Json { districts: List<DistrictStatus> }
 
 fn status_of(state: State, key: DistrictKey) -> Status {
   sent = state.returns.get(key) else return :missing
-  if sent.is_confirmed() { :confirmed } else { :submitted }
+  if sent.is_confirmed() {
+    :confirmed
+  } else if sent.tries == max_tries {
+    :locked
+  } else {
+    :submitted
+  }
 }
 
 fn progress(_: Anyone, request: Request, id: Str) -> Progress {
@@ -80,7 +86,7 @@ fn submit(
   figures: Figures,
 ) -> Response {
   database.write(request, caller, (state, tx) => {
-    key = access.officers_district(state, tx, id, district)
+    key = access.officers_district(state, tx.user_id, id, district)
     votes = figures.in_party_order(error.found(state.elections.get(id)))
     if status_of(state, key) is :confirmed { fail already_confirmed() }
     state.returns.put(key, Return { votes: seal(id, votes), submitted_by: tx.user_id })
@@ -88,8 +94,10 @@ fn submit(
   })
 }
 
-// The second officer enters the figures again, so they needn't see the sealed ones, and can't
-// confirm a return that was replaced in the meantime.
+// The store saves nothing for a refusal, so a wrong try is saved under this status, and only then
+// refused. It's one write, so nobody learns the answer to a try that wasn't spent.
+const saved_as_wrong = 202
+
 fn confirm(
   caller: SignedIn<Text>,
   request: Request,
@@ -97,31 +105,49 @@ fn confirm(
   district: Int,
   figures: Figures,
 ) -> Response {
-  database.write(request, caller, (state, tx) => {
-    key = access.officers_district(state, tx, id, district)
-    votes = figures.in_party_order(error.found(state.elections.get(id)))
-    sent = state.returns.get(key)
-      else fail error.conflict("no return has been submitted", code: "not_submitted")
-    if sent.is_confirmed() { fail already_confirmed() }
-    if sent.submitted_by == tx.user_id {
-      fail error.forbidden("a second officer has to confirm it", code: "own_return")
-    }
-
-    if not state.is_officer(key, sent.submitted_by) {
-      fail error.conflict(
-        "the officer who submitted it has been dismissed",
-        code: "submitter_dismissed",
-      )
-    }
-
-    // This comes last, so that only someone who could confirm the return can test a guess at it.
-    if sent.votes != seal(id, votes) {
-      fail error.conflict("these figures differ from the submitted ones", code: "figures_differ")
-    }
-
-    state.returns.put(key, Return { ..sent, confirmed_by: tx.user_id })
-    http.empty(204)
+  saved = database.write(request, caller, (state, tx) => {
+    matches = try_to_confirm(edit state, tx.user_id, id, district, figures)
+    http.empty(if matches { 204 } else { saved_as_wrong })
   })
+
+  if saved.status == saved_as_wrong {
+    fail error.conflict("these figures differ from the submitted ones", code: "figures_differ")
+  }
+
+  saved
+}
+
+// Spends one of the return's tries, and returns whether that confirmed it. The second officer
+// enters the figures again, so they needn't see the sealed ones, and can't confirm a return that
+// was replaced in the meantime.
+fn try_to_confirm(edit state: State, user: Str, id: Str, district: Int, figures: Figures) -> Bool {
+  key = access.officers_district(state, user, id, district)
+  votes = figures.in_party_order(error.found(state.elections.get(id)))
+  sent = state.returns.get(key)
+    else fail error.conflict("no return has been submitted", code: "not_submitted")
+  if sent.is_confirmed() { fail already_confirmed() }
+  if sent.submitted_by == user {
+    fail error.forbidden("a second officer has to confirm it", code: "own_return")
+  }
+
+  if not state.is_officer(key, sent.submitted_by) {
+    fail error.conflict(
+      "the officer who submitted it has been dismissed",
+      code: "submitter_dismissed",
+    )
+  }
+
+  if sent.tries == max_tries {
+    fail error.conflict(
+      "too many tries have differed, so it has to be submitted again",
+      code: "locked",
+    )
+  }
+
+  matches = sent.votes == seal(id, votes)
+  confirmed_by: Text? = if matches { user } else { none }
+  state.returns.put(key, Return { ..sent, confirmed_by, tries: sent.tries + 1 })
+  matches
 }
 
 // The office discards a return unseen, so that the district can correct it.

@@ -20,7 +20,13 @@ pub type Sealed = Private<List<Votes>>
 
 pub fn seal(election_id: Str, take votes: List<Votes>) -> Sealed { Private(election_id, votes) }
 
-pub data Return { votes: Sealed, submitted_by: Text, confirmed_by: Text? = none }
+// A try at confirming is also a guess at the sealed votes, so a return allows only a few. They're
+// counted for all officers together, and only someone who submits the votes again can renew them.
+pub const max_tries = 3
+
+pub type Tries = Int where 0 <= it <= max_tries
+
+pub data Return { votes: Sealed, submitted_by: Text, confirmed_by: Text? = none, tries: Tries = 0 }
 
 pub fn Return.is_confirmed(self) -> Bool { @confirmed_by is not none }
 
@@ -92,9 +98,10 @@ pub State is saved_state.Stored {
       tx.keeps_rule("only the office appoints and dismisses officers", appointed_by_office)
     proved require kept_appointed_by_office
 
-    submitted_by_officer = returns.all_changes(before.returns, (key, _, new) => {
+    submitted_by_officer = returns.all_changes(before.returns, (key, was, new) => {
       sent = new else return true
       sent.is_confirmed()
+        or (was is some(tried) and sent == Return { ..tried, tries: sent.tries })
         or (sent.submitted_by == tx.user_id and before.is_officer(key, tx.user_id))
     })
 
@@ -117,6 +124,16 @@ pub State is saved_state.Stored {
     kept_confirmed_by_second =
       tx.keeps_rule("a second officer confirms a return as it was submitted", confirmed_by_second)
     proved require kept_confirmed_by_second
+
+    tries_are_spent = returns.all_changes(before.returns, (_, was, new) => {
+      sent = new else return true
+      is_submission = not sent.is_confirmed() and sent.submitted_by == tx.user_id
+      is_submission or (was is some(tried) and sent.tries == tried.tries + 1)
+    })
+
+    kept_tries_are_spent =
+      tx.keeps_rule("confirming takes a try, and only submitting renews them", tries_are_spent)
+    proved require kept_tries_are_spent
 
     confirmed_stands = returns.all_changes(before.returns, (_, was, new) => {
       if new is none { tx.role >= office_role } else { was?.confirmed_by is none }

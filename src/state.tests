@@ -54,7 +54,13 @@ test "only the office appoints and dismisses officers" {
 }
 
 fn file_return(edit state: State, votes: Votes, submitted_by: Str, confirmed_by: Str? = none) {
-  state.returns.put(("e", 0), Return { votes: seal("e", [votes]), submitted_by, confirmed_by })
+  tries = if confirmed_by is none { 0 } else { 1 }
+  state.returns.put(("e", 0), Return {
+    votes: seal("e", [votes]),
+    submitted_by,
+    confirmed_by,
+    tries,
+  })
 }
 
 // Ann has submitted 7 votes, and Bo is the other officer.
@@ -85,6 +91,23 @@ test "a second officer confirms a return as it was submitted" {
   expect refusal(submitted(), "ann", state => file_return(edit state, 7, "ann", "bo")) == rule
   expect refusal(submitted(), "cy", state => file_return(edit state, 7, "ann", "cy")) == rule
   expect refusal(submitted(), "bo", state => file_return(edit state, 8, "ann", "bo")) == rule
+}
+
+fn set_tries(edit state: State, tries: Tries) {
+  expect state.returns.update(("e", 0), sent => { sent.tries = tries })
+}
+
+test "confirming takes a try, and only submitting renews them" {
+  rule = "confirming takes a try, and only submitting renews them"
+  var locked = submitted()
+  set_tries(edit locked, max_tries)
+  expect refusal(submitted(), "bo", state => set_tries(edit state, 1)) is none
+  expect refusal(locked, "ann", state => file_return(edit state, 7, "ann")) is none
+  expect refusal(locked, each("bo", "office"), state => set_tries(edit state, 0)) == rule
+  expect refusal(locked, "bo", state => {
+    file_return(edit state, 7, "ann", "bo")
+    set_tries(edit state, max_tries)
+  }) == rule
 }
 
 test "a confirmed return stands, and only the office discards one" {
