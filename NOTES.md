@@ -23,7 +23,8 @@
 3. A party never wins a seat where it had no votes.
 4. When no seat table can exist, the result says so and why. It never says so when one can.
 5. Nobody sees a return's votes before the count, which is after polls close. All that anyone can
-   learn is whether a try at confirming it matched, and each submission allows three tries.
+   learn is whether a try at confirming it matched, and each submission allows three tries. Each
+   try is recorded for good, under the officer who made it.
 6. No return counts until a second officer of its district has entered those very figures, in one of
    those tries.
 7. A published result never changes, and nor does the election or a return that it came from.

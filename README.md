@@ -69,6 +69,7 @@ the election's list. A refusal is `{"error": CODE, "message": …}`.
 | Officer | `PUT D/return` | Submits every party's votes, in place of any unconfirmed return |
 | Second officer | `POST D/confirmation` | Confirms by entering the same votes, or gets 409 `figures_differ`. After three of those it's `locked`, until it's submitted again |
 | Office | `GET` or `DELETE D/return` | Shows who submitted and confirmed it, or discards it unseen |
+| Office | `GET D/tries` | Shows how many `tries` each officer has made at confirming, and how many were `misses` |
 | Office | `POST E/count` | Opens the returns and publishes the result, once polls have closed and all are confirmed |
 
 In a result:

@@ -201,6 +201,27 @@ test "three wrong tries lock a return, until it's submitted again" with scenario
   })
 }
 
+test "the office sees each officer's tries, even once the return and the officer are gone"
+    with scenarios {
+  with_server(() => {
+    staff = staffed()
+    Staffed { office, ann, bo, election } = staff
+    north = "{election}/districts/1"
+    expect ann.put("{north}/return", figures(9, 0, 0)).status() == 204
+    for red in 0..5 {
+      expect bo.post("{north}/confirmation", figures(red, 0, 0)).status() == 409
+    }
+
+    staff.send_in(1, figures(9, 0, 0))
+    expect office.delete("{north}/return").status() == 204
+    expect office.delete("{north}/officers/bo").status() == 204
+
+    expect office.get("{north}/tries").json_at("officers") == `[{"name":"bo","tries":4,"misses":3}]`
+    expect office.get("{election}/districts/2/tries").json_at("officers") == "[]"
+    expect ann.get("{north}/tries").status() == 403
+  })
+}
+
 test "guesses that are sent at once get three answers between them" with scenarios {
   with_server(() => {
     Staffed { ann, bo, election, .. } = staffed()
@@ -440,6 +461,7 @@ fn set_up_customer(name: Str) -> Customer {
       "POST /elections",
       "POST /elections/:id/count",
       "/elections/:id/districts/:district/officers/*",
+      "GET /elections/:id/districts/:district/tries",
       "GET DELETE /elections/:id/districts/:district/return",
     ],
   }

@@ -12,6 +12,7 @@ import ./state { DistrictKey, Return, State, database, max_tries, seal }
 pub fn add_routes(edit router: http.Router<Text>) {
   router.read("GET /elections/:id/districts", progress)
   router.read("GET /elections/:id/districts/:district/return", signatures)
+  router.read("GET /elections/:id/districts/:district/tries", tries)
   router.write("PUT /elections/:id/districts/:district/return", submit)
   router.write("POST /elections/:id/districts/:district/confirmation", confirm)
   router.write("DELETE /elections/:id/districts/:district/return", send_back)
@@ -57,6 +58,21 @@ fn signatures(_: Staff<Text>, request: Request, id: Str, district: Int) -> Signa
   Signatures {
     submitted_by: name_of(sent.submitted_by),
     confirmed_by: sent.confirmed_by.map(member_id => name_of(member_id)),
+  }
+}
+
+data OfficersTries { name: Text, tries: Int, misses: Int }
+data TriesReply is Json { officers: List<OfficersTries> }
+
+fn tries(_: Staff<Text>, request: Request, id: Str, district: Int) -> TriesReply {
+  tallies = database.read(request, state => {
+    state.tallies.all().under(state.district_key(id, district)).to_list()
+  })
+
+  TriesReply {
+    officers: tallies.map((((_, _, member_id), tally)) => {
+      OfficersTries { name: name_of(member_id), tries: tally.tries, misses: tally.misses }
+    }),
   }
 }
 
@@ -147,6 +163,11 @@ fn try_to_confirm(edit state: State, user: Str, id: Str, district: Int, figures:
   matches = sent.votes == seal(id, votes)
   confirmed_by: Text? = if matches { user } else { none }
   state.returns.put(key, Return { ..sent, confirmed_by, tries: sent.tries + 1 })
+
+  var tally = state.tally(key, user)
+  tally.tries += 1
+  if not matches { tally.misses += 1 }
+  state.tallies.put((key.0, key.1, user), tally)
   matches
 }
 

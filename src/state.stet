@@ -30,6 +30,11 @@ pub data Return { votes: Sealed, submitted_by: Text, confirmed_by: Text? = none,
 
 pub fn Return.is_confirmed(self) -> Bool { @confirmed_by is not none }
 
+// One officer's tries at confirming one district's returns, which outlast both the returns and the
+// appointment. A try that matches is counted too, so a store that's nearly full never has room for
+// a right guess but not for a wrong one.
+pub data Tally { tries: Int = 0, misses: Int = 0 }
+
 // The outcome is stored, so that a later release can't count the same votes another way.
 pub data Count { at: Moment, poll: Poll, outcome: Outcome }
 
@@ -38,6 +43,8 @@ pub type State {
   // by election, district and member
   pub officers: store.Table<(Text, Int, Text), Appointment> = store.Table(),
   pub returns: store.Table<DistrictKey, Return> = store.Table(),
+  // by election, district and member
+  pub tallies: store.Table<(Text, Int, Text), Tally> = store.Table(),
   pub counts: store.Table<Text, Count> = store.Table(),
 }
 
@@ -52,6 +59,10 @@ pub fn State.district_key(self, id: Str, number: Int) -> DistrictKey {
 
 pub fn State.is_officer(self, key: DistrictKey, member_id: Str) -> Bool {
   @officers.has((key.0, key.1, member_id))
+}
+
+pub fn State.tally(self, key: DistrictKey, member_id: Str) -> Tally {
+  @tallies.get((key.0, key.1, member_id)) else Tally {}
 }
 
 pub fn State.confirmed_return(self, key: DistrictKey) -> Return? {
@@ -83,7 +94,7 @@ pub State is saved_state.Stored {
   // This runs after every change. If a rule is broken, nothing is saved.
   fn rules(before: State, after: State, edit tx: Tx) {
     // A new table won't compile until it's listed here.
-    State { elections, officers, returns, counts } = after
+    State { elections, officers, returns, tallies, counts } = after
 
     called_by_office = elections.all_changes(before.elections, (_, _, _) => tx.role >= office_role)
     kept_called_by_office = tx.keeps_rule("only the office calls an election", called_by_office)
@@ -134,6 +145,26 @@ pub State is saved_state.Stored {
     kept_tries_are_spent =
       tx.keeps_rule("confirming takes a try, and only submitting renews them", tries_are_spent)
     proved require kept_tries_are_spent
+
+    tries_are_recorded = returns.all_changes(before.returns, (key, was, new) => {
+      sent = new else return true
+      if sent.tries <= (was?.tries else 0) { return true }
+      (earlier, later) = (before.tally(key, tx.user_id), after.tally(key, tx.user_id))
+      before.is_officer(key, tx.user_id)
+        and later.tries > earlier.tries
+        and (sent.is_confirmed() or later.misses > earlier.misses)
+    })
+
+    tallies_only_grow = tallies.all_changes(before.tallies, (_, was, new) => {
+      earlier = was else return true
+      new is some(later) and later.tries >= earlier.tries and later.misses >= earlier.misses
+    })
+
+    kept_tries_are_recorded = tx.keeps_rule(
+      "each try is recorded for good, under the officer who made it",
+      tries_are_recorded and tallies_only_grow,
+    )
+    proved require kept_tries_are_recorded
 
     confirmed_stands = returns.all_changes(before.returns, (_, was, new) => {
       if new is none { tx.role >= office_role } else { was?.confirmed_by is none }

@@ -54,6 +54,7 @@ test "only the office appoints and dismisses officers" {
 }
 
 fn file_return(edit state: State, votes: Votes, submitted_by: Str, confirmed_by: Str? = none) {
+  if confirmed_by is some(name) { state.tallies.put(("e", 0, name), Tally { tries: 1 }) }
   tries = if confirmed_by is none { 0 } else { 1 }
   state.returns.put(("e", 0), Return {
     votes: seal("e", [votes]),
@@ -97,17 +98,36 @@ fn set_tries(edit state: State, tries: Tries) {
   expect state.returns.update(("e", 0), sent => { sent.tries = tries })
 }
 
+fn miss(edit state: State, recorded_under: Str, tally: Tally = Tally { tries: 1, misses: 1 }) {
+  set_tries(edit state, 1)
+  state.tallies.put(("e", 0, recorded_under), tally)
+}
+
 test "confirming takes a try, and only submitting renews them" {
   rule = "confirming takes a try, and only submitting renews them"
   var locked = submitted()
   set_tries(edit locked, max_tries)
-  expect refusal(submitted(), "bo", state => set_tries(edit state, 1)) is none
+  expect refusal(submitted(), "bo", state => miss(edit state, "bo")) is none
   expect refusal(locked, "ann", state => file_return(edit state, 7, "ann")) is none
   expect refusal(locked, each("bo", "office"), state => set_tries(edit state, 0)) == rule
   expect refusal(locked, "bo", state => {
     file_return(edit state, 7, "ann", "bo")
     set_tries(edit state, max_tries)
   }) == rule
+}
+
+test "each try is recorded for good, under the officer who made it" {
+  rule = "each try is recorded for good, under the officer who made it"
+  expect refusal(submitted(), "bo", state => set_tries(edit state, 1)) == rule
+  expect refusal(submitted(), "bo", state => miss(edit state, "ann")) == rule
+  expect refusal(submitted(), "cy", state => miss(edit state, "cy")) == rule
+  partial = each(Tally { tries: 1 }, Tally { misses: 1 })
+  expect refusal(submitted(), "bo", state => miss(edit state, "bo", partial)) == rule
+
+  var missed = submitted()
+  miss(edit missed, "bo")
+  expect refusal(missed, "office", state => state.tallies.remove(("e", 0, "bo"))) == rule
+  expect refusal(missed, "office", state => state.tallies.put(("e", 0, "bo"), partial)) == rule
 }
 
 test "a confirmed return stands, and only the office discards one" {
