@@ -8,12 +8,16 @@ import ./poll { Poll }
 import ./promises
 import ./rounding { Award }
 
-pub fn audited_count(poll: Poll) -> Outcome {
-  claim promises.is_right(poll, result)
+// Only this module can make one, so the claim follows an outcome to where it's saved.
+pub type Audited { pub readonly poll: Poll, pub readonly outcome: Outcome }
+  claim promises.is_right(@poll, @outcome)
+
+pub fn audited_count(poll: Poll) -> Audited {
+  claim result.poll == poll
 
   outcome = count(poll)
   if not passes(poll, outcome) { panic("the count failed its audit") }
-  outcome
+  Audited { poll, outcome }
 }
 
 fn passes(poll: Poll, outcome: Outcome) -> Bool {

@@ -8,7 +8,7 @@ fn sample() -> Poll {
 
 // Returns whether the audit accepts the right outcome once `tamper` has changed it.
 fn accepts(poll: Poll, tamper: fn(edit Entitlement, edit Table)) -> Bool {
-  var outcome = audited_count(poll)
+  var outcome = audited_count(poll).outcome
   if edit outcome is :awarded(found, seats) { tamper(edit found, edit seats) }
   passes(poll, outcome)
 }
@@ -33,8 +33,8 @@ test "the audit refuses to call a possible case impossible" {
   :awarded(found, _) = count(sample()) else panic("the sample has a table")
   expect not passes(sample(), :no_party_qualifies)
   expect not passes(sample(), :unplaceable(found, [each(true, false), each(true, false), true]))
-  expect audited_count(poll_of([1, 3], [[90, 0], [0, 30]])) is :unplaceable(_, _)
-  expect audited_count(poll_of([1], [[0]])) is :no_party_qualifies
+  expect audited_count(poll_of([1, 3], [[90, 0], [0, 30]])).outcome is :unplaceable(_, _)
+  expect audited_count(poll_of([1], [[0]])).outcome is :no_party_qualifies
 }
 
 // These are too large for the search in count.tests. Their votes span many orders of magnitude.
@@ -66,5 +66,5 @@ test "seats that are passed along all of a hundred parties pass the audit" {
     })
   }))
 
-  expect audited_count(poll_of(seats, votes)) is :awarded(_, _)
+  expect audited_count(poll_of(seats, votes)).outcome is :awarded(_, _)
 }

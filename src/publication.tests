@@ -1,6 +1,6 @@
 import ./samples { poll_of }
 
-fn published(poll: Poll) -> Publication { publish(poll, audit.audited_count(poll)) }
+fn published(poll: Poll) -> Publication { publish(poll, audit.audited_count(poll).outcome) }
 
 test "a table is published with short divisors that reproduce it" {
   found =

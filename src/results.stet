@@ -5,9 +5,9 @@ import json { Json }
 import server/http { Anyone, Request, Response, Staff }
 import server/verbs { Verbs }
 import ./access
-import ./audit
+import ./audit { Audited }
 import ./publication { Publication, publish }
-import ./state { Count, database }
+import ./state { Count, State, database }
 
 pub fn add_routes(edit router: http.Router<Text>) {
   router.read("GET /elections/:id/result", show)
@@ -26,18 +26,23 @@ fn count(office: Staff<Text>, request: Request, id: Str) -> Response {
   })
 
   poll = opened else return counted
-  outcome = request.compute(() => audit.audited_count(poll))
+  audited = request.compute(() => audit.audited_count(poll))
   database.write(request, office, (state, tx) => {
-    if state.counts.has(id) { return counted }
-    if state.elections.get(id) != some(poll.election) { panic("an election never changes") }
-    access.require_closed(state, id, tx.now)
-    if not state.has_confirmed(id, poll.votes) {
-      fail error.conflict("a return changed during the count", code: "returns_changed")
-    }
-
-    state.counts.insert(id, Count { at: tx.now, poll, outcome })
+    save(edit state, id, tx.now, audited)
     counted
   })
+}
+
+fn save(edit state: State, id: Str, now: Moment, audited: Audited) {
+  (poll, outcome) = (audited.poll, audited.outcome)
+  if state.counts.has(id) { return }
+  if state.elections.get(id) != some(poll.election) { panic("an election never changes") }
+  access.require_closed(state, id, now)
+  if not state.has_confirmed(id, poll.votes) {
+    fail error.conflict("a return changed during the count", code: "returns_changed")
+  }
+
+  state.counts.insert(id, Count { at: now, poll, outcome })
 }
 
 data ResultReply is Json { id: Text, counted_at: Moment, result: format.Flat<Publication> }

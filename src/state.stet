@@ -6,6 +6,7 @@ import server/store
 import ./count { Outcome }
 import ./election { Election }
 import ./poll { Poll, Votes }
+import ./promises
 
 // The role of the election office's accounts. Everyone else has role 0.
 pub const office_role = 1
@@ -193,6 +194,20 @@ pub State is saved_state.Stored {
     kept_counted_as_confirmed =
       tx.keeps_rule("a count is of the confirmed returns", counted_as_confirmed)
     proved require kept_counted_as_confirmed
+
+    counted_by_office = counts.all_changes(before.counts, (_, _, _) => tx.role >= office_role)
+    kept_counted_by_office = tx.keeps_rule("only the office counts", counted_by_office)
+    proved require kept_counted_by_office
+
+    // A saved outcome is right for the votes that are saved with it. This is only proved, since the
+    // audit has already run, and running it again here would hold up every other change.
+    if not tx.skips_proof {
+      proved require every id: Text {
+        if counts.row(id) is some(count) and before.counts.row(id) is none {
+          promises.is_right(count.poll, count.outcome)
+        }
+      }
+    }
 
     counts_are_final = counts.all_old_rows(before.counts, _ => false)
       and returns.all_changes(before.returns, ((id, _), _, _) => not counts.has(id))

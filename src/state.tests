@@ -157,6 +157,10 @@ test "a count is of the confirmed returns" {
   expect refusal(confirmed(), "office", state => add_count(edit state, 8)) == rule
 }
 
+test "only the office counts" {
+  expect refusal(confirmed(), "ann", state => add_count(edit state, 7)) == "only the office counts"
+}
+
 test "a count and its returns never change" {
   rule = "a count and its returns never change"
   var counted = confirmed()
