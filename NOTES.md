@@ -37,6 +37,7 @@
   parties that miss it are part of the total.
 - A tied seat in the overall division passes over a party that has no room for another in the
   districts where it had votes, so a tie never makes a table impossible when one exists.
+- The districts that are reported as short would be short however the overall ties were settled.
 - Of tables that tie, the one published gives the most to the first district's first party, then its
   second, and so on.
 - A district's strongest party isn't promised a seat there.

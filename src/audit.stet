@@ -30,6 +30,7 @@ fn passes(poll: Poll, outcome: Outcome) -> Bool {
     :unplaceable(found, short) => is_entitlement(poll, found)
       and short.size == poll.votes.size
       and shortage(poll, found.awards, short).is_real()
+      and ties_cant_help(poll, found.awards, short)
     :no_party_qualifies => {
       for party in 0..poll.election.parties.size {
         if qualifies(poll, party) { return false }
@@ -161,6 +162,20 @@ pub fn shortage(poll: Poll, entitled: [Award], short: [Bool]) -> Shortage {
   }
 
   found
+}
+
+fn ties_cant_help(poll: Poll, entitled: [Award], short: [Bool]) -> Bool {
+  require short.size == poll.votes.size, entitled.size == poll.election.parties.size
+  claim result == promises.ties_cant_help(poll, entitled, short)
+
+  var lost_inside = false, won_outside = false
+  for party, award in entitled {
+    is_inside = has_votes_in(poll, short, party)
+    if award.tie is some(:lost) and is_inside { lost_inside = true }
+    if award.tie is some(:won) and not is_inside { won_outside = true }
+  }
+
+  not (lost_inside and won_outside)
 }
 
 fn has_votes_in(poll: Poll, districts: [Bool], party: Size) -> Bool {

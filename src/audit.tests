@@ -37,6 +37,19 @@ test "the audit refuses to call a possible case impossible" {
   expect audited_count(poll_of([1], [[0]])).outcome is :no_party_qualifies
 }
 
+test "the audit refuses a shortage that only comes from how a tie was settled" {
+  poll = poll_of([1, 2], [[6, 0], [0, 6]])
+  :awarded(found, _) = count(poll) else panic("the second party can take the tied seat")
+  other_way = Entitlement {
+    ..found,
+    awards: [Award { seats: 2, tie: :won }, Award { seats: 1, tie: :lost }],
+  }
+
+  expect is_entitlement(poll, other_way)
+    and shortage(poll, other_way.awards, [false, true]).is_real()
+  expect not passes(poll, :unplaceable(other_way, [false, true]))
+}
+
 // These are too large for the search in count.tests. Their votes span many orders of magnitude.
 test "a middling election always passes its audit" (seed: u64) {
   set_time_limit(2m)

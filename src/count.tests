@@ -3,6 +3,7 @@
 // each cell's first, second, … kth seat.
 import big { Nat }
 import random
+import ./audit
 import ./election { Percent }
 import ./poll { Votes }
 import ./samples { poll_of }
@@ -76,7 +77,7 @@ fn expect_awards(awards: [List<Award>], chosen: Rows, equally_fair: [Rows]) {
 }
 
 fn expect_as_model(district_seats: [Int], cast: List<List<Votes>>, percent: Int) {
-  outcome = count(poll_of(district_seats, cast, Percent.units(percent * 100)))
+  outcome = audit.audited_count(poll_of(district_seats, cast, Percent.units(percent * 100))).outcome
   totals = column_sums(cast.map(row => row.map(n => Int(n))))
   votes = cast.map(row => List.filled_by(row.size, party => {
     if totals[party] * 100 >= percent * totals.sum() { Int(row[party]) } else { 0 }

@@ -3,7 +3,7 @@ import ./election { Percent }
 import ./fraction { Fraction }
 import ./placement { Placement }
 import ./poll { Poll }
-import ./rounding { Award, award, fit_divisor }
+import ./rounding { Award, Tie, award, fit_divisor }
 
 // A party that doesn't qualify has an award of no seats.
 pub data Entitlement { qualifies: List<Bool>, divisor: Fraction, awards: List<Award> }
@@ -40,9 +40,13 @@ pub fn divide_among_parties(poll: Poll) -> Division {
 
   var placement = Placement(counted_votes(poll, qualifies), poll.district_seats())
   place_and_settle_ties(edit awards, edit placement)
+  short = placement.short_districts(parties_that(:won, awards), parties_that(:lost, awards))
   entitlement = Entitlement { qualifies, divisor, awards }
-  short = placement.short_districts()
   if short.has(true) { :unplaceable(entitlement, short) } else { :placeable(entitlement) }
+}
+
+fn parties_that(tie: Tie, awards: [Award]) -> List<Int> {
+  List.filled_by(awards.size, party => party).filter(party => awards[party].tie == tie)
 }
 
 // Tied seats go to the parties that are listed first, but pass over one that has no room for

@@ -33,3 +33,12 @@ test "a district can't be filled by parties that had no votes there" {
     divide_among_parties(poll_of([1, 3], [[90, 0], [0, 30]])) else panic("it should be unplaceable")
   expect entitlement.awards.map(it => it.seats) == [3, 1] and short == [false, true]
 }
+
+// The first party has a seat too many for its district, and the others tie for the last seat. Each
+// of their districts is short only if its own party loses that tie.
+test "a shortage stays one whoever wins a tie" {
+  :unplaceable(entitlement, short) = divide_among_parties(
+    poll_of([1, 1, 1], [[4, 0, 0], [0, 1, 0], [0, 0, 1]])
+  ) else panic("it should be unplaceable")
+  expect entitlement.awards.map(it => it.seats) == [2, 1, 0] and short == [false, true, true]
+}

@@ -24,7 +24,20 @@ fn Placement.has_vacancy(self, line: Int) -> Bool {
 
 // Once every seat has been tried, this marks the districts that have a vacancy or could pass a seat
 // on to one. The parties with votes in them have no seats elsewhere, and still can't fill them.
-pub fn Placement.short_districts(self) -> List<Bool> {
-  is_vacant = List.filled_by(@grid.line_count(), line => @has_vacancy(line))
-  copy @grid.graph_of_moves(_ => true).ancestors(is_vacant)[..@grid.district_count]
+//
+// If one of those parties lost a tie, it could have had a winner's seat. The winners then pass
+// seats on too, so that the districts are short whoever wins.
+pub fn Placement.short_districts(
+  self,
+  tie_winners: [Int] = [],
+  tie_losers: [Int] = [],
+) -> List<Bool> {
+  moves = @grid.graph_of_moves(_ => true)
+  var is_short = moves.ancestors(List.filled_by(@grid.line_count(), line => @has_vacancy(line)))
+  if tie_losers.any(party => is_short[@grid.party_line(party)]) {
+    for party in tie_winners { is_short[@grid.party_line(party)] = true }
+    is_short = moves.ancestors(is_short)
+  }
+
+  copy is_short[..@grid.district_count]
 }

@@ -101,13 +101,26 @@ pub spec fn is_shortage(poll: Poll, entitled: [Award], short: [Bool]) -> Bool {
   available < needed
 }
 
+// No other way to settle the ties gives those parties more seats, since none of them lost a tie, or
+// else nobody but them won one.
+pub spec fn ties_cant_help(poll: Poll, entitled: [Award], short: [Bool]) -> Bool {
+  (every party in 0..entitled.size {
+    if entitled[party].tie is some(:lost) { not has_votes_in(poll, short, party) }
+  })
+    or every party in 0..entitled.size {
+      if entitled[party].tie is some(:won) { has_votes_in(poll, short, party) }
+    }
+}
+
 pub spec fn is_right(poll: Poll, outcome: Outcome) -> Bool {
   match outcome {
     :awarded(found, seats) => is_entitlement(poll, found)
       and totals_fit(poll, found.awards, seats.awards)
       and is_reproducible(poll, found, seats)
-    :unplaceable(found, short) =>
-      is_entitlement(poll, found) and is_shortage(poll, found.awards, short)
+    :unplaceable(found, short) => is_entitlement(poll, found)
+      and short.size == poll.votes.size
+      and is_shortage(poll, found.awards, short)
+      and ties_cant_help(poll, found.awards, short)
     :no_party_qualifies => every party in 0..poll.election.parties.size {
       not qualifies(poll, party)
     }
