@@ -1,9 +1,10 @@
 // What must never happen to a voter or a party, proved from the promises that every count keeps.
-import ./count { Table }
+import ./count { Outcome, Table }
 import ./entitlement { Entitlement }
 import ./poll { Poll }
-import ./promises { has_votes_in, is_right, is_shortage, qualifies, totals_fit }
+import ./promises { has_votes_in, is_entitlement, is_right, is_shortage, qualifies, totals_fit }
 import ./rounding { Award }
+import ./uniqueness { only_a_tie_moves_a_partys_seat }
 
 // A party never wins a seat where it had no votes, or anywhere if it missed the threshold.
 pub proof fn no_seat_without_votes(
@@ -23,7 +24,7 @@ pub proof fn no_seat_without_votes(
 
 // A party with more votes overall is never entitled to fewer seats.
 pub proof fn more_votes_never_hurt(poll: Poll, found: Entitlement, larger: Size, smaller: Size) {
-  require promises.is_entitlement(poll, found)
+  require is_entitlement(poll, found)
   require larger < poll.election.parties.size, smaller < poll.election.parties.size
   require promises.overall_vote(poll, larger) > promises.overall_vote(poll, smaller)
   claim found.awards[larger].seats >= found.awards[smaller].seats
@@ -86,4 +87,92 @@ spec fn row_total(awards: [List<Award>], short: [Bool], parties: Int, district: 
 
 spec fn column_total(awards: [List<Award>], short: [Bool], party: Int) -> Int {
   range_list(0, awards.size).sum(district => short_seats_at(awards, short, district, party))
+}
+
+// When a case is called impossible, no right division of the seats can be placed at all, whatever
+// its divisor and however it settles its ties.
+pub proof fn impossible_means_no_table(
+  poll: Poll,
+  outcome: Outcome,
+  other: Entitlement,
+  awards: [List<Award>],
+) {
+  require is_right(poll, outcome),
+    is_entitlement(poll, other),
+    totals_fit(poll, other.awards, awards)
+  require every district in 0..poll.election.districts.size {
+    every party in 0..poll.election.parties.size {
+      awards[district][party].seats >= 0
+        and (poll.votes[district][party] > 0 or awards[district][party].seats == 0)
+    }
+  }
+
+  claim outcome is :awarded(_, _)
+
+  if outcome is :unplaceable(found, short) {
+    a_shortage_leaves_no_table(poll, other.awards, short, awards)
+    a_shortage_outlasts_ties(poll, found, short, other)
+  }
+
+  if outcome is :no_party_qualifies {
+    prove every award in other.awards { award.seats == 0 }
+    prove other.awards.sum(award => award.seats) == 0
+    prove poll.election.districts.size > 0
+    prove poll.election.districts.sum(it => it.seats) > 0
+  }
+}
+
+proof fn a_shortage_outlasts_ties(
+  poll: Poll,
+  found: Entitlement,
+  short: [Bool],
+  other: Entitlement,
+) {
+  require is_entitlement(poll, found), is_entitlement(poll, other)
+  require promises.ties_cant_help(poll, found.awards, short)
+  claim promises.seats_available(poll, other.awards, short)
+    <= promises.seats_available(poll, found.awards, short)
+
+  prove every party in 0..poll.election.parties.size {
+    (other.awards[party].seats <= found.awards[party].seats
+        or found.awards[party].tie is some(:lost))
+      and (other.awards[party].seats >= found.awards[party].seats
+        or found.awards[party].tie is some(:won))
+  } by {
+    only_a_tie_moves_a_partys_seat(poll, found, other, party)
+  }
+
+  spec parties = range_list(0, found.awards.size)
+  prove promises.seats_available(poll, found.awards, short)
+    == parties.sum(party => seats_inside(poll, found.awards, short, party))
+  prove promises.seats_available(poll, other.awards, short)
+    == parties.sum(party => seats_inside(poll, other.awards, short, party))
+  prove parties.sum(party => seats_of(found.awards, party))
+    == found.awards.sum(award => award.seats)
+  prove parties.sum(party => seats_of(other.awards, party))
+    == other.awards.sum(award => award.seats)
+  if every party in parties {
+    if found.awards[party].tie is some(:lost) { not has_votes_in(poll, short, party) }
+  } {
+    sum_le(
+      parties,
+      party => seats_inside(poll, other.awards, short, party),
+      party => seats_inside(poll, found.awards, short, party),
+    )
+  } else {
+    sum_le(
+      parties,
+      party => seats_of(found.awards, party) - seats_inside(poll, found.awards, short, party),
+      party => seats_of(other.awards, party) - seats_inside(poll, other.awards, short, party),
+    )
+  }
+
+  prove parties.sum(party => seats_inside(poll, other.awards, short, party))
+    <= parties.sum(party => seats_inside(poll, found.awards, short, party))
+}
+
+spec fn seats_of(entitled: [Award], party: Int) -> Int { entitled.get(party)?.seats else 0 }
+
+spec fn seats_inside(poll: Poll, entitled: [Award], short: [Bool], party: Int) -> Int {
+  if has_votes_in(poll, short, party) { seats_of(entitled, party) } else { 0 }
 }

@@ -87,18 +87,22 @@ pub spec fn has_votes_in(poll: Poll, districts: [Bool], party: Int) -> Bool {
   }
 }
 
-// The marked districts have more seats than all the parties with votes in them are entitled to.
-pub spec fn is_shortage(poll: Poll, entitled: [Award], short: [Bool]) -> Bool {
+pub spec fn seats_needed(poll: Poll, short: [Bool]) -> Int {
   districts = poll.election.districts
-  needed = range_list(0, districts.size).sum(district => {
+  range_list(0, districts.size).sum(district => {
     if short.get(district) == true { districts.get(district)?.seats else 0 } else { 0 }
   })
+}
 
-  available = range_list(0, entitled.size).sum(party => {
+pub spec fn seats_available(poll: Poll, entitled: [Award], short: [Bool]) -> Int {
+  range_list(0, entitled.size).sum(party => {
     if has_votes_in(poll, short, party) { entitled.get(party)?.seats else 0 } else { 0 }
   })
+}
 
-  available < needed
+// The marked districts have more seats than all the parties with votes in them are entitled to.
+pub spec fn is_shortage(poll: Poll, entitled: [Award], short: [Bool]) -> Bool {
+  seats_available(poll, entitled, short) < seats_needed(poll, short)
 }
 
 // No other way to settle the ties gives those parties more seats, since none of them lost a tie, or
