@@ -4,7 +4,7 @@ import ./entitlement { Entitlement }
 import ./poll { Poll }
 import ./promises { has_votes_in, is_entitlement, is_right, is_shortage, qualifies, totals_fit }
 import ./rounding { Award }
-import ./uniqueness { only_a_tie_moves_a_partys_seat }
+import ./uniqueness { only_a_tie_moves_a_partys_seat, seats_at }
 
 // A party never wins a seat where it had no votes, or anywhere if it missed the threshold.
 pub proof fn no_seat_without_votes(
@@ -28,10 +28,6 @@ pub proof fn more_votes_never_hurt(poll: Poll, found: Entitlement, larger: Size,
   require larger < poll.election.parties.size, smaller < poll.election.parties.size
   require promises.overall_vote(poll, larger) > promises.overall_vote(poll, smaller)
   claim found.awards[larger].seats >= found.awards[smaller].seats
-}
-
-spec fn seats_at(awards: [List<Award>], district: Int, party: Int) -> Int {
-  awards.get(district)?.get(party)?.seats else 0
 }
 
 // When districts are reported as short, no table at all has the right totals, however unfair.
