@@ -25,6 +25,11 @@ def all_tied():
     return lambda d, p: MOST_VOTES
 
 
+def patchy_ties():
+    """Equal votes with gaps, so that not every tie can go to the first in the lists."""
+    return lambda d, p: 1 if (d + p * p) % DISTRICTS % 7 < 2 else 0
+
+
 def wild():
     return lambda d, p: int(10 ** rng.uniform(0, 9))
 
@@ -78,6 +83,31 @@ def check_rounding(votes, divisor, award):
     assert abs(gap) <= HALF and award.get("tie") == {HALF: "lost", -HALF: "won"}.get(gap), award
 
 
+def reaches(moves, start, goal):
+    """`moves` has a set of bits for each line, which are the lines that it leads to."""
+    seen = todo = 1 << start
+    while todo and not seen >> goal & 1:
+        line = todo.bit_length() - 1
+        todo = todo ^ 1 << line | moves[line] & ~seen
+        seen |= todo
+    return bool(seen >> goal & 1)
+
+
+def check_ties(districts):
+    """Another table fits just if it's reached by a cycle of ties, won and lost in turn. So each tie
+    has to be on a cycle, and none that was lost may be the first entry of one."""
+    moves, ties = [0] * (DISTRICTS + PARTIES), []
+    for d in reversed(range(DISTRICTS)):
+        for p in reversed(range(PARTIES)):
+            tie = districts[d]["entries"][p].get("tie")
+            if tie:
+                source, target = (DISTRICTS + p, d) if tie == "lost" else (d, DISTRICTS + p)
+                assert tie == "won" or not reaches(moves, target, source), (d, p)
+                moves[source] |= 1 << target
+                ties.append((source, target))
+    assert all(reaches(moves, target, source) for source, target in ties)
+
+
 def check(result, seats, votes):
     parties, districts = result["parties"], result["districts"]
     assert [[entry["votes"] for entry in district["entries"]] for district in districts] == votes
@@ -85,6 +115,9 @@ def check(result, seats, votes):
     for p, party in enumerate(parties):
         assert party["votes"] == sum(row[p] for row in votes) and party["qualifies"]
         check_rounding(party["votes"], Fraction(result["overall_divisor"]), party)
+
+    entries = [entry for district in districts for entry in district["entries"]]
+    assert result["has_ties"] == any("tie" in award for award in parties + entries)
 
     if result["outcome"] == "impossible":
         short = [d for d in range(DISTRICTS) if districts[d]["name"] in result["shortage"]["districts"]]
@@ -100,6 +133,7 @@ def check(result, seats, votes):
             check_rounding(entry["votes"], divisor * party_divisor, entry)
     for p, party in enumerate(parties):
         assert sum(district["entries"][p]["seats"] for district in districts) == party["seats"]
+    check_ties(districts)
 
 
 def hold_election(shape, office, ann, bo):
@@ -142,7 +176,7 @@ try:
     ann, bo = (call("POST", "/join", {"name": name, "password": PASSWORD})["token"]
                for name in ["ann", "bo"])
     held = [hold_election(shape, office, ann, bo)
-            for shape in [ordinary, all_tied, wild, impossible, chain, lopsided]]
+            for shape in [ordinary, all_tied, patchy_ties, wild, impossible, chain, lopsided]]
 
     server.kill()
     server.wait()
