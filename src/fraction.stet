@@ -1,6 +1,9 @@
 // Exact fractions of any size. A tie is a quotient of exactly a half, which floats would miss or
 // invent, and a chain of ties can need more digits than any fixed size has.
-import big { Nat }
+import big { Nat, NatDivision }
+import ./numerals {
+  is_digits, leading_zeros_add_nothing, read_number, reads_in_two_parts, spells, spells_equal_value,
+}
 
 // Arithmetic doesn't reduce its result, since most results are only compared. So use `compare`
 // and not `==`, and call `reduced` on a fraction that will be built on.
@@ -41,28 +44,87 @@ pub fn Fraction.is_below(self, other: Fraction) -> Bool { @compare(other) < 0 }
 pub fn Fraction.equals(self, other: Fraction) -> Bool { @compare(other) == 0 }
 
 pub fn Fraction.reduced(self) -> Fraction {
+  claim result.top.value() * @bottom.value() == @top.value() * result.bottom.value()
+
+  // The library's gcd isn't proved, so this makes sure that it divides both.
   common = @top.gcd(@bottom)
-  Fraction { top: divide(@top, common), bottom: divide(@bottom, common) }
+  Fraction {
+    top: divide_exactly(@top, common) else panic("a gcd is a factor"),
+    bottom: divide_exactly(@bottom, common) else panic("a gcd is a factor"),
+  }
 }
 
-fn divide(number: Nat, by: Nat) -> Nat {
-  (number.div_rem(by) else panic("a denominator or its factor is never 0")).quotient
+fn divide(number: Nat, by: Nat) -> NatDivision {
+  number.div_rem(by) else panic("a denominator or its factor is never 0")
+}
+
+fn divide_exactly(number: Nat, by: Nat) -> Nat? {
+  claim if result is some(quotient) { quotient.value() * by.value() == number.value() }
+
+  NatDivision { quotient, remainder } = divide(number, by)
+  if remainder.is_zero() { quotient } else { none }
 }
 
 // The exact value, as a decimal such as "12.5" if it has one, and otherwise as in "200/3".
 pub fn Fraction.exact_text(self) -> Text {
+  claim spells(result, @top.value(), @bottom.value())
+
   Fraction { top, bottom } = @reduced()
 
   // A denominator has fewer twos and fives than bits, so any decimal ends within this many places.
   places = bottom.bit_length()
   scaled = top.mul(Nat.from_u64(10).pow(places))
-  digits = divide(scaled, bottom)
-  if digits.mul(bottom) != scaled { return "{top}/{bottom}" }
+  if divide_exactly(scaled, bottom) is some(units) {
+    text = decimal_text(units, places)
+    proof spells_equal_value(
+      text,
+      units.value(),
+      big.power(10, places),
+      top.value(),
+      bottom.value(),
+    )
+    proof spells_equal_value(text, top.value(), bottom.value(), @top.value(), @bottom.value())
+    return text
+  }
 
-  padded = digits.decimal().pad_start(places + 1, '0')
-  var text = "{padded[..padded.size - places]}.{padded[padded.size - places..]}"
-  while text.ends_with("0") { _ = text.pop() }
-  text.trim_suffix(".")
+  ratio_text(top, bottom)
+}
+
+fn ratio_text(top: Nat, bottom: Nat) -> Text {
+  claim read_number(result) is some(number)
+    and number.top == top.value()
+    and number.bottom == bottom.value()
+
+  proof decimal_back(top.value())
+  proof decimal_back(bottom.value())
+  proof reads_in_two_parts(decimal(top.value()), decimal(bottom.value()))
+  "{top.decimal()}/{bottom.decimal()}"
+}
+
+// Writes units / 10^most_places, with no zeros at the end of its fraction.
+fn decimal_text(units: Nat, most_places: Size) -> Text {
+  claim spells(result, units.value(), big.power(10, most_places))
+
+  var digits = units.decimal().pad_start(most_places + 1, '0'), places = most_places
+  proof decimal_back(units.value())
+  proof leading_zeros_add_nothing(
+    most_places + 1 - decimal(units.value()).char_count(),
+    decimal(units.value()),
+  )
+  while places > 0 and digits.ends_with("0") {
+    invariant is_digits(digits) and 0 <= places < digits.size
+    invariant value_of_digits(digits, 10) * big.power(10, most_places)
+      == units.value() * big.power(10, places)
+
+    digits.truncate(digits.size - 1)
+    places -= 1
+  }
+
+  if places == 0 { return digits }
+  (whole, fraction) = (digits[..digits.size - places], digits[digits.size - places..])
+  proof reads_in_two_parts(whole, fraction)
+  prove whole.bytes + fraction.bytes == digits.bytes
+  "{whole}.{fraction}"
 }
 
 // A decimal that's easy to divide by, from low to high. It has as few digits as any in the middle
@@ -90,5 +152,5 @@ fn eighths_along(low: Fraction, high: Fraction, eighths: Int) -> Fraction {
 
 fn Fraction.rounded_to(self, step: Fraction) -> Fraction {
   steps = @over(step).plus(Fraction(1, 2))
-  Fraction { top: divide(steps.top, steps.bottom).mul(step.top), bottom: step.bottom }
+  Fraction { top: divide(steps.top, steps.bottom).quotient.mul(step.top), bottom: step.bottom }
 }

@@ -11,6 +11,7 @@ expect round_number_between(Fraction(1, 301), Fraction(1, 300)).exact_text() == 
 expect round_number_between(Fraction(2, 6), Fraction(1, 3)).exact_text() == "1/3"
 
 type Positive = Int where 1 <= it <= 1_000_000
+type Thousandths = Decimal(3)
 
 test "arithmetic agrees with whole numbers" (a: Positive, b: Positive, c: Positive, d: Positive) {
   (x, y) = (Fraction(a, b), Fraction(c, d))
@@ -25,4 +26,10 @@ test "a round number is strictly inside its range" (a: Positive, b: Positive, wi
   chosen = round_number_between(low, high)
   expect low.is_below(chosen) and chosen.is_below(high)
   expect not chosen.exact_text().contains("/")
+}
+
+// The claim on `exact_text` would allow padding, or a fraction where a decimal would do.
+test "a decimal is written with no more digits than it needs" (units: Positive) {
+  expect Fraction(units, 1_000).exact_text()
+    == Thousandths.units(units).text().without_trailing_zeros()
 }
