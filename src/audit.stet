@@ -148,7 +148,11 @@ fn Shortage.is_real(self) -> Bool { @available < @needed }
 
 pub fn shortage(poll: Poll, entitled: [Award], short: [Bool]) -> Shortage {
   require short.size == poll.votes.size, entitled.size == poll.election.parties.size
-  claim result.is_real() == promises.is_shortage(poll, entitled, short)
+  claim result.needed == promises.seats_needed(poll, short)
+  claim result.available == promises.seats_available(poll, entitled, short)
+  claim result.parties.size == entitled.size and every party, is_there in result.parties {
+    is_there == promises.has_votes_in(poll, short, party)
+  }
 
   var found = Shortage { needed: 0, parties: [], available: 0 }
   for district, is_short in short {

@@ -4,6 +4,7 @@ import ./audit
 import ./count { Outcome, Table }
 import ./election { Percent }
 import ./entitlement { Entitlement }
+import ./faithful
 import ./poll { Poll }
 import ./rounding { Tie }
 
@@ -53,6 +54,8 @@ const why_short = "No seat table exists. The districts under shortage have more 
 const why_none = "No seat table exists, because no party qualifies."
 
 pub fn publish(poll: Poll, outcome: Outcome) -> Publication {
+  claim faithful.shows(result, poll, outcome)
+
   match outcome {
     :awarded(entitlement, seats) => describe(poll, entitlement, seats, how_to_check)
     :unplaceable(entitlement, short) => Publication {
@@ -64,23 +67,12 @@ pub fn publish(poll: Poll, outcome: Outcome) -> Publication {
 }
 
 fn describe(poll: Poll, entitlement: Entitlement?, seats: Table?, explanation: Str) -> Publication {
-  parties = List.filled_by(poll.election.parties.size, party => {
-    qualifies = entitlement?.qualifies[party] else false
-    award = entitlement?.awards[party]
-    PartyResult {
-      name: poll.election.parties[party],
-      votes: poll.party_votes(party),
-      qualifies,
-      seats: award?.seats else 0,
-      tie: award?.tie,
-      divisor: if qualifies {
-        seats.map(it => it.party_divisors[party].exact_text())
-      } else {
-        none
-      },
-    }
-  })
+  claim faithful.shows_parts(result, poll, entitlement, seats) and result.shortage is none
 
+  parties = List.filled_by(
+    poll.election.parties.size,
+    party => describe_party(poll, entitlement, seats, party),
+  )
   districts = List.filled_by(poll.votes.size, district => describe_district(poll, seats, district))
   Publication {
     name: poll.election.name,
@@ -89,14 +81,31 @@ fn describe(poll: Poll, entitlement: Entitlement?, seats: Table?, explanation: S
     has_ties: parties.any(party => party.tie is not none)
       or districts.any(district => district.entries.any(entry => entry.tie is not none)),
     threshold_percent: poll.election.threshold_percent,
-    total_votes: parties.sum(party => party.votes),
+    total_votes: poll.votes.sum(row => row.sum()),
     overall_divisor: entitlement.map(it => it.divisor.exact_text()),
     parties,
     districts,
   }
 }
 
+fn describe_party(poll: Poll, entitlement: Entitlement?, seats: Table?, party: Int) -> PartyResult {
+  claim faithful.shows_party(result, poll, entitlement, seats, party)
+
+  qualifies = entitlement?.qualifies[party] else false
+  award = entitlement?.awards[party]
+  PartyResult {
+    name: poll.election.parties[party],
+    votes: poll.party_votes(party),
+    qualifies,
+    seats: award?.seats else 0,
+    tie: award?.tie,
+    divisor: if qualifies { seats.map(it => it.party_divisors[party].exact_text()) } else { none },
+  }
+}
+
 fn describe_district(poll: Poll, seats: Table?, district: Int) -> DistrictResult {
+  claim faithful.shows_district(result, poll, seats, district)
+
   DistrictResult {
     name: poll.election.districts[district].name,
     seats: poll.election.districts[district].seats,
@@ -114,6 +123,8 @@ fn describe_district(poll: Poll, seats: Table?, district: Int) -> DistrictResult
 }
 
 fn describe_shortage(poll: Poll, entitlement: Entitlement, short: [Bool]) -> ShortageResult {
+  claim faithful.shows_shortage(result, poll, entitlement.awards, short)
+
   shortage = audit.shortage(poll, entitlement.awards, short)
   ShortageResult {
     districts: marked(poll.election.districts.map(district => district.name), short),
@@ -124,6 +135,8 @@ fn describe_shortage(poll: Poll, entitlement: Entitlement, short: [Bool]) -> Sho
 }
 
 fn marked(names: [Text], is_marked: [Bool]) -> List<Text> {
+  claim faithful.lists_just(result, names, at => is_marked.get(at) == true)
+
   var found = List<Text>()
   for at, name in names {
     if is_marked[at] { found.push(name) }
