@@ -333,6 +333,37 @@ test "a result is public and final, even through a power failure" with scenarios
   })
 }
 
+// The JSON is written afresh for each request, so an edit to its form would change old results.
+test "a result's JSON keeps its form" with scenarios {
+  with_server(() => {
+    Staffed { office, election, .. } = ready_to_count()
+    expect office.post("{election}/count", "").status() == 204
+    published = anonymous().get("{election}/result")
+    expect published.header("content-type") == "application/json"
+    expect published.body
+      == `{"id":"`
+        + election.trim_prefix("/elections/")
+        + `",`
+        + `"counted_at":"`
+        + published.text_at("counted_at")
+        + `",`
+        + `"name":"Assembly","outcome":"awarded","explanation":"`
+        + published.text_at("explanation")
+        + `",`
+        + `"has_ties":false,"threshold_percent":5.00,"total_votes":15000,"overall_divisor":"2000",`
+        + `"parties":[{"name":"Red","votes":6400,"qualifies":true,"seats":3,"divisor":"1"},`
+        + `{"name":"Blue","votes":8300,"qualifies":true,"seats":4,"divisor":"1"},`
+        + `{"name":"Tiny","votes":300,"qualifies":false,"seats":0}],`
+        + `"districts":[{"name":"North","seats":4,"divisor":"2300","entries":[`
+        + `{"party":"Red","votes":5100,"seats":2},{"party":"Blue","votes":3900,"seats":2},`
+        + `{"party":"Tiny","votes":200,"seats":0}]},`
+        + `{"name":"South","seats":3,"divisor":"2000","entries":[`
+        + `{"party":"Red","votes":1300,"seats":1},{"party":"Blue","votes":4400,"seats":2},`
+        + `{"party":"Tiny","votes":100,"seats":0}]}]}`
+    expect published.text_at("counted_at").starts_with("2027-03-01T18:00:")
+  })
+}
+
 test "an impossible case is published with its reason" with scenarios {
   with_server(() => {
     staff = staffed()

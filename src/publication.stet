@@ -1,17 +1,20 @@
 // The form in which an outcome is published. It has all that's needed to check it by hand.
 import json { Json }
 import ./audit
-import ./count { Outcome, Table }
+import ./count { Table }
 import ./election { Percent }
 import ./entitlement { Entitlement }
 import ./faithful
 import ./poll { Poll }
 import ./rounding { Tie }
+import ./state { Count }
 
 pub type Verdict = awarded | impossible
 
 // Divisors are text, as in "12.5" or "200/3", since a JSON reader may round a number.
 pub data Publication is Json {
+  id: Text,
+  counted_at: Moment,
   name: Text,
   outcome: Verdict,
   explanation: Text,
@@ -53,28 +56,39 @@ const why_short = "No seat table exists. The districts under shortage have more 
 
 const why_none = "No seat table exists, because no party qualifies."
 
-pub fn publish(poll: Poll, outcome: Outcome) -> Publication {
-  claim faithful.shows(result, poll, outcome)
+pub fn publish(id: Str, saved: Count) -> Publication {
+  claim faithful.shows(result, saved.poll, saved.outcome)
+  claim result.id == id and result.counted_at == saved.at
 
-  match outcome {
-    :awarded(entitlement, seats) => describe(poll, entitlement, seats, how_to_check)
+  match saved.outcome {
+    :awarded(entitlement, seats) => describe(id, saved, entitlement, seats, how_to_check)
     :unplaceable(entitlement, short) => Publication {
-      ..describe(poll, entitlement, none, why_short),
-      shortage: describe_shortage(poll, entitlement, short),
+      ..describe(id, saved, entitlement, none, why_short),
+      shortage: describe_shortage(saved.poll, entitlement, short),
     }
-    :no_party_qualifies => describe(poll, none, none, why_none)
+    :no_party_qualifies => describe(id, saved, none, none, why_none)
   }
 }
 
-fn describe(poll: Poll, entitlement: Entitlement?, seats: Table?, explanation: Str) -> Publication {
-  claim faithful.shows_parts(result, poll, entitlement, seats) and result.shortage is none
+fn describe(
+  id: Str,
+  saved: Count,
+  entitlement: Entitlement?,
+  seats: Table?,
+  explanation: Str,
+) -> Publication {
+  claim faithful.shows_parts(result, saved.poll, entitlement, seats) and result.shortage is none
+  claim result.id == id and result.counted_at == saved.at
 
+  poll = saved.poll
   parties = List.filled_by(
     poll.election.parties.size,
     party => describe_party(poll, entitlement, seats, party),
   )
   districts = List.filled_by(poll.votes.size, district => describe_district(poll, seats, district))
   Publication {
+    id,
+    counted_at: saved.at,
     name: poll.election.name,
     outcome: if seats is none { :impossible } else { :awarded },
     explanation,

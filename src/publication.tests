@@ -1,6 +1,8 @@
 import ./samples { poll_of }
 
-fn published(poll: Poll) -> Publication { publish(poll, audit.audited_count(poll).outcome) }
+fn published(poll: Poll) -> Publication {
+  publish("e", Count { at: Moment.epoch(), poll, outcome: audit.audited_count(poll).outcome })
+}
 
 test "a table is published with short divisors that reproduce it" {
   found =

@@ -1,11 +1,11 @@
 // The routes that count an election and publish its result.
 import error
-import format
-import json { Json }
+import json
 import server/http { Anyone, Request, Response, Staff }
 import server/verbs { Verbs }
 import ./access
 import ./audit { Audited }
+import ./faithful
 import ./publication { Publication, publish }
 import ./state { Count, State, database }
 
@@ -45,14 +45,23 @@ fn save(edit state: State, id: Str, now: Moment, audited: Audited) {
   state.counts.insert(id, Count { at: now, poll, outcome })
 }
 
-data ResultReply is Json { id: Text, counted_at: Moment, result: format.Flat<Publication> }
-
 fn show(_: Anyone, request: Request, id: Str) -> Response {
-  database.read(request, state => {
-    if not state.elections.has(id) { fail error.not_found() }
-    saved = state.counts.get(id)
-      else fail error.conflict("the returns are sealed until the count", code: "sealed")
-    result = format.Flat { value: publish(saved.poll, saved.outcome) }
-    http.json_of(200, ResultReply { id, counted_at: saved.at, result })
-  })
+  http.json(200, database.read(request, state => result_json(state, id)))
+}
+
+pub fn result_json(state: State, id: Str) -> Text {
+  claim succeeds == (state.elections.row(id) is not none and state.counts.row(id) is not none)
+
+  // Whoever reads the JSON finds this election's saved votes and outcome.
+  claim if succeeds {
+    state.counts.row(id) is some(saved)
+      and json.try_decode<Publication>(result) is some(shown)
+      and shown.id == id
+      and faithful.shows(shown, saved.poll, saved.outcome)
+  }
+
+  if not state.elections.has(id) { fail error.not_found() }
+  saved = state.counts.get(id)
+    else fail error.conflict("the returns are sealed until the count", code: "sealed")
+  json.encode(publish(id, saved))
 }
