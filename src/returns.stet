@@ -76,24 +76,36 @@ fn tries(_: Staff<Text>, request: Request, id: Str, district: Int) -> TriesReply
   }
 }
 
-data Figures is Json { votes: Map<Text, Votes> }
+pub data Figures is Json { votes: Map<Text, Votes> }
+
+// An election's parties have distinct names, so this leaves no room for any others.
+spec fn Figures.fits(self, election: Election) -> Bool {
+  @votes.size == election.parties.size and every party in election.parties { @votes.has(party) }
+}
+
+// Each party has the figure that was entered under its own name.
+spec fn Figures.are(self, votes: [Votes], election: Election) -> Bool {
+  votes.size == election.parties.size
+    and every at, party in election.parties { @votes.get(party) == votes[at] }
+}
 
 // A party can't be left out, since an oversight would then pass for no votes.
 fn Figures.in_party_order(self, election: Election) -> List<Votes> {
-  votes = election.parties.filter_map(party => @votes.get(party))
+  claim succeeds == @fits(election)
+  claim if succeeds { @are(result, election) }
+
   error.check(
-    votes.size == election.parties.size and @votes.size == votes.size,
+    @votes.size == election.parties.size and election.parties.all(party => @votes.has(party)),
     "votes must name each of the election's parties, and no others",
     code: "wrong_parties",
   )
-  votes
+  election.parties.map(party => @votes[party])
 }
 
 fn already_confirmed() -> error.Error {
   error.conflict("the district's return is already confirmed", code: "already_confirmed")
 }
 
-// This replaces a return that hasn't been confirmed.
 fn submit(
   caller: SignedIn<Text>,
   request: Request,
@@ -102,12 +114,42 @@ fn submit(
   figures: Figures,
 ) -> Response {
   database.write(request, caller, (state, tx) => {
-    key = access.officers_district(state, tx.user_id, id, district)
-    votes = figures.in_party_order(error.found(state.elections.get(id)))
-    if status_of(state, key) is :confirmed { fail already_confirmed() }
-    state.returns.put(key, Return { votes: seal(id, votes), submitted_by: tx.user_id })
+    save_return(edit state, tx.user_id, id, district, figures)
     http.empty(204)
   })
+}
+
+// The user is an officer of the district, and has entered a figure for each party in time.
+spec fn may_enter(state: State, user: Str, id: Str, district: Int, figures: Figures) -> Bool {
+  state.elections.row(id) is some(election)
+    and 1 <= district <= election.districts.size
+    and state.officers.row((id, district - 1, user)) is not none
+    and state.counts.row(id) is none
+    and figures.fits(election)
+}
+
+spec fn holds(state: State, id: Str, district: Int, figures: Figures) -> Bool {
+  state.elections.row(id) is some(election)
+    and state.returns.row((id, district - 1)) is some(sent)
+    and figures.in_party_order(election) returns votes
+    and sent.votes == seal(id, votes)
+}
+
+// This replaces a return that hasn't been confirmed.
+pub fn save_return(edit state: State, user: Str, id: Str, district: Int, figures: Figures) {
+  claim succeeds
+    == (may_enter(old state, user, id, district, figures)
+      and (old state).returns.row((id, district - 1))?.confirmed_by is none)
+  claim if succeeds {
+    state.returns.differs_only_at(old state.returns, (id, district - 1))
+      and holds(state, id, district, figures)
+      and state.returns.row((id, district - 1))?.tries == 0
+  }
+
+  key = access.officers_district(state, user, id, district)
+  votes = figures.in_party_order(error.found(state.elections.get(id)))
+  if status_of(state, key) is :confirmed { fail already_confirmed() }
+  state.returns.put(key, Return { votes: seal(id, votes), submitted_by: user })
 }
 
 // The store saves nothing for a refusal, so a wrong try is saved under this status, and only then
@@ -133,10 +175,36 @@ fn confirm(
   saved
 }
 
+// Another of the district's present officers has submitted a return, which has a try left.
+spec fn may_try(state: State, user: Str, id: Str, district: Int) -> Bool {
+  state.returns.row((id, district - 1)) is some(sent)
+    and sent.confirmed_by is none
+    and sent.submitted_by != user
+    and state.officers.row((id, district - 1, sent.submitted_by)) is not none
+    and sent.tries < 3
+}
+
 // Spends one of the return's tries, and returns whether that confirmed it. The second officer
 // enters the figures again, so they needn't see the sealed ones, and can't confirm a return that
 // was replaced in the meantime.
-fn try_to_confirm(edit state: State, user: Str, id: Str, district: Int, figures: Figures) -> Bool {
+pub fn try_to_confirm(
+  edit state: State,
+  user: Str,
+  id: Str,
+  district: Int,
+  figures: Figures,
+) -> Bool {
+  claim succeeds
+    == (may_enter(old state, user, id, district, figures)
+      and may_try(old state, user, id, district))
+  claim if succeeds {
+    result == holds(old state, id, district, figures)
+      and state.returns.differs_only_at(old state.returns, (id, district - 1))
+      and state.returns.row((id, district - 1)) is some(sent)
+      and sent.is_confirmed() == result
+      and (old state).returns.row((id, district - 1))?.tries == sent.tries - 1
+  }
+
   key = access.officers_district(state, user, id, district)
   votes = figures.in_party_order(error.found(state.elections.get(id)))
   sent = state.returns.get(key)
