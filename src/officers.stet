@@ -2,8 +2,9 @@
 import error
 import json { Json }
 import server/http { Request, Response, Staff }
+import server/members { Member }
 import server/verbs { Verbs }
-import ./state { Appointment, database, office_role }
+import ./state { Appointment, State, database, office_role }
 
 pub fn add_routes(edit router: http.Router<Text>) {
   router.read("GET /elections/:id/districts/:district/officers", list)
@@ -14,11 +15,12 @@ pub fn add_routes(edit router: http.Router<Text>) {
 data Officers is Json { officers: List<Text> }
 
 fn list(_: Staff<Text>, request: Request, id: Str, district: Int) -> Officers {
-  keys = database.read(request, state => {
-    state.officers.all().under(state.district_key(id, district)).keys()
-  })
-
+  keys = database.read(request, state => appointments(state, id, district))
   Officers { officers: keys.map(((_, _, member_id)) => name_of(member_id)) }
+}
+
+pub fn appointments(state: State, id: Str, district: Int) -> List<(Text, Int, Text)> {
+  state.officers.all().under(state.district_key(id, district)).keys()
 }
 
 pub fn name_of(member_id: Str) -> Text {
@@ -27,24 +29,32 @@ pub fn name_of(member_id: Str) -> Text {
 
 fn appoint(office: Staff<Text>, request: Request, id: Str, district: Int, name: Str) -> Response {
   database.write(request, office, (state, tx) => {
-    (_, position) = state.district_key(id, district)
-    member = error.found(tx.members.by_name(name))
-    if member.role >= office_role {
-      fail error.conflict("the office can't be a district's officer", code: "is_office")
-    }
-
-    key = (id, position, member.id)
-    if not state.officers.has(key) { state.officers.insert(key, Appointment { at: tx.now }) }
+    add_officer(edit state, id, district, tx.members.by_name(name), tx.now)
     http.empty(204)
   })
 }
 
+pub fn add_officer(edit state: State, id: Str, district: Int, named: Member?, now: Moment) {
+  (_, position) = state.district_key(id, district)
+  member = error.found(named)
+  if member.role >= office_role {
+    fail error.conflict("the office can't be a district's officer", code: "is_office")
+  }
+
+  key = (id, position, member.id)
+  if not state.officers.has(key) { state.officers.insert(key, Appointment { at: now }) }
+}
+
 fn dismiss(office: Staff<Text>, request: Request, id: Str, district: Int, name: Str) -> Response {
   database.write(request, office, (state, tx) => {
-    (_, position) = state.district_key(id, district)
-    key = (id, position, error.found(tx.members.by_name(name)).id)
-    if not state.officers.has(key) { fail error.not_found() }
-    state.officers.remove(key)
+    remove_officer(edit state, id, district, tx.members.by_name(name))
     http.empty(204)
   })
+}
+
+pub fn remove_officer(edit state: State, id: Str, district: Int, named: Member?) {
+  (_, position) = state.district_key(id, district)
+  key = (id, position, error.found(named).id)
+  if not state.officers.has(key) { fail error.not_found() }
+  state.officers.remove(key)
 }

@@ -6,6 +6,7 @@ import server/verbs { Verbs }
 import ./access
 import ./audit { Audited }
 import ./faithful
+import ./poll { Poll }
 import ./publication { Publication, publish }
 import ./state { Count, State, database }
 
@@ -21,16 +22,17 @@ pub fn add_routes(edit router: http.Router<Text>) {
 fn count(office: Staff<Text>, request: Request, id: Str) -> Response {
   counted = http.empty(204).header("location", "/elections/{id}/result")
   now = Clock.now()
-  opened = database.read(request, state => {
-    if state.counts.has(id) { none } else { some(access.open_returns(state, id, now)) }
-  })
-
-  poll = opened else return counted
+  poll = database.read(request, state => poll_to_count(state, id, now)) else return counted
   audited = request.compute(() => audit.audited_count(poll))
   database.write(request, office, (state, tx) => {
     save(edit state, id, tx.now, audited)
     counted
   })
+}
+
+// Returns none if the election has been counted already.
+pub fn poll_to_count(state: State, id: Str, now: Moment) -> Poll? {
+  if state.counts.has(id) { none } else { some(access.open_returns(state, id, now)) }
 }
 
 fn save(edit state: State, id: Str, now: Moment, audited: Audited) {

@@ -7,7 +7,7 @@ import ./access
 import ./election { Election }
 import ./officers { name_of }
 import ./poll { Votes }
-import ./state { DistrictKey, Return, State, database, max_tries, seal }
+import ./state { DistrictKey, Return, State, Tally, database, max_tries, seal }
 
 pub fn add_routes(edit router: http.Router<Text>) {
   router.read("GET /elections/:id/districts", progress)
@@ -18,9 +18,9 @@ pub fn add_routes(edit router: http.Router<Text>) {
   router.write("DELETE /elections/:id/districts/:district/return", send_back)
 }
 
-type Status = missing | submitted | locked | confirmed
-data DistrictStatus is Json { number: Int, name: Text, status: Status }
-data Progress is Json { districts: List<DistrictStatus> }
+pub type Status = missing | submitted | locked | confirmed
+pub data DistrictStatus is Json { number: Int, name: Text, status: Status }
+pub data Progress is Json { districts: List<DistrictStatus> }
 
 fn status_of(state: State, key: DistrictKey) -> Status {
   sent = state.returns.get(key) else return :missing
@@ -34,46 +34,51 @@ fn status_of(state: State, key: DistrictKey) -> Status {
 }
 
 fn progress(_: Anyone, request: Request, id: Str) -> Progress {
-  database.read(request, state => {
-    districts = error.found(state.elections.get(id)).districts
-    Progress {
-      districts: List.filled_by(districts.size, at => {
-        DistrictStatus {
-          number: at + 1,
-          name: districts[at].name,
-          status: status_of(state, (id, at)),
-        }
-      }),
-    }
-  })
+  database.read(request, state => progress_of(state, id))
+}
+
+pub fn progress_of(state: State, id: Str) -> Progress {
+  districts = error.found(state.elections.get(id)).districts
+  Progress {
+    districts: List.filled_by(districts.size, at => {
+      DistrictStatus {
+        number: at + 1,
+        name: districts[at].name,
+        status: status_of(state, (id, at)),
+      }
+    }),
+  }
 }
 
 data Signatures is Json { submitted_by: Text, confirmed_by: Text? }
 
 fn signatures(_: Staff<Text>, request: Request, id: Str, district: Int) -> Signatures {
-  sent = database.read(request, state => {
-    error.found(state.returns.get(state.district_key(id, district)))
-  })
-
+  (submitter, confirmer) = database.read(request, state => signers(state, id, district))
   Signatures {
-    submitted_by: name_of(sent.submitted_by),
-    confirmed_by: sent.confirmed_by.map(member_id => name_of(member_id)),
+    submitted_by: name_of(submitter),
+    confirmed_by: confirmer.map(member_id => name_of(member_id)),
   }
+}
+
+pub fn signers(state: State, id: Str, district: Int) -> (Text, Text?) {
+  sent = error.found(state.returns.get(state.district_key(id, district)))
+  (sent.submitted_by, sent.confirmed_by)
 }
 
 data OfficersTries { name: Text, tries: Int, misses: Int }
 data TriesReply is Json { officers: List<OfficersTries> }
 
 fn tries(_: Staff<Text>, request: Request, id: Str, district: Int) -> TriesReply {
-  tallies = database.read(request, state => {
-    state.tallies.all().under(state.district_key(id, district)).to_list()
-  })
-
+  tallies = database.read(request, state => tallies_of(state, id, district))
   TriesReply {
     officers: tallies.map((((_, _, member_id), tally)) => {
       OfficersTries { name: name_of(member_id), tries: tally.tries, misses: tally.misses }
     }),
   }
+}
+
+pub fn tallies_of(state: State, id: Str, district: Int) -> List<((Text, Int, Text), Tally)> {
+  state.tallies.all().under(state.district_key(id, district)).to_list()
 }
 
 pub data Figures is Json { votes: Map<Text, Votes> }
@@ -239,13 +244,17 @@ pub fn try_to_confirm(
   matches
 }
 
-// The office discards a return unseen, so that the district can correct it.
 fn send_back(office: Staff<Text>, request: Request, id: Str, district: Int) -> Response {
   database.write(request, office, (state, _) => {
-    key = state.district_key(id, district)
-    access.require_uncounted(state, id)
-    if not state.returns.has(key) { fail error.not_found() }
-    state.returns.remove(key)
+    discard(edit state, id, district)
     http.empty(204)
   })
+}
+
+// The office discards a return unseen, so that the district can correct it.
+pub fn discard(edit state: State, id: Str, district: Int) {
+  key = state.district_key(id, district)
+  access.require_uncounted(state, id)
+  if not state.returns.has(key) { fail error.not_found() }
+  state.returns.remove(key)
 }
