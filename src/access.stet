@@ -30,21 +30,44 @@ pub fn require_closed(state: State, id: Str, now: Moment) {
 
 // The only way to read a sealed return.
 pub fn open_returns(state: State, id: Str, now: Moment) -> Poll {
-  claim if succeeds {
-    state.elections.row(id) is some(election) and election.closes_at <= now
-  }
+  claim succeeds
+    == (state.elections.row(id) is some(election)
+      and election.closes_at <= now
+      and every district in 0..election.districts.size { is_confirmed(state, id, district) })
 
   require_closed(state, id, now)
   election = error.found(state.elections.get(id))
-  reader = private_rows.read_as(id)
-  var votes = List<List<Votes>>()
-  for district in 0..election.districts.size {
-    sent = state.confirmed_return((id, district)) else fail error.conflict(
+  if first_unconfirmed(state, id, election.districts.size) is some(district) {
+    fail error.conflict(
       "district {district + 1} has no confirmed return",
       code: "unconfirmed_returns",
     )
+  }
+
+  reader = private_rows.read_as(id)
+  var votes = List<List<Votes>>()
+  for district in 0..election.districts.size {
+    sent = state.confirmed_return((id, district)) else panic("every district has confirmed")
     votes.push(sent.votes.read(reader) else panic("a return is sealed for its own election"))
   }
 
   Poll { election, votes }
+}
+
+spec fn is_confirmed(state: State, id: Str, district: Int) -> Bool {
+  state.returns.row((id, district))?.confirmed_by is not none
+}
+
+fn first_unconfirmed(state: State, id: Str, districts: Size) -> Int? {
+  claim if result is some(district) {
+    0 <= district < districts and not is_confirmed(state, id, district)
+  }
+
+  claim every district in 0..(result else districts) { is_confirmed(state, id, district) }
+
+  for district in 0..districts {
+    if state.confirmed_return((id, district)) is none { return district }
+  }
+
+  none
 }

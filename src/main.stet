@@ -22,11 +22,17 @@ import ./elections
 import ./officers
 import ./results
 import ./returns
+import ./secrecy
 import ./state { database, office_role }
 
 claim never uses private_rows.read_as except [access.open_returns]
+claim never uses access.open_returns except [results.poll_to_count]
+claim never uses results.poll_to_count except [results.count]
 
 fn add_routes(edit router: http.Router<Text>) {
+  // A new route has to be added to the proof that it keeps the seal.
+  claim before http.Router.adds(_, route, _) { secrecy.covers(route.text) }
+
   accounts.add_routes(edit router)
   elections.add_routes(edit router)
   officers.add_routes(edit router)
