@@ -7,6 +7,7 @@ import server/scenarios {
   Reply, TestClient, anonymous, as_user, checkpoint, move_clock, power_loss, set_disk_fault, start,
 }
 import server/two_worlds
+import ./poll { Votes }
 
 fn with_server(scene: fn()) {
   scenarios.run(main, settings: ["OFFICE_NAME=office", "OFFICE_PASSWORD=office password"], scene)
@@ -112,12 +113,16 @@ data Staffed { office: TestClient, ann: TestClient, bo: TestClient, election: Te
 
 fn staffed() -> Staffed {
   (office, ann, bo) = (log_in("office"), sign_up("ann"), sign_up("bo"))
+  Staffed { office, ann, bo, election: staffed_election(office) }
+}
+
+fn staffed_election(office: TestClient) -> Text {
   election = call_election(office)
   for path in ["1/officers/ann", "1/officers/bo", "2/officers/ann", "2/officers/bo"] {
     expect office.put("{election}/districts/{path}", "").status() == 204
   }
 
-  Staffed { office, ann, bo, election }
+  election
 }
 
 fn figures(red: Int, blue: Int, tiny: Int) -> Text {
@@ -403,6 +408,84 @@ fn Staffed.send_in_secretly(self, district: Str, votes: Str) -> Reply {
   expect @ann.with_header("idempotency-key", "north").put("{district}/return", votes).status()
     == 204
   @bo.post("{district}/confirmation", votes)
+}
+
+// Bo's wrong try is compared, but not the tries that are made up afterward, since one may be right.
+test "nor can they once polls have closed, while a return awaits its confirmation" with scenarios {
+  set_time_limit(5m)
+  two_worlds.run(
+    with_server,
+    worlds => {
+      staff = staffed()
+      (north, one, other) =
+        ("{staff.election}/districts/1", figures(0, 0, 0), figures(1_000_000_000, 77, 3))
+      staff.send_in(2, figures(1, 1, 0))
+      move_clock(9h)
+      ann = staff.ann.with_header("idempotency-key", "north")
+      outsiders = [staff.office, staff.bo, anonymous()]
+      _ = worlds.secretly_either(
+        owner: staff.ann,
+        outsiders,
+        () => ann.put("{north}/return", one),
+        () => ann.put("{north}/return", other),
+      )
+
+      _ = ann.put("{north}/return", one)
+      expect answer_to(staff.bo.post("{north}/confirmation", figures(0, 77, 0))) == "figures_differ"
+      expect outsiders.map(it => it.post("{staff.election}/count", "").status()) == [409, 403, 401]
+      expect answer_to(staff.office.post("{staff.election}/count", "")) == "unconfirmed_returns"
+    },
+    except: ["POST /elections/:id/districts/:district/confirmation"],
+  )
+}
+
+// Everything that anyone can read about an election, without the election's id.
+fn Staffed.sights(self) -> List<Text> {
+  paths = [
+    "", "/districts", "/result", "/districts/1/return", "/districts/1/tries",
+    "/districts/1/officers",
+  ]
+  [@office, @ann, @bo, anonymous()].flat_map(reader => paths.map(path => {
+    reply = reader.get("{@election}{path}")
+    "{reply.status()} {reply.body.replace(@election.trim_prefix("/elections/"), "ID")}"
+  }))
+}
+
+data Sheet { red: Votes, blue: Votes, tiny: Votes }
+
+fn Sheet.json(self) -> Text { figures(@red, @blue, @tiny) }
+
+test "elections with any two returns look alike at each stage before the count" (
+  one: Sheet,
+  other: Sheet,
+  guess: Sheet,
+) with scenarios {
+  if guess == one or guess == other { return }
+  with_server(() => {
+    first = staffed()
+    second = Staffed { ..first, election: staffed_election(first.office) }
+    both = [(first, one.json()), (second, other.json())]
+    for (staff, votes) in both {
+      expect staff.ann.put("{staff.election}/districts/1/return", votes).status() == 204
+    }
+
+    expect first.sights() == second.sights()
+    for _ in 0..4 {
+      replies = [first, second].map(
+        staff => staff.bo.post("{staff.election}/districts/1/confirmation", guess.json())
+      )
+      expect replies[0].status() == 409 and replies[0].body == replies[1].body
+    }
+
+    expect first.sights() == second.sights()
+    for (staff, votes) in both {
+      for district in [1, 2] { staff.send_in(district, votes) }
+    }
+
+    expect first.sights() == second.sights()
+    move_clock(9h)
+    expect first.sights() == second.sights()
+  })
 }
 
 test "a confirmation that races with a replacement never confirms the replacement" with scenarios {
