@@ -79,7 +79,6 @@ proof fn a_party_checks_out(
   claim party_checks_out(shown, at)
 
   spec party = shown.parties[at]
-  prove shows_party(party, poll, found, seats, at)
   prove every district in 0..shown.districts.size {
     shown.districts[district].entries.get(at) is some(entry)
       and entry.votes == poll.votes[district][at]
@@ -116,12 +115,9 @@ proof fn a_district_checks_out(
 
   spec district = shown.districts[at]
   prove shows_district(district, poll, seats, at)
-  prove district.entries.sum(entry => entry.seats else 0)
-    == seats.awards[at].sum(award => award.seats)
   prove every party in 0..shown.parties.size {
     entry_checks_out(district.entries[party], district, shown.parties[party])
   } by {
-    prove shows_party(shown.parties[party], poll, found, seats, party)
     an_entry_checks_out(
       district.entries[party],
       district,
@@ -150,8 +146,6 @@ proof fn an_entry_checks_out(
   if party.qualifies
       and read_number(district.divisor else "") is some(first)
       and read_number(party.divisor else "") is some(second) {
-    prove (first.top * row.bottom.value()) * (second.top * column.bottom.value())
-      == (row.top.value() * first.bottom) * (column.top.value() * second.bottom)
     equal_divisors_round_alike(
       entry.votes,
       award,
@@ -175,10 +169,4 @@ proof fn equal_divisors_round_alike(
     other_bottom > 0,
     other_top * bottom == top * other_bottom
   claim rounds_to(votes, other_top, other_bottom, award)
-
-  prove other_top > 0
-  prove bottom * (2 * votes * other_bottom - (2 * award.seats - 1) * other_top)
-    == other_bottom * (2 * votes * bottom - (2 * award.seats - 1) * top)
-  prove bottom * (2 * votes * other_bottom - (2 * award.seats + 1) * other_top)
-    == other_bottom * (2 * votes * bottom - (2 * award.seats + 1) * top)
 }

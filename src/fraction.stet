@@ -83,7 +83,6 @@ pub fn Fraction.exact_text(self) -> Text {
       top.value(),
       bottom.value(),
     )
-    proof spells_equal_value(text, top.value(), bottom.value(), @top.value(), @bottom.value())
     return text
   }
 
@@ -95,9 +94,6 @@ fn ratio_text(top: Nat, bottom: Nat) -> Text {
     and number.top == top.value()
     and number.bottom == bottom.value()
 
-  proof decimal_back(top.value())
-  proof decimal_back(bottom.value())
-  proof reads_in_two_parts(decimal(top.value()), decimal(bottom.value()))
   "{top.decimal()}/{bottom.decimal()}"
 }
 
@@ -106,13 +102,11 @@ fn decimal_text(units: Nat, most_places: Size) -> Text {
   claim spells(result, units.value(), big.power(10, most_places))
 
   var digits = units.decimal().pad_start(most_places + 1, '0'), places = most_places
-  proof decimal_back(units.value())
   proof leading_zeros_add_nothing(
     most_places + 1 - decimal(units.value()).char_count(),
     decimal(units.value()),
   )
   while places > 0 and digits.ends_with("0") {
-    invariant is_digits(digits) and 0 <= places < digits.size
     invariant value_of_digits(digits, 10) * big.power(10, most_places)
       == units.value() * big.power(10, places)
 

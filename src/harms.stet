@@ -112,9 +112,6 @@ pub proof fn impossible_means_no_table(
 
   if outcome is :no_party_qualifies {
     prove every award in other.awards { award.seats == 0 }
-    prove other.awards.sum(award => award.seats) == 0
-    prove poll.election.districts.size > 0
-    prove poll.election.districts.sum(it => it.seats) > 0
   }
 }
 
@@ -162,9 +159,6 @@ proof fn a_shortage_outlasts_ties(
       party => seats_of(other.awards, party) - seats_inside(poll, other.awards, short, party),
     )
   }
-
-  prove parties.sum(party => seats_inside(poll, other.awards, short, party))
-    <= parties.sum(party => seats_inside(poll, found.awards, short, party))
 }
 
 spec fn seats_of(entitled: [Award], party: Int) -> Int { entitled.get(party)?.seats else 0 }

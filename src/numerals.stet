@@ -62,10 +62,4 @@ pub proof fn spells_equal_value(
 ) {
   require spells(text, top, bottom), bottom > 0, top * other_bottom == other_top * bottom
   claim spells(text, other_top, other_bottom)
-
-  if read_number(text) is some(number) {
-    prove number.top * bottom * other_bottom == top * number.bottom * other_bottom
-    prove top * other_bottom * number.bottom == other_top * bottom * number.bottom
-    prove bottom * (number.top * other_bottom - other_top * number.bottom) == 0
-  }
 }

@@ -3,9 +3,7 @@ import ./count { Table }
 import ./entitlement { Entitlement }
 import ./fraction { Fraction }
 import ./poll { Poll }
-import ./promises {
-  entry_rounds, is_entitlement, is_reproducible, qualifies, rounds_to, totals_fit,
-}
+import ./promises { is_entitlement, is_reproducible, rounds_to, totals_fit }
 import ./rounding { Award }
 
 pub proof fn only_a_tie_moves_a_partys_seat(
@@ -24,22 +22,10 @@ pub proof fn only_a_tie_moves_a_partys_seat(
     found.awards[party].tie is some(:won)
   }
 
-  // With a smaller divisor no party has fewer seats, and the total is the same, so none has more.
-  spec parties = range_list(0, poll.election.parties.size)
   spec (ours, theirs) = (found.divisor, other.divisor)
   spec excess = ours.top.value() * theirs.bottom.value() - theirs.top.value() * ours.bottom.value()
-  prove every at in parties { compares(excess, found.awards[at], other.awards[at]) } by {
-    two_roundings(
-      if qualifies(poll, at) { promises.overall_vote(poll, at) } else { 0 },
-      ours.top.value(),
-      ours.bottom.value(),
-      found.awards[at],
-      theirs.top.value(),
-      theirs.bottom.value(),
-      other.awards[at],
-    )
-  }
 
+  // With a smaller divisor no party has fewer seats, and the total is the same, so none has more.
   if excess > 0 { none_is_larger(found.awards, other.awards) }
   if excess < 0 { none_is_larger(other.awards, found.awards) }
 }
@@ -94,7 +80,6 @@ pub proof fn only_a_tie_moves_an_entry(
   }
 
   entries_compare(poll, found, seats, other, district, party)
-  prove excess(other, seats, district, party) == -excess(seats, other, district, party)
   if excess(seats, other, district, party) > 0 {
     smaller_divisors_gain_nothing(poll, found, seats, other, district, party)
   }
@@ -164,8 +149,6 @@ proof fn entries_compare(
   spec votes = if found.qualifies[party] { poll.votes[district][party] } else { 0 }
   spec (a, b) = (first.district_divisors[district], first.party_divisors[party])
   spec (c, d) = (second.district_divisors[district], second.party_divisors[party])
-  prove entry_rounds(votes, a, b, first.awards[district][party])
-  prove entry_rounds(votes, c, d, second.awards[district][party])
   two_roundings(
     votes,
     a.top.value() * b.top.value(),
@@ -184,14 +167,10 @@ proof fn products_keep_order(a: Ratio, b: Ratio, by: Ratio) {
 
   if is_at_least(a, b) and product_above_one(b, by) > 0 {
     prove a.top * b.bottom * by.top >= b.top * a.bottom * by.top
-    prove b.top * by.top * a.bottom > b.bottom * by.bottom * a.bottom
-    prove b.bottom * product_above_one(a, by) > 0
   }
 
   if not is_at_least(a, b) and product_above_one(b, by) <= 0 {
     prove a.top * b.bottom * by.top < b.top * a.bottom * by.top
-    prove b.top * by.top * a.bottom <= b.bottom * by.bottom * a.bottom
-    prove b.bottom * product_above_one(a, by) < 0
   }
 }
 
@@ -312,16 +291,9 @@ proof fn block_is_unchanged(
   require rows.has(at_row), columns.has(at_column), has_row(at_row), has_column(at_column)
   claim change(at_row, at_column) == 0
 
+  // Within the block's columns, no row has a net loss. Those rows add up to 0, so none has a gain.
   prove every row in rows {
     columns.sum(column => if has_column(column) { change(row, column) } else { 0 }) >= 0
-  } by {
-    if not has_row(row) {
-      sum_le(
-        columns,
-        column => change(row, column),
-        column => if has_column(column) { change(row, column) } else { 0 },
-      )
-    }
   }
 
   sum_by_rows_or_columns(
@@ -331,5 +303,4 @@ proof fn block_is_unchanged(
     row => columns.sum(column => if has_column(column) { change(row, column) } else { 0 }),
     _ => 0,
   )
-  prove columns.sum(column => if has_column(column) { change(at_row, column) } else { 0 }) == 0
 }
