@@ -37,13 +37,13 @@
   parties that miss it are part of the total.
 - A tied seat in the overall division passes over a party that has no room for another in the
   districts where it had votes, so a tie never makes a table impossible when one exists.
-- The districts that are reported as short would be short however the overall ties were settled.
 - Of tables that tie, the one published gives the most to the first district's first party, then its
   second, and so on.
 - A district's strongest party isn't promised a seat there.
 - Returns may be submitted and confirmed before or after polls close, until the count.
 - A return's three tries are shared by all of its district's officers. A request that's refused
   before its figures are compared takes none, and nor does a repeat with the same `idempotency-key`.
+  A wrong try uses up its key, so corrected figures need a new one.
 - A person may be an officer of several districts. The office's account can't be an officer.
 - A dismissed officer's return can't be confirmed. One that was already confirmed stands.
 - An impossible outcome is published with the votes, and is as final as any other.

@@ -77,10 +77,11 @@ In a result:
 - A quotient of exactly a half is a tie, and its party or entry has `"tie": "won"` or `"lost"`.
   `has_ties` says whether there are any.
 - If no table exists, `outcome` is `impossible`. Either no party qualifies, or `shortage` names
-  districts that have more seats than all the parties with votes in them are entitled to.
+  districts that have more seats than all the parties with votes in them are entitled to, whoever
+  wins any ties.
 
 An election may have 300 districts, 100 parties, 3,000 seats, and a billion votes for each party in
-each district. At that size, the slowest count that was tried took about six seconds.
+each district. At that size, the slowest count that was tried took 6 to 12 seconds, by machine.
 
 ## How sure it is
 
@@ -90,29 +91,63 @@ says exactly what). A count that failed it would get a 500 and publish nothing.
   by one divisor.
 - Every district and every party gets exactly its seats.
 - Each entry is its votes rounded by the two divisors, and every exact half is marked as a tie.
-- A case is called impossible only if no party qualifies, or it has a real shortage.
+- A case is called impossible only if no party qualifies, or it has a shortage that no other
+  settling of the ties would cure.
 
-**Proved** of any outcome that passes the audit (src/harms.stet):
+**Proved** of any outcome that passes the audit (src/harms.stet, src/uniqueness.stet):
 - A party never wins a seat where it had no votes.
 - A party with more votes is never entitled to fewer seats.
-- With a reported shortage, no table at all gives the districts and those parties their seats.
+- If a case is called impossible, no table exists, whatever the overall divisor and whoever wins
+  the ties.
+- No tie goes undeclared. Other divisors could change a party's seats only if it's marked as tied,
+  and with those seats fixed, could change only the entries that are marked.
 
-**Proved** of every route, trusting the server library's store, sign-in and clock:
-- Only the office calls an election, appoints officers or discards a return.
+**Proved** of a result's JSON (src/faithful.stet, src/by_hand.stet):
+- It reads back as that election's saved count, with each name, vote, seat, tie, divisor and
+  shortage in its place. `has_ties` is true just if a tie is marked.
+- Each divisor's text is its exact value. Reducing it uses the library's gcd, which isn't proved,
+  so that is checked on every call.
+- If it has an audited table, the totals add up, and the divisors as written give every seat and tie.
+
+**Proved** of every route (`State.rules` in src/state.stet):
+- Only the office calls an election, appoints officers, discards a return or counts.
 - A return is submitted by one of its district's officers, and confirmed unchanged by another.
-- A result is saved only after polls close, with exactly every district's confirmed votes.
+- Confirming takes one of a return's three tries, which only its submitter can renew. Each try is
+  recorded for good, under the officer who made it.
+- A result is saved only after polls close, with exactly every district's confirmed votes, and with
+  an outcome that is right for those votes in all that the audit checks.
 - An election, a result and a counted return never change.
-- Only one function can open a sealed return, and it refuses a time before polls close. Other code
-  can only test a complete guess, as confirming does.
+
+**Proved** of the functions behind the routes (src/returns.stet, src/access.stet, src/secrecy.stet):
+- An officer's submission is taken if it names just the election's parties, unless the return is
+  confirmed or counted. Each party gets the figure that was entered under its name.
+- While a try is left, a second officer's figures confirm a return just if they're the same. Each
+  answer to that spends a try.
+- No reply or refusal depends on a sealed vote, before or after polls close, however many requests
+  are made. The two exceptions are whether a try matches, and a count that opens the returns.
+- Only the count can open them, and it does so just when polls have closed and all are confirmed.
+
+**Where the proofs stop:**
+- They trust the server library's store, sign-in, JSON and clock.
+- They don't cover the few lines of each handler that pass a request to its function and send the
+  answer, or the routes for accounts. Any code can test a complete guess at a sealed return, so a
+  handler that did that itself would get past the seal's proof. A new route fails the proof until
+  it's listed in src/secrecy.stet.
+- They say nothing of how long a reply takes, or of a request that panics.
+- A result that an earlier release saved is served as it was. If it's an impossible case with an
+  overall tie, its shortage may name too few districts.
 
 **Only tested:**
-- That the count always ends with an outcome that passes the audit.
-- That the marked ties are just the entries that could go another way, that they're settled as
-  NOTES.md says, and that no other settling would save an impossible case. Small elections are
-  compared with a search of every table.
-- That the routes read the figures, save the audited outcome and write its JSON faithfully.
-  test/largest.py checks the largest elections from their JSON alone.
-- That no reply gives away a sealed vote, and that nothing acknowledged is lost in a crash.
+- That the count always ends with an outcome that passes the audit, and that the route saves it.
+- That each marked tie could really go the other way, and that ties are settled as NOTES.md says.
+  Elections of up to 4 districts and 4 parties are compared with a search of every table, and those
+  of up to 14 and 10 with a search of their ties. test/largest.py checks the largest elections from
+  their JSON alone, which covers the order of ties in the table but not among the parties.
+- That the running server keeps the seal, handlers and all, before and after polls close.
+- That a wrong try is saved before it's answered, even with a full disk or many tries at once, and
+  that nothing acknowledged is lost in a crash.
 
 The seal isn't encryption: whoever can read the data folder or set the machine's clock can break it.
-The office is trusted to appoint two different people.
+A second officer who guesses all of the figures within three tries does confirm them, and each new
+submission of the same figures allows three more. So if a return is `locked`, look at `GET D/tries`
+before it's submitted again. The office is trusted to appoint two different people.

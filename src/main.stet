@@ -2,8 +2,14 @@
 //
 // What must never happen, and what stops it:
 // - A result has wrong totals, an entry that its divisors don't give, a seat without votes, or a
-//   false report that no table exists. `audit.audited_count` lets no such outcome through.
-// - Someone reads a return before polls close. Only `access.open_returns` can, by the claim below.
+//   false report that no table exists. `audit.audited_count` lets no such outcome through, and
+//   `State.rules` proves that no route saves one.
+// - A result's JSON says something other than what was saved. `results.result_json` has a claim.
+// - Someone learns a return's votes before the count. Only the count can open them, by the claims
+//   below, and secrecy.stet proves that no other reply depends on them, but for a try at
+//   confirming.
+// - Someone guesses at a return more than three times, or unseen. `returns.try_to_confirm` spends a
+//   try for each answer, and `State.rules` sees that it's recorded.
 // - One officer's word gets counted, or an election or its result changes. `State.rules` refuses
 //   those, whichever route tries.
 
