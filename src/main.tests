@@ -98,6 +98,18 @@ test "the office appoints and dismisses a district's officers" with scenarios {
   })
 }
 
+test "an officer whose name is an email address can be appointed and dismissed" with scenarios {
+  with_server(() => {
+    (office, ann) = (log_in("office"), sign_up("ann@example.org"))
+    north = "{call_election(office)}/districts/1"
+    expect office.put("{north}/officers/ann@example.org", "").status() == 204
+    expect office.get("{north}/officers").json_at("officers") == `["ann@example.org"]`
+    expect ann.put("{north}/return", figures(5, 4, 0)).status() == 204
+    expect office.delete("{north}/officers/ann@example.org").status() == 204
+    expect ann.put("{north}/return", figures(5, 4, 0)).status() == 403
+  })
+}
+
 test "a new password ends the old sessions" with scenarios {
   with_server(() => {
     office = log_in("office")
