@@ -48,4 +48,5 @@
 - A dismissed officer's return can't be confirmed. One that was already confirmed stands.
 - An impossible outcome is published with the votes, and is as final as any other.
 - Anyone may sign up under any free name, so the office should ask each officer for theirs before it
-  appoints them. Accounts can't be deleted.
+  appoints them. That goes for an email address too, since nothing checks whose it is. Accounts
+  can't be deleted.

@@ -3,6 +3,7 @@ import error
 import json { Json }
 import server/http { Request, Response, Staff }
 import server/members { Member }
+import server/saved_state { Tx }
 import server/verbs { Verbs }
 import ./state { Appointment, State, database, office_role }
 
@@ -27,9 +28,13 @@ pub fn name_of(member_id: Str) -> Text {
   (database.members().get(member_id) else panic("accounts are never removed")).name
 }
 
+// `by_name` would miss a name that looks like an email address, since this server confirms none. No
+// name here shows whose it is, so the office asks each officer for theirs.
+fn member_named(tx: Tx, name: Str) -> Member? { tx.members.any_by_name(name) }
+
 fn appoint(office: Staff<Text>, request: Request, id: Str, district: Int, name: Str) -> Response {
   database.write(request, office, (state, tx) => {
-    add_officer(edit state, id, district, tx.members.by_name(name), tx.now)
+    add_officer(edit state, id, district, member_named(tx, name), tx.now)
     http.empty(204)
   })
 }
@@ -47,7 +52,7 @@ pub fn add_officer(edit state: State, id: Str, district: Int, named: Member?, no
 
 fn dismiss(office: Staff<Text>, request: Request, id: Str, district: Int, name: Str) -> Response {
   database.write(request, office, (state, tx) => {
-    remove_officer(edit state, id, district, tx.members.by_name(name))
+    remove_officer(edit state, id, district, member_named(tx, name))
     http.empty(204)
   })
 }
