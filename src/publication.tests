@@ -1,3 +1,4 @@
+import ./poll { Votes }
 import ./samples { poll_of }
 
 fn published(poll: Poll) -> Publication {
@@ -14,6 +15,27 @@ test "a table is published with short divisors that reproduce it" {
   expect found.overall_divisor == "190"
   expect found.districts.filter_map(district => district.divisor) == ["220", "200", "170"]
   expect found.parties.filter_map(party => party.divisor) == ["1.1", "0.95", "0.9"]
+}
+
+fn typed_in(divisor: Text?) -> F64 { divisor?.to_float() else panic("a divisor is a decimal") }
+
+// Each party stands in two districts, and has to take its seats in the one where it's weaker.
+test "a calculator that shows nine places gives every entry of a long chain of districts" {
+  var votes = List.filled(25, List.filled(24, Votes(0)))
+  for party in 0..24 {
+    votes[party][party] = 1_000 + party
+    votes[if party == 0 { 24 } else { party - 1 }][party] = 9_000 - 3 * party
+  }
+
+  found = published(poll_of(List.filled(23, 5) + [4, 1], votes))
+  expect not found.has_ties
+  for district in found.districts {
+    for party, entry in district.entries {
+      divisor = typed_in(district.divisor) * typed_in(found.parties[party].divisor)
+      shown = (F64(entry.votes) / divisor).round_to(9)
+      expect (shown - F64(entry.seats else panic("there's a table"))).abs() < 0.5
+    }
+  }
 }
 
 test "a tie among the parties is declared, and so is one in the table" {
