@@ -3,6 +3,7 @@
 as a member of the public could. Then kills the server, to see that the results are on disk."""
 import http.client
 import json
+import math
 import os
 import random
 import subprocess
@@ -51,6 +52,13 @@ def lopsided():
             return rng.randint(MOST_VOTES // 2, MOST_VOTES)
         return rng.randint(1, 3) + int(1.12 ** ((p * (1 + d % 3)) % PARTIES) * rng.uniform(1, 2))
     return votes
+
+
+def alike():
+    """Every district votes in the same shares, so only the rounding of votes tells them apart."""
+    shares = [rng.uniform(0.5, 1) / PARTIES for _ in range(PARTIES)]
+    voters = [rng.randint(10**6, 2 * 10**6) for _ in range(DISTRICTS)]
+    return lambda d, p: round(voters[d] * shares[p])
 
 
 def impossible():
@@ -108,6 +116,33 @@ def check_ties(districts):
     assert all(reaches(moves, target, source) for source, target in ties)
 
 
+def check_margins(districts, party_divisors):
+    """Each quotient that isn't a tie is a ten-thousandth clear of a half, or else no divisors could
+    keep them all ten times as clear. src/margins.tests has the same model."""
+    bounds = []
+    for d, district in enumerate(districts):
+        divisor = Fraction(district["divisor"])
+        for p, entry in enumerate(district["entries"]):
+            quotient = entry["votes"] / (divisor * party_divisors[p])
+            if entry["votes"]:
+                bounds.append((DISTRICTS + p, d, (entry["seats"] + HALF) / quotient))
+            if entry["seats"]:
+                bounds.append((d, DISTRICTS + p, quotient / (entry["seats"] - HALF)))
+
+    least = min(ratio for _, _, ratio in bounds if ratio != 1) - 1
+    if least >= Fraction(1, 10_000):
+        return
+    margin = 10 * math.log1p(least)
+    costs = [(source, target, 0 if ratio == 1 else math.log1p(ratio - 1) - margin)
+             for source, target, ratio in bounds if ratio < 2]
+    shifts = [0] * (DISTRICTS + PARTIES)
+    for _ in range(len(shifts) + 1):
+        before = list(shifts)
+        for source, target, cost in costs:
+            shifts[target] = min(shifts[target], shifts[source] + cost)
+        assert shifts != before, f"a quotient is needlessly within {float(least)} of a half"
+
+
 def check(result, seats, votes):
     parties, districts = result["parties"], result["districts"]
     assert [[entry["votes"] for entry in district["entries"]] for district in districts] == votes
@@ -134,6 +169,7 @@ def check(result, seats, votes):
     for p, party in enumerate(parties):
         assert sum(district["entries"][p]["seats"] for district in districts) == party["seats"]
     check_ties(districts)
+    check_margins(districts, party_divisors)
 
 
 def hold_election(shape, office, ann, bo):
@@ -176,7 +212,7 @@ try:
     ann, bo = (call("POST", "/join", {"name": name, "password": PASSWORD})["token"]
                for name in ["ann", "bo"])
     held = [hold_election(shape, office, ann, bo)
-            for shape in [ordinary, all_tied, patchy_ties, wild, impossible, chain, lopsided]]
+            for shape in [ordinary, all_tied, patchy_ties, wild, impossible, chain, lopsided, alike]]
 
     server.kill()
     server.wait()
