@@ -74,6 +74,9 @@ the election's list. A refusal is `{"error": CODE, "message": …}`.
 
 In a result:
 - Divisors are exact, and are text. One is a fraction such as `"200/3"` only in a result with ties.
+- Divisors are chosen so that a calculator can tell which way each entry rounds. A quotient that
+  isn't a tie is at least a ten-thousandth of itself from a half. Where the votes are too close for
+  that, the nearest one is at least a tenth as far as any divisors could put it.
 - A quotient of exactly a half is a tie, and its party or entry has `"tie": "won"` or `"lost"`.
   `has_ties` says whether there are any.
 - If no table exists, `outcome` is `impossible`. Either no party qualifies, or `shortage` names
@@ -143,6 +146,7 @@ says exactly what). A count that failed it would get a 500 and publish nothing.
   Elections of up to 4 districts and 4 parties are compared with a search of every table, and those
   of up to 14 and 10 with a search of their ties. test/largest.py checks the largest elections from
   their JSON alone, which covers the order of ties in the table but not among the parties.
+- That the divisors keep quotients clear of a half, by a model of the best that any could do.
 - That the running server keeps the seal, handlers and all, before and after polls close.
 - That a wrong try is saved before it's answered, even with a full disk or many tries at once, and
   that nothing acknowledged is lost in a crash.

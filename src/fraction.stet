@@ -24,6 +24,14 @@ pub fn Fraction.plus(self, other: Fraction) -> Fraction {
   }
 }
 
+pub fn Fraction.minus(self, other: Fraction) -> Fraction {
+  Fraction {
+    top: @top.mul(other.bottom).checked_sub(other.top.mul(@bottom))
+      else panic("a fraction is never negative"),
+    bottom: @bottom.mul(other.bottom),
+  }
+}
+
 pub fn Fraction.times(self, other: Fraction) -> Fraction {
   Fraction { top: @top.mul(other.top), bottom: @bottom.mul(other.bottom) }
 }
@@ -33,6 +41,9 @@ pub fn Fraction.over(self, other: Fraction) -> Fraction {
 
   Fraction { top: @top.mul(other.bottom), bottom: @bottom.mul(other.top) }
 }
+
+// Returns none if it's too large for an Int.
+pub fn Fraction.whole_part(self) -> Int? { divide(@top, @bottom).quotient.to_integer().to_int() }
 
 // Returns -1, 0 or 1, as this is less than, equal to or greater than `other`.
 pub fn Fraction.compare(self, other: Fraction) -> Int {

@@ -17,6 +17,7 @@ test "arithmetic agrees with whole numbers" (a: Positive, b: Positive, c: Positi
   (x, y) = (Fraction(a, b), Fraction(c, d))
   expect x.compare(y) == (a * d - c * b).sign()
   expect x.plus(y).equals(Fraction(a * d + c * b, b * d))
+  expect x.plus(y).minus(y).equals(x) and x.whole_part() == a / b
   expect x.times(y).over(y).reduced() == Fraction(a / a.gcd(b), b / a.gcd(b))
 }
 

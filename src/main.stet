@@ -4,6 +4,8 @@
 // - A result has wrong totals, an entry that its divisors don't give, a seat without votes, or a
 //   false report that no table exists. `audit.audited_count` lets no such outcome through, and
 //   `State.rules` proves that no route saves one.
+// - A calculator gets an entry wrong where other divisors would have made it plain.
+//   `margins.spread` keeps quotients clear of the halves, which is only tested, in margins.tests.
 // - A result's JSON says something other than what was saved. `results.result_json` has a claim.
 // - Someone learns a return's votes before the count. Only the count can open them, by the claims
 //   below, and secrecy.stet proves that no other reply depends on them, but for a try at

@@ -4,32 +4,32 @@
 // them, since the moves around that cycle then give another table with the same totals.
 import ./fraction { Fraction, round_number_between }
 import ./grid { Grid }
+import ./margins
 import ./rounding { Award, Tie, award }
 import ./scaling { Scaling }
 
-// One sweep takes every quotient off its half but the true ties. The rest only shorten divisors.
+// The first sweep makes the divisors round, and the rest shorten them.
 const sweeps = 3
 
 // Afterward a quotient is exactly a half just if another table fits with that entry changed.
 pub fn round_off_divisors(edit scaling: Scaling) {
   halves = scaling.grid.graph_of_moves(move => scaling.slack(move).equals(Fraction(1)))
-
-  // A half only leads to an earlier group, so by its turn each group has room to be pressed.
-  groups = halves.strongly_connected_components().to_lists()
+  groups = halves.strongly_connected_components()
+  least_slack = margins.spread(edit scaling, groups)
   for _ in 0..sweeps {
-    for group in groups { round_off_group(edit scaling, group) }
+    for group in groups.to_lists() { round_off_group(edit scaling, group, least_slack) }
   }
 }
 
 // Lines that are joined by true ties have to be pressed together, so only one of them is sure to
 // get a round divisor. That's a party, unless the group is a single district.
-fn round_off_group(edit scaling: Scaling, group: [Int]) {
+fn round_off_group(edit scaling: Scaling, group: [Int], least_slack: Fraction) {
   leader = group.max() else panic("a component has a member")
   is_district = scaling.grid.is_district(leader)
   current = copy scaling.divisors[leader]
 
   var chosen = Fraction(1)
-  if free_factors(scaling, group) is some((least, most)) {
+  if free_factors(scaling, group, least_slack) is some((least, most)) {
     (one_end, other_end) = (scaling.pressed(leader, least), scaling.pressed(leader, most))
     (low, high) = if is_district { (one_end, other_end) } else { (other_end, one_end) }
     if not (low.is_below(chosen) and chosen.is_below(high)) {
@@ -41,9 +41,9 @@ fn round_off_group(edit scaling: Scaling, group: [Int]) {
   for line in group { scaling.press(line, factor) }
 }
 
-// A range of factors by which the group can be pressed without changing a seat, or none if any
-// factor will do.
-fn free_factors(scaling: Scaling, group: [Int]) -> (Fraction, Fraction)? {
+// A range of factors by which the group can be pressed and leave `least_slack` in every move to or
+// from it, or none if any factor will do.
+fn free_factors(scaling: Scaling, group: [Int], least_slack: Fraction) -> (Fraction, Fraction)? {
   members = Set.of(group)
   var outward: Fraction? = none, inward: Fraction? = none
   for line in group {
@@ -55,7 +55,10 @@ fn free_factors(scaling: Scaling, group: [Int]) -> (Fraction, Fraction)? {
     }
   }
 
-  match (inward.map(slack => Fraction(1).over(slack)), outward) {
+  match (
+    inward.map(slack => least_slack.over(slack)),
+    outward.map(slack => slack.over(least_slack)),
+  ) {
     (some(least), some(most)) => (least, most)
     (some(least), none) => (least, least.times(Fraction(10)))
     (none, some(most)) => (most.over(Fraction(10)), most)
