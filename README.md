@@ -145,7 +145,8 @@ says exactly what). A count that failed it would get a 500 and publish nothing.
 - That each marked tie could really go the other way, and that ties are settled as NOTES.md says.
   Elections of up to 4 districts and 4 parties are compared with a search of every table, and those
   of up to 14 and 10 with a search of their ties. test/largest.py checks the largest elections from
-  their JSON alone, which covers the order of ties in the table but not among the parties.
+  their JSON alone, which covers the order of ties in the table. Their order among 100 parties is
+  tested on one election with a known answer.
 - That the divisors keep quotients clear of a half, by a model of the best that any could do.
 - That the running server keeps the seal, handlers and all, before and after polls close.
 - That a wrong try is saved before it's answered, even with a full disk or many tries at once, and

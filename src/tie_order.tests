@@ -3,6 +3,7 @@
 // only to try those, in the order of the lists. It shares no code with the count.
 import random
 import ./audit
+import ./entitlement { divide_among_parties }
 import ./poll { Poll, Votes }
 import ./rounding { Award }
 import ./samples { poll_of }
@@ -137,5 +138,21 @@ test "ties go by the order of the lists, with up to 14 districts and 10 parties"
     }
     :unplaceable(found, _) => expect not expect_parties_in_order(poll, found.awards)
     :no_party_qualifies => panic("every party has votes")
+  }
+}
+
+// Each party's quotient is 29.5, so 50 of them get a 30th seat. The even ones stand only in the
+// first 150 districts, which have room for just ten of those.
+test "and they do so among the parties of the largest election" {
+  votes = List.filled_by(300, district => List.filled_by(100, party => {
+    Votes(if party % 2 == 1 { 1 } else if district < 150 { 2 } else { 0 })
+  }))
+
+  seats = List.filled_by(300, district => if 110 <= district < 160 { 9 } else { 10 })
+  :placeable(found) = divide_among_parties(poll_of(seats, votes)) else panic("a table exists")
+  for party, award in found.awards {
+    wins = if party % 2 == 0 { party < 20 } else { party < 80 }
+    expect award
+      == if wins { Award { seats: 30, tie: :won } } else { Award { seats: 29, tie: :lost } }
   }
 }
