@@ -34,6 +34,7 @@ import ./secrecy
 import ./state { database, office_role }
 
 claim never uses private_rows.read_as except [access.open_returns]
+claim never uses private_rows.Private.read_for_index
 claim never uses access.open_returns except [results.poll_to_count]
 claim never uses results.poll_to_count except [results.count]
 
