@@ -14,6 +14,12 @@
 - **Do returns open at the moment that polls close?** They open with the count, which the office
   starts after polls close, once every district has confirmed. So a late district can't see the
   others' figures first.
+- **Should anything check the office?** The spec doesn't say, so it's trusted. It alone appoints
+  officers, discards confirmed returns and sees who signed them. The alternative is to publish each
+  return's signers and discards with the result.
+- **Should one district be able to void an election?** If no qualifying party has a vote in it, its
+  seats can't be filled, so the whole result is impossible, and final. The alternative is to leave
+  those seats empty and award the rest.
 
 ## Rules that must always hold
 1. Every district gets exactly its seats, and every party exactly those that its overall vote
@@ -41,11 +47,14 @@
   second, and so on.
 - A district's strongest party isn't promised a seat there.
 - Returns may be submitted and confirmed before or after polls close, until the count.
+- Any of a district's officers may replace its unconfirmed return, and no record of the old one is
+  kept.
 - A return's three tries are shared by all of its district's officers. A request that's refused
   before its figures are compared takes none, and nor does a repeat with the same `idempotency-key`.
   A wrong try uses up its key, so corrected figures need a new one.
 - A person may be an officer of several districts. The office's account can't be an officer.
-- A dismissed officer's return can't be confirmed. One that was already confirmed stands.
+- A dismissed officer's return can't be confirmed, though its status is still `submitted`. One that
+  was already confirmed stands.
 - An impossible outcome is published with the votes, and is as final as any other.
 - Anyone may sign up under any free name, so the office should ask each officer for theirs before it
   appoints them. That goes for an email address too, since nothing checks whose it is. Accounts

@@ -84,7 +84,9 @@ In a result:
   wins any ties.
 
 An election may have 300 districts, 100 parties, 3,000 seats, and a billion votes for each party in
-each district. At that size, the slowest count that was tried took 6 to 12 seconds, by machine.
+each district. At that size, most counts take a few seconds. The slowest that was tried, with
+hundreds of millions of votes in nearly the same shares everywhere, took about a minute. A count
+that's cut short by a shutdown saves nothing, and can be started again.
 
 ## How sure it is
 
@@ -115,7 +117,7 @@ says exactly what). A count that failed it would get a 500 and publish nothing.
 **Proved** of every route (`State.rules` in src/state.stet):
 - Only the office calls an election, appoints officers, discards a return or counts.
 - A return is submitted by one of its district's officers, and confirmed unchanged by another.
-- Confirming takes one of a return's three tries, which only its submitter can renew. Each try is
+- Confirming takes one of a return's three tries, and only a new submission renews them. Each try is
   recorded for good, under the officer who made it.
 - A result is saved only after polls close, with exactly every district's confirmed votes, and with
   an outcome that is right for those votes in all that the audit checks.
@@ -136,6 +138,9 @@ says exactly what). A count that failed it would get a 500 and publish nothing.
   answer, or the routes for accounts. Any code can test a complete guess at a sealed return, so a
   handler that did that itself would get past the seal's proof. A new route fails the proof until
   it's listed in src/secrecy.stet.
+- They don't cover a repeated `idempotency-key`, which the library answers. Someone who has an
+  officer's login and key can test any number of guesses at the figures which that officer sent, and
+  those aren't recorded as tries. So make each key random.
 - They say nothing of how long a reply takes, or of a request that panics.
 - A result that an earlier release saved is served as it was. If it's an impossible case with an
   overall tie, its shortage may name too few districts.
@@ -155,4 +160,7 @@ says exactly what). A count that failed it would get a 500 and publish nothing.
 The seal isn't encryption: whoever can read the data folder or set the machine's clock can break it.
 A second officer who guesses all of the figures within three tries does confirm them, and each new
 submission of the same figures allows three more. So if a return is `locked`, look at `GET D/tries`
-before it's submitted again. The office is trusted to appoint two different people.
+before it's submitted again.
+
+The office is trusted. It could discard a confirmed return, and have two accounts of its own send in
+another. The public would see only the new figures, and not who signed them.
