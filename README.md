@@ -74,9 +74,9 @@ the election's list. A refusal is `{"error": CODE, "message": …}`.
 
 In a result:
 - Divisors are exact, and are text. One is a fraction such as `"200/3"` only in a result with ties.
-- Divisors are chosen so that a calculator can tell which way each entry rounds. A quotient that
-  isn't a tie is at least a ten-thousandth of itself from a half. Where the votes are too close for
-  that, the nearest one is at least a tenth as far as any divisors could put it.
+- Divisors are chosen to suit a calculator. Either every quotient that isn't a tie is a
+  ten-thousandth of itself clear of a half, or the nearest is at least a tenth as clear as any
+  divisors could make it. So an entry takes many digits to check only if the votes are very close.
 - A quotient of exactly a half is a tie, and its party or entry has `"tie": "won"` or `"lost"`.
   `has_ties` says whether there are any.
 - If no table exists, `outcome` is `impossible`. Either no party qualifies, or `shortage` names
@@ -143,7 +143,8 @@ says exactly what). A count that failed it would get a 500 and publish nothing.
   those aren't recorded as tries. So make each key random.
 - They say nothing of how long a reply takes, or of a request that panics.
 - A result that an earlier release saved is served as it was. If it's an impossible case with an
-  overall tie, its shortage may name too few districts.
+  overall tie, its shortage may name too few districts. Its divisors may also take more digits to
+  check than a calculator has.
 
 **Only tested:**
 - That the count always ends with an outcome that passes the audit, and that the route saves it.
