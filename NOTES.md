@@ -1,51 +1,70 @@
 # Notes
 
 ## Open questions about the spec
-- **Which parties qualify?** The spec doesn't say. Each election sets a share of all the votes that
-  a party has to reach. A party with no votes never qualifies.
-- **Which rounding?** It doesn't say. Both steps round to the nearest seat (Sainte-Laguë), as Zurich
-  does, and a party's overall vote is the plain sum of its votes in the districts.
-- **Who wins a tie?** It only says that ties are declared. The seat goes to whichever comes first in
-  the election's lists, which are fixed before any return arrives. An office that wants lots draws
-  them to order those lists.
-- **How does an officer confirm what's sealed?** By entering the same figures, without seeing the
-  first officer's. Each try is also a guess at them, so a return allows three, and then has to be
-  submitted again. The spec gives no number.
-- **Do returns open at the moment that polls close?** They open with the count, which the office
-  starts after polls close, once every district has confirmed. So a late district can't see the
-  others' figures first.
-- **Should anything check the office?** The spec doesn't say, so it's trusted. It alone appoints
-  officers, discards confirmed returns and sees who signed them. The alternative is to publish each
-  return's signers and discards with the result.
-- **Should one district be able to void an election?** If no qualifying party has a vote in it, its
-  seats can't be filled, so the whole result is impossible, and final. The alternative is to leave
-  those seats empty and award the rest.
+None. The owner has settled the earlier ones, and their answers are among the other rules below.
 
 ## Rules that must always hold
-1. Every district gets exactly its seats, and every party exactly those that its overall vote
-   entitles it to.
-2. Anyone can reproduce each entry from the votes and the published divisors, and every tie is
-   declared.
+1. Every district gets exactly its seats, and every party exactly those that it's entitled to under
+   the election's terms.
+2. Under any terms, anyone can reproduce who qualifies, each entitlement and each entry from the
+   result alone, and every tie is declared.
 3. A party never wins a seat where it had no votes.
-4. When no seat table can exist, the result says so and why. It never says so when one can.
+4. When no seat table can exist under the election's terms, the result says so and why. It never
+   says so when one can.
 5. Nobody sees a return's votes before the count, which is after polls close. All that anyone can
    learn is whether a try at confirming it matched, and each submission allows three tries. Each
    try is recorded for good, under the officer who made it.
 6. No return counts until a second officer of its district has entered those very figures, in one of
    those tries.
 7. A published result never changes, and nor does the election or a return that it came from.
+8. Where the election promises it, every sole leader has a seat in its district in any published
+   table.
+
+## The optional terms
+An election may use any of `vote_per_seat`, `district_threshold_percent` and `leader_gets_seat`.
+- `false` is the same as leaving one out, for all three. `null` is refused, as it is for
+  `threshold_percent`. A district threshold of 0 is in use, and one vote anywhere reaches it.
+- A term and its fields are shown only when it's in use, and then whatever the outcome. The result's
+  `explanation` says how to check it under those terms.
+- With `vote_per_seat`, an entry's voters are its votes divided by its district's seats, to the
+  nearest whole number. An exact half goes up, and isn't a tie. A party's voters are the sum of its
+  entries', and replace its votes for `threshold_percent` and the overall division. The table, the
+  district threshold and the leaders still go by votes.
+- A party also qualifies, everywhere, if in any one district it has a vote and at least
+  `district_threshold_percent` of all the votes. A party with no voters never qualifies, though its
+  `reached_in` still lists such districts.
+- With `leader_gets_seat`, a district's leaders are the qualifying parties with the most votes there,
+  if any has a vote. A sole leader is promised one seat there. A shared lead promises nothing, and
+  isn't a tie.
+- A promised entry is never less than 1, and a party's entitlement is never less than the seats
+  promised to it. The assembly doesn't grow, so such a party may have more seats than a larger one.
+  An exact half is a tie only if rounding it down would keep that minimum.
+- If no table keeps every promise, the result is impossible. Both figures in its `shortage` leave
+  out promised seats, wherever those were promised.
 
 ## Other rules
+- Each election sets a share of all the votes that a party has to reach. A party with no votes never
+  qualifies.
+- Both steps round to the nearest seat (Sainte-Laguë). By default, a party's overall vote is the
+  plain sum of its votes in the districts.
+- A tied seat goes to whichever comes first in the election's lists. An office that wants lots draws
+  them to order those lists.
+- Returns open with the count, and not at the moment that polls close, so a late district can't see
+  the others' figures first.
+- The office is trusted. It alone appoints officers, discards confirmed returns and sees who signed
+  them.
+- Seats are never left empty, so a district with no votes for any qualifying party makes the whole
+  result impossible.
 - An election's terms can't be edited or removed, and polls have to close in the future. To mend a
   mistake, the office calls another election.
 - Names of districts and of parties must differ by more than case.
-- The threshold has up to two decimal places. Exactly reaching it is enough, and the votes of
+- Each threshold has up to two decimal places. Exactly reaching it is enough, and the votes of
   parties that miss it are part of the total.
 - A tied seat in the overall division passes over a party that has no room for another in the
   districts where it had votes, so a tie never makes a table impossible when one exists.
 - Of tables that tie, the one published gives the most to the first district's first party, then its
   second, and so on.
-- A district's strongest party isn't promised a seat there.
+- By default, a district's strongest party isn't promised a seat there.
 - Returns may be submitted and confirmed before or after polls close, until the count.
 - Any of a district's officers may replace its unconfirmed return, and no record of the old one is
   kept.
