@@ -31,29 +31,57 @@ fn passes(poll: Poll, outcome: Outcome) -> Bool {
       and short.size == poll.votes.size
       and shortage(poll, found.awards, short).is_real()
       and ties_cant_help(poll, found.awards, short)
-    :no_party_qualifies => {
-      for party in 0..poll.election.parties.size {
-        if qualifies(poll, party) { return false }
-      }
-
-      true
-    }
+    :no_party_qualifies => not qualifying(poll).has(true)
   }
 }
 
-fn overall_vote(poll: Poll, party: Size) -> Int {
-  require party < poll.election.parties.size
-  claim result == promises.overall_vote(poll, party)
+pub fn entry_voters(poll: Poll, district: Size, party: Size) -> Int {
+  require district < poll.votes.size, party < poll.election.parties.size
+  claim result == promises.entry_voters(poll, district, party)
 
+  seats = poll.election.districts[district].seats
+  (2 * poll.votes[district][party] + seats) / (2 * seats)
+}
+
+pub fn party_voters(poll: Poll, party: Size) -> Int {
+  require party < poll.election.parties.size
+  claim result == promises.party_voters(poll, party)
+
+  var total = 0
+  for district in 0..poll.votes.size { total += entry_voters(poll, district, party) }
+  total
+}
+
+pub fn total_voters(poll: Poll) -> Int {
+  claim result == promises.total_voters(poll)
+
+  var total = 0
+  for party in 0..poll.election.parties.size { total += party_voters(poll, party) }
+  total
+}
+
+fn support(poll: Poll, party: Size) -> Int {
+  require party < poll.election.parties.size
+  claim result == promises.support(poll, party)
+
+  if poll.election.vote_per_seat { return party_voters(poll, party) }
   poll.votes.sum(row => row[party])
 }
 
-fn qualifies(poll: Poll, party: Size) -> Bool {
-  require party < poll.election.parties.size
-  claim result == promises.qualifies(poll, party)
+fn qualifying(poll: Poll) -> List<Bool> {
+  claim result.size == poll.election.parties.size
+  claim every party, qualifies in result { qualifies == promises.qualifies(poll, party) }
 
-  (votes, all_votes) = (overall_vote(poll, party), poll.votes.sum(row => row.sum()))
-  votes > 0 and votes * 10_000 >= poll.election.threshold_percent.units * all_votes
+  total = if poll.election.vote_per_seat {
+    total_voters(poll)
+  } else {
+    poll.votes.sum(row => row.sum())
+  }
+
+  List.filled_by(poll.election.parties.size, party => {
+    own = support(poll, party)
+    own > 0 and own * 10_000 >= poll.election.threshold_percent.units * total
+  })
 }
 
 fn rounds_to(votes: Int, top: Nat, bottom: Nat, award: Award) -> Bool {
@@ -76,10 +104,9 @@ fn is_entitlement(poll: Poll, found: Entitlement) -> Bool {
   claim if result { promises.is_entitlement(poll, found) }
 
   parties = poll.election.parties.size
-  if found.qualifies.size != parties or found.awards.size != parties { return false }
+  if found.qualifies != qualifying(poll) or found.awards.size != parties { return false }
   for party in 0..parties {
-    if found.qualifies[party] != qualifies(poll, party) { return false }
-    votes = if found.qualifies[party] { overall_vote(poll, party) } else { 0 }
+    votes = if found.qualifies[party] { support(poll, party) } else { 0 }
     if not rounds_to(votes, found.divisor.top, found.divisor.bottom, found.awards[party]) {
       return false
     }

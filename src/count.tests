@@ -4,7 +4,7 @@
 import big { Nat }
 import random
 import ./audit
-import ./election { Percent }
+import ./election { Election, Percent }
 import ./poll { Votes }
 import ./samples { poll_of }
 
@@ -76,14 +76,29 @@ fn expect_awards(awards: [List<Award>], chosen: Rows, equally_fair: [Rows]) {
   }
 }
 
-fn expect_as_model(district_seats: [Int], cast: List<List<Votes>>, percent: Int) {
-  outcome = audit.audited_count(poll_of(district_seats, cast, Percent.units(percent * 100))).outcome
-  totals = column_sums(cast.map(row => row.map(n => Int(n))))
-  votes = cast.map(row => List.filled_by(row.size, party => {
-    if totals[party] * 100 >= percent * totals.sum() { Int(row[party]) } else { 0 }
-  }))
+fn voters(votes: Int, seats: Int) -> Int {
+  votes / seats + if 2 * (votes % seats) >= seats { 1 } else { 0 }
+}
 
-  overall: Rows = [column_sums(votes)]
+fn has_share(row: [Int], party: Int, threshold: Percent) -> Bool {
+  row[party] > 0 and row[party] * 10_000 >= threshold.units * row.sum()
+}
+
+fn only(qualifies: [Bool], rows: Rows) -> Rows {
+  rows.map(row => List.filled_by(row.size, party => if qualifies[party] { row[party] } else { 0 }))
+}
+
+fn expect_as_model(poll: Poll) {
+  outcome = audit.audited_count(poll).outcome
+  (terms, cast) = (poll.election, poll.votes.map(row => row.map(n => Int(n))))
+  district_seats = terms.districts.map(district => Int(district.seats))
+  totals = column_sums(List.filled_by(cast.size, district => cast[district].map(n => {
+    if terms.vote_per_seat { voters(n, district_seats[district]) } else { n }
+  })))
+
+  qualifies =
+    List.filled_by(totals.size, party => has_share(totals, party, terms.threshold_percent))
+  (votes, overall) = (only(qualifies, cast), only(qualifies, [totals]))
   divisions = fairest(overall, tables(overall, [district_seats.sum()]))
   if divisions.is_empty() {
     expect outcome is :no_party_qualifies
@@ -113,17 +128,30 @@ const menus: List<List<Votes>> = [
   [0, 17, 230, 411, 1_009, 2_750, 3_333, 8_191],
 ]
 
-test "the count matches a search of every table" (seed: u64) {
-  var rng = random.new(seed)
+const thresholds: List<Percent> = [0, 0, 10, 25, 50]
+
+fn small_poll(edit rng: random.Rng) -> Poll {
   (districts, parties) = (1 + rng.below(4), 1 + rng.below(4))
   menu = menus[rng.below(menus.size)]
   seats = List.filled_by(districts, _ => 1 + rng.below(if districts * parties > 9 { 2 } else { 4 }))
   votes = List.filled_by(districts, _ => List.filled_by(parties, _ => menu[rng.below(menu.size)]))
-  expect_as_model(seats, votes, [0, 0, 10, 25, 50][rng.below(5)])
+  poll_of(seats, votes, thresholds[rng.below(thresholds.size)])
+}
+
+test "the count matches a search of every table" (seed: u64) {
+  var rng = random.new(seed)
+  expect_as_model(small_poll(edit rng))
+}
+
+test "and does so under the optional terms" (seed: u64) {
+  var rng = random.new(seed)
+  poll = small_poll(edit rng)
+  election = Election { ..poll.election, vote_per_seat: true }
+  expect_as_model(Poll { ..poll, election })
 }
 
 test "and does so for every small election of two districts and three parties" {
   choices: List<Votes> = [0, 1, 3]
   votes = List.filled_by(2, _ => List.filled_by(3, _ => choices[each(0..3)]))
-  expect_as_model([each(1, 2), 2], votes, 0)
+  expect_as_model(poll_of([each(1, 2), 2], votes))
 }

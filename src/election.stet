@@ -39,10 +39,14 @@ fn are_distinct(names: [Name]) -> Bool {
 
 // Everything else refers to a district or a party by its position in these lists, whose order also
 // settles ties.
-pub data Election is Json {
+pub data Election {
   name: Name,
   closes_at: Moment,
   threshold_percent: Percent,
+  vote_per_seat: Bool = false,
   districts: Districts,
   parties: Parties,
 }
+
+// An optional term is shown only if it's in use.
+pub Election is Json { omits_defaults = true }

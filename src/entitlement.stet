@@ -1,6 +1,6 @@
 // The count's first step, which divides all of the seats among the parties that qualify.
-import ./election { Percent }
 import ./fraction { Fraction }
+import ./law
 import ./placement { Placement }
 import ./poll { Poll }
 import ./rounding { Award, Tie, award, fit_divisor }
@@ -13,10 +13,6 @@ pub type Division =
   | unplaceable(Entitlement, short_districts: List<Bool>)
   | no_party_qualifies
 
-fn reaches(threshold: Percent, votes: Int, all_votes: Int) -> Bool {
-  votes > 0 and votes * 10_000 >= threshold.units * all_votes
-}
-
 // The votes that can win seats, which leaves out those for parties that don't qualify.
 pub fn counted_votes(poll: Poll, qualifies: [Bool]) -> List<List<Int>> {
   poll.votes.map(row => List.filled_by(row.size, party => if qualifies[party] {
@@ -27,8 +23,7 @@ pub fn counted_votes(poll: Poll, qualifies: [Bool]) -> List<List<Int>> {
 }
 
 pub fn divide_among_parties(poll: Poll) -> Division {
-  totals = List.filled_by(poll.election.parties.size, party => poll.party_votes(party))
-  qualifies = totals.map(votes => reaches(poll.election.threshold_percent, votes, totals.sum()))
+  (totals, qualifies) = (law.support(poll), law.qualifying(poll))
   if not qualifies.has(true) { return :no_party_qualifies }
 
   weights =

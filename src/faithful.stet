@@ -27,7 +27,9 @@ pub spec fn shows_parts(
 ) -> Bool {
   shown.name == poll.election.name
     and shown.threshold_percent == poll.election.threshold_percent
+    and shown.vote_per_seat == poll.election.vote_per_seat
     and shown.total_votes == poll.votes.sum(row => row.sum())
+    and shows_if(poll.election.vote_per_seat, shown.total_voters, promises.total_voters(poll))
     and (shown.outcome is :awarded) == (seats is not none)
     and shows_divisor(shown.overall_divisor, found?.divisor)
     and shown.parties.size == poll.election.parties.size
@@ -41,6 +43,12 @@ pub spec fn marks_a_tie(shown: Publication) -> Bool {
   (any line in shown.parties { line.tie is not none }) or any line in shown.districts {
     any entry in line.entries { entry.tie is not none }
   }
+}
+
+// A term's figure is there just if the term is in use.
+pub spec fn shows_if(is_in_use: Bool, shown: Int?, figure: Int) -> Bool {
+  written = shown else return not is_in_use
+  is_in_use and written == figure
 }
 
 pub spec fn shows_divisor(text: Text?, divisor: Fraction?) -> Bool {
@@ -59,6 +67,7 @@ pub spec fn shows_party(
   award = found?.awards.get(party)
   poll.election.parties.get(party) == line.name
     and line.votes == promises.overall_vote(poll, party)
+    and shows_if(poll.election.vote_per_seat, line.voters, promises.party_voters(poll, party))
     and line.qualifies == (found?.qualifies.get(party) else false)
     and line.seats == (award?.seats else 0)
     and line.tie == award?.tie
@@ -77,6 +86,11 @@ pub spec fn shows_district(line: DistrictResult, poll: Poll, seats: Table?, dist
     and every party, entry in line.entries {
       entry.party == poll.election.parties[party]
         and entry.votes == poll.votes[district][party]
+        and shows_if(
+          poll.election.vote_per_seat,
+          entry.voters,
+          promises.entry_voters(poll, district, party),
+        )
         and entry.seats == seats?.awards.get(district)?.get(party)?.seats
         and entry.tie == seats?.awards.get(district)?.get(party)?.tie
     }

@@ -72,6 +72,38 @@ test "terms that make no sense are refused" with scenarios {
   })
 }
 
+fn terms_with(members: Str) -> Text {
+  terms.replace(`"districts"`, `MORE, "districts"`.replace("MORE", members))
+}
+
+test "an optional term is shown just if it's in use" with scenarios {
+  with_server(() => {
+    office = log_in("office")
+    for (field, sent, shown) in [("vote_per_seat", "true", "true")] {
+      created = office.post("/elections", terms_with("\"{field}\": {sent}"))
+      expect created.status() == 201 and created.json_at(field) == shown
+      expect anonymous().get("/elections/{created.text_at("id")}").body == created.body
+
+      off = office.post("/elections", terms_with("\"{field}\": false"))
+      plain = office.post("/elections", terms)
+      expect off.body.replace(off.text_at("id"), plain.text_at("id")) == plain.body
+      expect not plain.contains(field)
+    }
+  })
+}
+
+test "a bad value for an optional term is refused by its name" with scenarios {
+  with_server(() => {
+    office = log_in("office")
+    for (field, values) in [("vote_per_seat", [`"yes"`, "1", "null"])] {
+      for value in values {
+        refused = office.post("/elections", terms_with("\"{field}\": {value}"))
+        expect refused.status() == 400 and refused.text_at("message").contains(field)
+      }
+    }
+  })
+}
+
 // Calls an election, and returns its path.
 fn call_election(office: TestClient) -> Text {
   "/elections/{office.post("/elections", terms).text_at("id")}"

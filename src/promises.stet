@@ -9,11 +9,44 @@ pub spec fn overall_vote(poll: Poll, party: Int) -> Int {
   poll.votes.sum(row => row.get(party) else 0)
 }
 
+// The nearest whole number to votes / seats, where an exact half goes up.
+pub spec fn per_seat(votes: Int, seats: Int) -> Int {
+  claim if votes >= 0 and seats > 0 {
+    (2 * result - 1) * seats <= 2 * votes < (2 * result + 1) * seats
+  }
+
+  if seats > 0 { (2 * votes + seats) / (2 * seats) } else { 0 }
+}
+
+pub spec fn votes_at(poll: Poll, district: Int, party: Int) -> Int {
+  poll.votes.get(district)?.get(party) else 0
+}
+
+pub spec fn entry_voters(poll: Poll, district: Int, party: Int) -> Int {
+  per_seat(votes_at(poll, district, party), poll.election.districts.get(district)?.seats else 0)
+}
+
+pub spec fn party_voters(poll: Poll, party: Int) -> Int {
+  range_list(0, poll.votes.size).sum(district => entry_voters(poll, district, party))
+}
+
+pub spec fn total_voters(poll: Poll) -> Int {
+  range_list(0, poll.election.parties.size).sum(party => party_voters(poll, party))
+}
+
+// What counts for a party in the overall threshold and the overall division.
+pub spec fn support(poll: Poll, party: Int) -> Int {
+  if poll.election.vote_per_seat { party_voters(poll, party) } else { overall_vote(poll, party) }
+}
+
+pub spec fn total_support(poll: Poll) -> Int {
+  if poll.election.vote_per_seat { total_voters(poll) } else { poll.votes.sum(row => row.sum()) }
+}
+
 // The threshold's units are hundredths of a percent.
 pub spec fn qualifies(poll: Poll, party: Int) -> Bool {
-  all_votes = poll.votes.sum(row => row.sum())
-  overall_vote(poll, party) > 0
-    and overall_vote(poll, party) * 10_000 >= poll.election.threshold_percent.units * all_votes
+  support(poll, party) > 0
+    and support(poll, party) * 10_000 >= poll.election.threshold_percent.units * total_support(poll)
 }
 
 // The quotient votes / (top / bottom) is less than half a seat from the award, or exactly half a
@@ -35,7 +68,7 @@ pub spec fn is_entitlement(poll: Poll, found: Entitlement) -> Bool {
     and every party in 0..poll.election.parties.size {
       found.qualifies[party] == qualifies(poll, party)
         and rounds_to(
-          if found.qualifies[party] { overall_vote(poll, party) } else { 0 },
+          if found.qualifies[party] { support(poll, party) } else { 0 },
           found.divisor.top.value(),
           found.divisor.bottom.value(),
           found.awards[party],

@@ -4,6 +4,7 @@ import ./audit
 import ./count { Table }
 import ./election { Percent }
 import ./entitlement { Entitlement }
+import ./explanation { explain }
 import ./faithful
 import ./poll { Poll }
 import ./rounding { Tie }
@@ -11,8 +12,9 @@ import ./state { Count }
 
 pub type Verdict = awarded | impossible
 
-// Divisors are text, as in "12.5" or "200/3", since a JSON reader may round a number.
-pub data Publication is Json {
+// Divisors are text, as in "12.5" or "200/3", since a JSON reader may round a number. An optional
+// term and its fields are left out unless it's in use.
+pub data Publication {
   id: Text,
   counted_at: Moment,
   name: Text,
@@ -20,16 +22,21 @@ pub data Publication is Json {
   explanation: Text,
   has_ties: Bool,
   threshold_percent: Percent,
+  vote_per_seat: Bool = false,
   total_votes: Int,
+  total_voters: Int?,
   overall_divisor: Text?,
   parties: List<PartyResult>,
   districts: List<DistrictResult>,
   shortage: ShortageResult? = none,
 }
 
+pub Publication is Json { omits_defaults = true }
+
 pub data PartyResult {
   name: Text,
   votes: Int,
+  voters: Int?,
   qualifies: Bool,
   seats: Int,
   tie: Tie?,
@@ -37,7 +44,7 @@ pub data PartyResult {
 }
 
 pub data DistrictResult is Json { name: Text, seats: Int, divisor: Text?, entries: List<Entry> }
-pub data Entry { party: Text, votes: Int, seats: Int?, tie: Tie? }
+pub data Entry { party: Text, votes: Int, voters: Int? = none, seats: Int?, tie: Tie? }
 
 pub data ShortageResult {
   districts: List<Text>,
@@ -46,37 +53,21 @@ pub data ShortageResult {
   seats_available: Int,
 }
 
-const how_to_check = "A qualifying party's seats are its votes divided by overall_divisor. Its "
-  + "seats in a district are its votes there divided by the district's divisor and by its own. "
-  + "Round each to the nearest whole number. An exact half is a tie, marked won if it was rounded "
-  + "up and lost if down."
-
-const why_short = "No seat table exists. The districts under shortage have more seats to fill than "
-  + "all the parties with votes in them are entitled to."
-
-const why_none = "No seat table exists, because no party qualifies."
-
 pub fn publish(id: Str, saved: Count) -> Publication {
   claim faithful.shows(result, saved.poll, saved.outcome)
   claim result.id == id and result.counted_at == saved.at
 
   match saved.outcome {
-    :awarded(entitlement, seats) => describe(id, saved, entitlement, seats, how_to_check)
+    :awarded(entitlement, seats) => describe(id, saved, entitlement, seats)
     :unplaceable(entitlement, short) => Publication {
-      ..describe(id, saved, entitlement, none, why_short),
+      ..describe(id, saved, entitlement, none),
       shortage: describe_shortage(saved.poll, entitlement, short),
     }
-    :no_party_qualifies => describe(id, saved, none, none, why_none)
+    :no_party_qualifies => describe(id, saved, none, none)
   }
 }
 
-fn describe(
-  id: Str,
-  saved: Count,
-  entitlement: Entitlement?,
-  seats: Table?,
-  explanation: Str,
-) -> Publication {
+fn describe(id: Str, saved: Count, entitlement: Entitlement?, seats: Table?) -> Publication {
   claim faithful.shows_parts(result, saved.poll, entitlement, seats) and result.shortage is none
   claim result.id == id and result.counted_at == saved.at
 
@@ -91,11 +82,13 @@ fn describe(
     counted_at: saved.at,
     name: poll.election.name,
     outcome: if seats is none { :impossible } else { :awarded },
-    explanation,
+    explanation: explain(poll.election, saved.outcome),
     has_ties: parties.any(party => party.tie is not none)
       or districts.any(district => district.entries.any(entry => entry.tie is not none)),
     threshold_percent: poll.election.threshold_percent,
+    vote_per_seat: poll.election.vote_per_seat,
     total_votes: poll.votes.sum(row => row.sum()),
+    total_voters: if poll.election.vote_per_seat { audit.total_voters(poll) } else { none },
     overall_divisor: entitlement.map(it => it.divisor.exact_text()),
     parties,
     districts,
@@ -110,6 +103,7 @@ fn describe_party(poll: Poll, entitlement: Entitlement?, seats: Table?, party: I
   PartyResult {
     name: poll.election.parties[party],
     votes: poll.party_votes(party),
+    voters: if poll.election.vote_per_seat { audit.party_voters(poll, party) } else { none },
     qualifies,
     seats: award?.seats else 0,
     tie: award?.tie,
@@ -129,6 +123,11 @@ fn describe_district(poll: Poll, seats: Table?, district: Int) -> DistrictResult
       Entry {
         party: poll.election.parties[party],
         votes: poll.votes[district][party],
+        voters: if poll.election.vote_per_seat {
+          audit.entry_voters(poll, district, party)
+        } else {
+          none
+        },
         seats: award?.seats,
         tie: award?.tie,
       }

@@ -1,9 +1,5 @@
 import ./poll { Votes }
-import ./samples { poll_of }
-
-fn published(poll: Poll) -> Publication {
-  publish("e", Count { at: Moment.epoch(), poll, outcome: audit.audited_count(poll).outcome })
-}
+import ./samples { poll_of, published }
 
 test "a table is published with short divisors that reproduce it" {
   found =

@@ -1,19 +1,28 @@
 // Polls for the tests of the count.
+import ./audit
 import ./election { District, Election, Percent }
 import ./poll { Poll, Votes }
+import ./publication { Publication, publish }
+import ./state { Count }
 
 pub fn poll_of(
   seats: [Int],
   take votes: List<List<Votes>>,
   threshold_percent: Percent = 0,
+  vote_per_seat: Bool = false,
 ) -> Poll {
   election = Election {
     name: "Assembly",
     closes_at: Moment.epoch(),
     threshold_percent,
+    vote_per_seat,
     districts: List.filled_by(seats.size, at => District { name: "D{at}", seats: seats[at] }),
     parties: List.filled_by(votes[0].size, at => "P{at}"),
   }
 
   Poll { election, votes }
+}
+
+pub fn published(poll: Poll) -> Publication {
+  publish("e", Count { at: Moment.epoch(), poll, outcome: audit.audited_count(poll).outcome })
 }

@@ -1,0 +1,59 @@
+// The words in a result that say how to check it. They're written afresh for each request, so an
+// edit here would change results that have been published.
+import ./count { Outcome }
+import ./election { Election }
+
+pub fn explain(election: Election, outcome: Outcome) -> Text {
+  // With none of the optional terms, a result says only how to check its table, or why it has none.
+  has_terms = election.vote_per_seat
+  var parts = List<Text>()
+  match outcome {
+    :awarded(_, _) => {}
+    :unplaceable(_, _) => parts.push(why_short)
+    :no_party_qualifies => parts.push(why_none)
+  }
+
+  if has_terms { parts.append(who_qualifies(election)) }
+  if outcome is :awarded(_, _) or (has_terms and outcome is :unplaceable(_, _)) {
+    parts.append(how_to_round(election, outcome is :awarded(_, _)))
+  }
+
+  parts.join(" ")
+}
+
+const why_short = "No seat table exists. The districts under shortage have more seats to fill than "
+  + "all the parties with votes in them are entitled to."
+
+const why_none = "No seat table exists, because no party qualifies."
+
+const voters = "An entry's voters are its votes divided by its district's seats, rounded to the "
+  + "nearest whole number. There an exact half goes up, and isn't a tie. A party's voters are the "
+  + "sum of its entries', and total_voters is the sum of all parties'."
+
+const entries =
+  "Its seats in a district are its votes there divided by the district's divisor and by its own."
+
+const rounding = "Round each to the nearest whole number. An exact half is a tie, marked won if it "
+  + "was rounded up and lost if down."
+
+// The field that counts for a party overall.
+fn support(election: Election) -> Str {
+  if election.vote_per_seat { "voters" } else { "votes" }
+}
+
+fn who_qualifies(election: Election) -> List<Text> {
+  field = support(election)
+  var parts = List<Text>()
+  if election.vote_per_seat { parts.push(voters) }
+  parts.push("A party qualifies if its {field} are at least threshold_percent of total_{field}.")
+  parts.push("A party with no {field} never qualifies.")
+  parts
+}
+
+fn how_to_round(election: Election, has_table: Bool) -> List<Text> {
+  var parts = List<Text>()
+  parts.push("A qualifying party's seats are its {support(election)} divided by overall_divisor.")
+  if has_table { parts.push(entries) }
+  parts.push(rounding)
+  parts
+}

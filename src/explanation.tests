@@ -1,0 +1,29 @@
+import ./poll { Votes }
+import ./samples { poll_of, published }
+
+// With districts of 1 and 3 seats, these have a table, a shortage, and no party that qualifies.
+const placeable: List<List<Votes>> = [[90, 10], [30, 30]]
+const short: List<List<Votes>> = [[90, 0], [0, 30]]
+const empty: List<List<Votes>> = [[0, 0], [0, 0]]
+
+test "with none of the optional terms, the words are those that have always been published" {
+  expect published(poll_of([1, 3], placeable)).explanation
+    == "A qualifying party's seats are its votes divided by overall_divisor. Its seats in a "
+      + "district are its votes there divided by the district's divisor and by its own. Round each "
+      + "to the nearest whole number. An exact half is a tie, marked won if it was rounded up and "
+      + "lost if down."
+  expect published(poll_of([1, 3], short)).explanation
+    == "No seat table exists. The districts under shortage have more seats to fill than all the "
+      + "parties with votes in them are entitled to."
+  expect published(poll_of([1, 3], empty)).explanation
+    == "No seat table exists, because no party qualifies."
+}
+
+test "with a vote for each seat, they say where voters take the place of votes" {
+  votes = each(placeable, short, empty)
+  words = published(poll_of([1, 3], votes, vote_per_seat: true)).explanation
+  expect words.contains("its voters are at least threshold_percent of total_voters")
+  expect words.contains("its voters divided by overall_divisor") == (votes != empty)
+  expect words.contains("its votes there divided by") == (votes == placeable)
+  expect words.starts_with("No seat table exists") == (votes != placeable)
+}

@@ -1,0 +1,29 @@
+// What an election's terms make of the votes, before any seats are divided.
+import ./election { Percent }
+import ./poll { Poll }
+
+// What counts for each party overall, which is its voters if each had a vote for every seat, and
+// otherwise its votes.
+pub fn support(poll: Poll) -> List<Int> {
+  List.filled_by(poll.election.parties.size, party => {
+    if poll.election.vote_per_seat { voters(poll, party) } else { poll.party_votes(party) }
+  })
+}
+
+fn voters(poll: Poll, party: Int) -> Int {
+  var total = 0
+  for district, seats in poll.district_seats() {
+    total += (poll.votes[district][party] + seats / 2) / seats
+  }
+
+  total
+}
+
+pub fn qualifying(poll: Poll) -> List<Bool> {
+  totals = support(poll)
+  totals.map(total => reaches(poll.election.threshold_percent, total, totals.sum()))
+}
+
+fn reaches(threshold: Percent, part: Int, whole: Int) -> Bool {
+  part > 0 and part * 10_000 >= threshold.units * whole
+}
