@@ -68,6 +68,21 @@ fn support(poll: Poll, party: Size) -> Int {
   poll.votes.sum(row => row[party])
 }
 
+// Marks the districts in which the party reached the district threshold.
+pub fn reached_in(poll: Poll, party: Size) -> List<Bool> {
+  require party < poll.election.parties.size
+  claim result.size == poll.votes.size
+  claim every district, has_reached in result {
+    has_reached == promises.reached_in(poll, district, party)
+  }
+
+  poll.votes.map(row => {
+    poll.election.district_threshold_percent is some(threshold)
+      and row[party] > 0
+      and row[party] * 10_000 >= threshold.units * row.sum()
+  })
+}
+
 fn qualifying(poll: Poll) -> List<Bool> {
   claim result.size == poll.election.parties.size
   claim every party, qualifies in result { qualifies == promises.qualifies(poll, party) }
@@ -80,7 +95,9 @@ fn qualifying(poll: Poll) -> List<Bool> {
 
   List.filled_by(poll.election.parties.size, party => {
     own = support(poll, party)
-    own > 0 and own * 10_000 >= poll.election.threshold_percent.units * total
+    own > 0
+      and (own * 10_000 >= poll.election.threshold_percent.units * total
+        or reached_in(poll, party).has(true))
   })
 }
 

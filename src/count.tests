@@ -96,8 +96,12 @@ fn expect_as_model(poll: Poll) {
     if terms.vote_per_seat { voters(n, district_seats[district]) } else { n }
   })))
 
-  qualifies =
-    List.filled_by(totals.size, party => has_share(totals, party, terms.threshold_percent))
+  qualifies = List.filled_by(totals.size, party => {
+    is_strong = terms.district_threshold_percent is some(threshold)
+      and cast.any(row => has_share(row, party, threshold))
+    totals[party] > 0 and (is_strong or has_share(totals, party, terms.threshold_percent))
+  })
+
   (votes, overall) = (only(qualifies, cast), only(qualifies, [totals]))
   divisions = fairest(overall, tables(overall, [district_seats.sum()]))
   if divisions.is_empty() {
@@ -146,7 +150,12 @@ test "the count matches a search of every table" (seed: u64) {
 test "and does so under the optional terms" (seed: u64) {
   var rng = random.new(seed)
   poll = small_poll(edit rng)
-  election = Election { ..poll.election, vote_per_seat: true }
+  election = Election {
+    ..poll.election,
+    district_threshold_percent: each(none, some(thresholds[rng.below(thresholds.size)])),
+    vote_per_seat: each(false, true),
+  }
+
   expect_as_model(Poll { ..poll, election })
 }
 

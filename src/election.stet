@@ -43,6 +43,7 @@ pub data Election {
   name: Name,
   closes_at: Moment,
   threshold_percent: Percent,
+  district_threshold_percent: Percent? = none,
   vote_per_seat: Bool = false,
   districts: Districts,
   parties: Parties,
@@ -50,3 +51,7 @@ pub data Election {
 
 // An optional term is shown only if it's in use.
 pub Election is Json { omits_defaults = true }
+
+pub fn Election.has_optional_terms(self) -> Bool {
+  @district_threshold_percent is not none or @vote_per_seat
+}

@@ -5,11 +5,10 @@ import json { Json }
 import server/http { Anyone, Created, Reply, Request, Response, Staff }
 import server/store
 import server/verbs { Verbs }
-import ./election { Election }
+import ./election { Districts, Election, Name, Parties, Percent }
 import ./state { State, database }
 
 pub fn add_routes(edit router: http.Router<Text>) {
-  // allow(mass-assignment): the office sets every one of an election's terms.
   router.write("POST /elections", create)
   router.read("GET /elections", list)
   router.read("GET /elections/:id", show)
@@ -17,7 +16,41 @@ pub fn add_routes(edit router: http.Router<Text>) {
 
 pub data ElectionReply is Json { id: Text, election: format.Flat<Election> }
 
-fn create(office: Staff<Text>, request: Request, election: Election) -> Response {
+// An Election as the office sends it, where any of the optional terms may be `false`.
+data NewElection is Json {
+  name: Name,
+  closes_at: Moment,
+  threshold_percent: Percent,
+  district_threshold_percent: PercentOrFalse = PercentOrFalse { percent: none },
+  vote_per_seat: Bool = false,
+  districts: Districts,
+  parties: Parties,
+}
+
+data PercentOrFalse { percent: Percent? }
+
+PercentOrFalse is StandIn {
+  fn stand_in(self) -> json.RawJson { json.encode_raw(@percent else return json.encode_raw(false)) }
+
+  rejection = "must be false, or 0 to 100 with at most 2 digits after the point"
+
+  fn from_stand_in(take sent: json.RawJson) -> PercentOrFalse? {
+    if json.try_decode<Bool>(sent.text()) == false { return PercentOrFalse { percent: none } }
+    PercentOrFalse { percent: try json.try_decode<Percent>(sent.text()) }
+  }
+}
+
+fn create(office: Staff<Text>, request: Request, new: NewElection) -> Response {
+  election = Election {
+    name: new.name,
+    closes_at: new.closes_at,
+    threshold_percent: new.threshold_percent,
+    district_threshold_percent: new.district_threshold_percent.percent,
+    vote_per_seat: new.vote_per_seat,
+    districts: new.districts,
+    parties: new.parties,
+  }
+
   database.write(request, office, (state, tx) => {
     id = tx.new_id()
     Created(add_election(edit state, id, tx.now, election)).respond()

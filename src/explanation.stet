@@ -5,7 +5,7 @@ import ./election { Election }
 
 pub fn explain(election: Election, outcome: Outcome) -> Text {
   // With none of the optional terms, a result says only how to check its table, or why it has none.
-  has_terms = election.vote_per_seat
+  has_terms = election.has_optional_terms()
   var parts = List<Text>()
   match outcome {
     :awarded(_, _) => {}
@@ -30,6 +30,11 @@ const voters = "An entry's voters are its votes divided by its district's seats,
   + "nearest whole number. There an exact half goes up, and isn't a tie. A party's voters are the "
   + "sum of its entries', and total_voters is the sum of all parties'."
 
+const reached_in =
+  "It also qualifies, in every district, if its reached_in isn't empty. That lists "
+    + "the districts where it has at least one vote, and at least district_threshold_percent of all "
+    + "the votes."
+
 const entries =
   "Its seats in a district are its votes there divided by the district's divisor and by its own."
 
@@ -46,6 +51,7 @@ fn who_qualifies(election: Election) -> List<Text> {
   var parts = List<Text>()
   if election.vote_per_seat { parts.push(voters) }
   parts.push("A party qualifies if its {field} are at least threshold_percent of total_{field}.")
+  if election.district_threshold_percent is not none { parts.push(reached_in) }
   parts.push("A party with no {field} never qualifies.")
   parts
 }

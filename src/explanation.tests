@@ -27,3 +27,9 @@ test "with a vote for each seat, they say where voters take the place of votes" 
   expect words.contains("its votes there divided by") == (votes == placeable)
   expect words.starts_with("No seat table exists") == (votes != placeable)
 }
+
+test "with a district threshold, they give both ways to qualify" {
+  words = published(poll_of([1, 3], each(placeable, short, empty), 5, 30)).explanation
+  expect words.contains("its votes are at least threshold_percent of total_votes")
+  expect words.contains("at least district_threshold_percent") and not words.contains("voters")
+}

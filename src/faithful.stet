@@ -27,6 +27,7 @@ pub spec fn shows_parts(
 ) -> Bool {
   shown.name == poll.election.name
     and shown.threshold_percent == poll.election.threshold_percent
+    and shown.district_threshold_percent == poll.election.district_threshold_percent
     and shown.vote_per_seat == poll.election.vote_per_seat
     and shown.total_votes == poll.votes.sum(row => row.sum())
     and shows_if(poll.election.vote_per_seat, shown.total_voters, promises.total_voters(poll))
@@ -68,6 +69,7 @@ pub spec fn shows_party(
   poll.election.parties.get(party) == line.name
     and line.votes == promises.overall_vote(poll, party)
     and shows_if(poll.election.vote_per_seat, line.voters, promises.party_voters(poll, party))
+    and shows_reached_in(line.reached_in, poll, party)
     and line.qualifies == (found?.qualifies.get(party) else false)
     and line.seats == (award?.seats else 0)
     and line.tie == award?.tie
@@ -75,6 +77,13 @@ pub spec fn shows_party(
       line.divisor,
       if line.qualifies { seats?.party_divisors.get(party) } else { none },
     )
+}
+
+pub spec fn shows_reached_in(shown: List<Text>?, poll: Poll, party: Int) -> Bool {
+  is_in_use = poll.election.district_threshold_percent is not none
+  listed = shown else return not is_in_use
+  names = poll.election.districts.map(it => it.name)
+  is_in_use and lists_just(listed, names, at => promises.reached_in(poll, at, party))
 }
 
 pub spec fn shows_district(line: DistrictResult, poll: Poll, seats: Table?, district: Int) -> Bool {

@@ -21,7 +21,15 @@ fn voters(poll: Poll, party: Int) -> Int {
 
 pub fn qualifying(poll: Poll) -> List<Bool> {
   totals = support(poll)
-  totals.map(total => reaches(poll.election.threshold_percent, total, totals.sum()))
+  List.filled_by(totals.size, party => {
+    reaches(poll.election.threshold_percent, totals[party], totals.sum())
+      or (totals[party] > 0 and is_strong_somewhere(poll, party))
+  })
+}
+
+fn is_strong_somewhere(poll: Poll, party: Int) -> Bool {
+  threshold = poll.election.district_threshold_percent else return false
+  poll.votes.any(row => reaches(threshold, row[party], row.sum()))
 }
 
 fn reaches(threshold: Percent, part: Int, whole: Int) -> Bool {

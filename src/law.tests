@@ -10,6 +10,10 @@ fn Publication.qualifying(self) -> List<Bool> { @parties.map(party => party.qual
 
 fn Publication.party_voters(self) -> List<Int> { @parties.filter_map(party => party.voters) }
 
+fn Publication.reached_in(self) -> List<List<Text>> {
+  @parties.filter_map(party => party.reached_in)
+}
+
 fn Publication.entries(self) -> List<List<Int>> {
   @districts.map(district => district.entries.filter_map(entry => entry.seats))
 }
@@ -45,4 +49,24 @@ test "a party with votes but no voters doesn't qualify" {
   nobody = published(poll_of([3], [[1, 1]], vote_per_seat: true))
   expect nobody.outcome == :impossible and nobody.party_voters() == [0, 0]
   expect nobody.total_voters == 0
+}
+
+test "a party qualifies everywhere at exactly the threshold in one district" {
+  found = published(poll_of([6, 2], green_in_vale, 20, 30, vote_per_seat: true))
+  expect found.district_threshold_percent == 30
+  expect found.reached_in() == [["D0", "D1"], ["D0", "D1"], ["D1"]]
+  expect found.party_seats() == [4, 3, 1] and found.entries() == [[4, 2, 0], [0, 1, 1]]
+  expect not found.has_ties
+
+  missed = published(poll_of([6, 2], green_in_vale, 20, 30.01, vote_per_seat: true))
+  expect missed.reached_in()[2].is_empty() and missed.qualifying() == [true, true, false]
+  expect missed.party_seats() == [4, 4, 0] and missed.entries() == [[3, 3, 0], [1, 1, 0]]
+  expect not missed.has_ties
+}
+
+test "a district threshold of 0 still takes a vote, and no threshold makes up for having no voters" {
+  votes: List<List<Votes>> = [[90, 1, 0, 0], [60, 0, 2, 0], [0, 0, 0, 0]]
+  found = published(poll_of([3, 3, 1], votes, 50, 0, vote_per_seat: true))
+  expect found.reached_in() == [["D0", "D1"], ["D0"], ["D1"], []]
+  expect found.qualifying() == [true, false, true, false] and found.outcome == :impossible
 }

@@ -79,7 +79,12 @@ fn terms_with(members: Str) -> Text {
 test "an optional term is shown just if it's in use" with scenarios {
   with_server(() => {
     office = log_in("office")
-    for (field, sent, shown) in [("vote_per_seat", "true", "true")] {
+    for (field, sent, shown) in [
+      ("vote_per_seat", "true", "true"),
+      ("district_threshold_percent", "30.01", "30.01"),
+      ("district_threshold_percent", "0", "0.00"),
+      ("district_threshold_percent", `"100"`, "100.00"),
+    ] {
       created = office.post("/elections", terms_with("\"{field}\": {sent}"))
       expect created.status() == 201 and created.json_at(field) == shown
       expect anonymous().get("/elections/{created.text_at("id")}").body == created.body
@@ -95,10 +100,13 @@ test "an optional term is shown just if it's in use" with scenarios {
 test "a bad value for an optional term is refused by its name" with scenarios {
   with_server(() => {
     office = log_in("office")
-    for (field, values) in [("vote_per_seat", [`"yes"`, "1", "null"])] {
+    for (field, values) in [
+      ("vote_per_seat", [`"yes"`, "1", "null"]),
+      ("district_threshold_percent", ["100.01", "4.999", "-1", "true", "null"]),
+    ] {
       for value in values {
         refused = office.post("/elections", terms_with("\"{field}\": {value}"))
-        expect refused.status() == 400 and refused.text_at("message").contains(field)
+        expect refused.status() == 400 and refused.text_at("field") == field
       }
     }
   })

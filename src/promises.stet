@@ -43,10 +43,19 @@ pub spec fn total_support(poll: Poll) -> Int {
   if poll.election.vote_per_seat { total_voters(poll) } else { poll.votes.sum(row => row.sum()) }
 }
 
-// The threshold's units are hundredths of a percent.
+// A threshold's units are hundredths of a percent.
+pub spec fn reached_in(poll: Poll, district: Int, party: Int) -> Bool {
+  threshold = poll.election.district_threshold_percent else return false
+  row = poll.votes.get(district) else return false
+  votes_at(poll, district, party) > 0
+    and votes_at(poll, district, party) * 10_000 >= threshold.units * row.sum()
+}
+
 pub spec fn qualifies(poll: Poll, party: Int) -> Bool {
   support(poll, party) > 0
-    and support(poll, party) * 10_000 >= poll.election.threshold_percent.units * total_support(poll)
+    and (support(poll, party) * 10_000
+        >= poll.election.threshold_percent.units * total_support(poll)
+      or any district in 0..poll.votes.size { reached_in(poll, district, party) })
 }
 
 // The quotient votes / (top / bottom) is less than half a seat from the award, or exactly half a

@@ -22,6 +22,7 @@ pub data Publication {
   explanation: Text,
   has_ties: Bool,
   threshold_percent: Percent,
+  district_threshold_percent: Percent?,
   vote_per_seat: Bool = false,
   total_votes: Int,
   total_voters: Int?,
@@ -37,6 +38,7 @@ pub data PartyResult {
   name: Text,
   votes: Int,
   voters: Int?,
+  reached_in: List<Text>?,
   qualifies: Bool,
   seats: Int,
   tie: Tie?,
@@ -86,6 +88,7 @@ fn describe(id: Str, saved: Count, entitlement: Entitlement?, seats: Table?) -> 
     has_ties: parties.any(party => party.tie is not none)
       or districts.any(district => district.entries.any(entry => entry.tie is not none)),
     threshold_percent: poll.election.threshold_percent,
+    district_threshold_percent: poll.election.district_threshold_percent,
     vote_per_seat: poll.election.vote_per_seat,
     total_votes: poll.votes.sum(row => row.sum()),
     total_voters: if poll.election.vote_per_seat { audit.total_voters(poll) } else { none },
@@ -104,6 +107,9 @@ fn describe_party(poll: Poll, entitlement: Entitlement?, seats: Table?, party: I
     name: poll.election.parties[party],
     votes: poll.party_votes(party),
     voters: if poll.election.vote_per_seat { audit.party_voters(poll, party) } else { none },
+    reached_in: poll.election.district_threshold_percent.map(
+      _ => marked(district_names(poll), audit.reached_in(poll, party))
+    ),
     qualifies,
     seats: award?.seats else 0,
     tie: award?.tie,
@@ -140,11 +146,15 @@ fn describe_shortage(poll: Poll, entitlement: Entitlement, short: [Bool]) -> Sho
 
   shortage = audit.shortage(poll, entitlement.awards, short)
   ShortageResult {
-    districts: marked(poll.election.districts.map(district => district.name), short),
+    districts: marked(district_names(poll), short),
     seats_to_fill: shortage.needed,
     parties: marked(poll.election.parties, shortage.parties),
     seats_available: shortage.available,
   }
+}
+
+fn district_names(poll: Poll) -> List<Text> {
+  poll.election.districts.map(district => district.name)
 }
 
 fn marked(names: [Text], is_marked: [Bool]) -> List<Text> {

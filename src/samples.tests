@@ -9,12 +9,14 @@ pub fn poll_of(
   seats: [Int],
   take votes: List<List<Votes>>,
   threshold_percent: Percent = 0,
+  district_threshold_percent: Percent? = none,
   vote_per_seat: Bool = false,
 ) -> Poll {
   election = Election {
     name: "Assembly",
     closes_at: Moment.epoch(),
     threshold_percent,
+    district_threshold_percent,
     vote_per_seat,
     districts: List.filled_by(seats.size, at => District { name: "D{at}", seats: seats[at] }),
     parties: List.filled_by(votes[0].size, at => "P{at}"),
