@@ -29,7 +29,8 @@ pub fn divide_among_parties(poll: Poll) -> Division {
   weights =
     List.filled_by(totals.size, party => Fraction(if qualifies[party] { totals[party] } else { 0 }))
   var seats = List.filled(totals.size, 0)
-  divisor = fit_divisor(weights, edit seats, poll.district_seats().sum())
+  divisor =
+    fit_divisor(weights, List.filled(totals.size, 0), edit seats, poll.district_seats().sum())
   var awards =
     List.filled_by(seats.size, party => award(weights[party].over(divisor), seats[party]))
 

@@ -10,17 +10,23 @@ pub type Grid {
   pub readonly district_count: Size,
   pub readonly party_count: Size,
   pub readonly votes: List<List<Int>>,  // by district, and then party
+  pub readonly minimums: List<List<Int>>,
   pub seats: List<List<Int>>,
 }
 
 pub data Move { from: Size, to: Size, district: Size, party: Size, is_gain: Bool }
 
-pub fn Grid.new(take votes: List<List<Int>>) -> Grid {
+// A seat that a party has to get in a district.
+pub data Promise { district: Size, party: Size }
+
+// It starts with just the promised seats.
+pub fn Grid.new(take votes: List<List<Int>>, promised: [Promise]) -> Grid {
   require not votes.is_empty()
 
   (district_count, party_count) = (votes.size, votes[0].size)
-  seats = List.filled(district_count, List.filled(party_count, 0))
-  Grid { district_count, party_count, votes, seats }
+  var minimums = List.filled(district_count, List.filled(party_count, 0))
+  for promise in promised { minimums[promise.district][promise.party] += 1 }
+  Grid { district_count, party_count, votes, minimums, seats: minimums }
 }
 
 pub fn Grid.line_count(self) -> Size { @district_count + @party_count }
@@ -39,11 +45,17 @@ pub fn Grid.cell(self, line: Size, other: Size) -> (Size, Size) {
   (min(line, other), max(line, other) - @district_count)
 }
 
-// Returns none if it would give a party a seat where it had no votes, or take one that it lacks.
+// Returns none if it would give a party a seat where it had no votes, or take one that it lacks or
+// was promised.
 pub fn Grid.move(self, from: Size, to: Size) -> Move? {
   (district, party) = @cell(from, to)
   is_gain = to == district
-  is_possible = if is_gain { @votes[district][party] > 0 } else { @seats[district][party] > 0 }
+  is_possible = if is_gain {
+    @votes[district][party] > 0
+  } else {
+    @seats[district][party] > @minimums[district][party]
+  }
+
   if is_possible { Move { from, to, district, party, is_gain } } else { none }
 }
 

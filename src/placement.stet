@@ -1,11 +1,18 @@
 // Whether seats can be placed at all, however unfairly: each party only where it had votes, and no
 // district over its size.
-import ./grid { Grid }
+import ./grid { Grid, Promise }
 
 pub type Placement { grid: Grid, vacancies: List<Int> }
 
-pub fn Placement.new(take votes: List<List<Int>>, take district_seats: List<Int>) -> Placement {
-  Placement { grid: Grid(votes), vacancies: district_seats }
+// The promised seats are placed already, and never move.
+pub fn Placement.new(
+  take votes: List<List<Int>>,
+  take district_seats: List<Int>,
+  promised: [Promise] = [],
+) -> Placement {
+  var vacancies = district_seats
+  for promise in promised { vacancies[promise.district] -= 1 }
+  Placement { grid: Grid(votes, promised), vacancies }
 }
 
 // Finds room for one more of the party's seats, moving others if it has to. Once that fails for a
@@ -23,7 +30,8 @@ fn Placement.has_vacancy(self, line: Int) -> Bool {
 }
 
 // Once every seat has been tried, this marks the districts that have a vacancy or could pass a seat
-// on to one. The parties with votes in them have no seats elsewhere, and still can't fill them.
+// on to one. The parties with votes in them have no seats elsewhere but promised ones, and still
+// can't fill them.
 //
 // If one of those parties lost a tie, it could have had a winner's seat. The winners then pass
 // seats on too, so that the districts are short whoever wins.

@@ -11,3 +11,9 @@ test "districts that share too few seats are short together" {
   expect placement.place(0) and placement.place(1) and not placement.place(1)
   expect placement.short_districts() == [true, true, false]
 }
+
+test "a promised seat makes way for nobody" {
+  var placement = Placement([[5, 5], [5, 0]], [1, 1], [Promise { district: 0, party: 0 }])
+  expect not placement.place(1) and placement.grid.seats == [[1, 0], [0, 0]]
+  expect placement.short_districts() == [false, true]
+}

@@ -1,6 +1,6 @@
 // The count's second step, which adjusts district and party divisors until both sets of totals fit.
 import ./fraction { Fraction }
-import ./grid { Grid, Move }
+import ./grid { Grid, Move, Promise }
 import ./rounding { fit_divisor, half_above, half_below }
 
 // Each cell of the grid is a rounding of its quotient, before and after every method here.
@@ -8,8 +8,8 @@ import ./rounding { fit_divisor, half_above, half_below }
 pub type Scaling { pub grid: Grid, pub readonly divisors: List<Fraction> }
 
 // `totals` has the seats that each line has to get, and they have to be placeable.
-pub fn fit(take votes: List<List<Int>>, totals: [Int]) -> Scaling {
-  grid = Grid(votes)
+pub fn fit(take votes: List<List<Int>>, totals: [Int], promised: [Promise] = []) -> Scaling {
+  grid = Grid(votes, promised)
   var scaling = Scaling { divisors: List.filled(grid.line_count(), Fraction(1)), grid }
   scaling.alternate(totals)
 
@@ -63,7 +63,8 @@ fn Scaling.fit_line(edit self, line: Int, total: Int) {
   }
 
   if weights.all(weight => weight.is_zero()) { return }  // a party with no votes that count
-  @divisors[line] = fit_divisor(weights, edit seats, total)
+  minimums = cells.map(((district, party)) => @grid.minimums[district][party])
+  @divisors[line] = fit_divisor(weights, minimums, edit seats, total)
   for at, (district, party) in cells { @grid.seats[district][party] = seats[at] }
 }
 

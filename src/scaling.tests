@@ -1,7 +1,13 @@
 // Returns the seats, once it has checked their totals and that the divisors round to them.
-fn fitted(votes: List<List<Int>>, district_seats: [Int], party_seats: [Int]) -> List<List<Int>> {
-  scaling = fit(votes, district_seats + party_seats)
+fn fitted(
+  votes: List<List<Int>>,
+  district_seats: [Int],
+  party_seats: [Int],
+  promised: [Promise] = [],
+) -> List<List<Int>> {
+  scaling = fit(votes, district_seats + party_seats, promised)
   seats = scaling.grid.seats
+  expect promised.all(promise => seats[promise.district][promise.party] >= 1)
   expect seats.map(row => row.sum()) == district_seats
   expect List.filled_by(party_seats.size, party => seats.sum(row => row[party])) == party_seats
   overdue = scaling.grid.graph_of_moves(move => scaling.slack(move).is_below(Fraction(1)))
@@ -11,6 +17,12 @@ fn fitted(votes: List<List<Int>>, district_seats: [Int], party_seats: [Int]) -> 
 
 test "a party that's second everywhere gets its seat where it came closest" {
   expect fitted([[60, 40], [55, 45], [70, 30]], [1, 1, 1], [2, 1]) == [[1, 0], [0, 1], [1, 0]]
+}
+
+test "or where it came next closest, if that seat is promised" {
+  promised = [Promise { district: 1, party: 0 }]
+  expect fitted([[60, 40], [55, 45], [70, 30]], [1, 1, 1], [2, 1], promised)
+    == [[0, 1], [1, 0], [1, 0]]
 }
 
 test "equal votes everywhere, on which alternating stalls" {
@@ -27,9 +39,14 @@ type Cell = Int where 0 <= it <= 3
 // The totals come from a table that exists, so they're placeable.
 test "any totals that some table has are fitted" (cells: [[(Cell, u8); 4]; 4]) {
   known = cells.map(row => row.map(((seats, votes)) => if votes > 0 { Int(seats) } else { 0 }))
+  promised = List.filled_by(each(0, 4), district => district).filter_map(district => {
+    Promise { district, party: try known[district].find_where(seats => seats > 0) }
+  })
+
   _ = fitted(
     cells.map(row => row.map(((_, votes)) => Int(votes))),
     known.map(row => row.sum()),
     List.filled_by(4, party => known.sum(row => row[party])),
+    promised,
   )
 }

@@ -11,7 +11,7 @@ import ./scaling { Scaling }
 // The first sweep makes the divisors round, and the rest shorten them.
 const sweeps = 3
 
-// Afterward a quotient is exactly a half just if another table fits with that entry changed.
+// Afterward an entry is a tie just if another table fits with that entry changed.
 pub fn round_off_divisors(edit scaling: Scaling) {
   halves = scaling.grid.graph_of_moves(move => scaling.slack(move).equals(Fraction(1)))
   groups = halves.strongly_connected_components()
@@ -103,7 +103,11 @@ fn win_if_possible(edit grid: Grid, edit unsettled: [List<Tie?>], district: Size
 pub fn awards(scaling: Scaling) -> List<List<Award>> {
   List.filled_by(scaling.grid.district_count, district => {
     List.filled_by(scaling.grid.party_count, party => {
-      award(scaling.quotient(district, party), scaling.grid.seats[district][party])
+      award(
+        scaling.quotient(district, party),
+        scaling.grid.seats[district][party],
+        scaling.grid.minimums[district][party],
+      )
     })
   })
 }

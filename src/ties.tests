@@ -1,7 +1,8 @@
+import ./grid { Promise }
 import ./scaling { fit }
 
-fn finished(take votes: List<List<Int>>, totals: [Int]) -> Scaling {
-  var scaling = fit(votes, totals)
+fn finished(take votes: List<List<Int>>, totals: [Int], promised: [Promise] = []) -> Scaling {
+  var scaling = fit(votes, totals, promised)
   round_off_divisors(edit scaling)
   settle_ties(edit scaling)
   scaling
@@ -33,4 +34,10 @@ test "a single vote decides what would be a tie" {
 test "equal votes everywhere fill the table in the order of the lists" {
   scaling = finished(List.filled(3, List.filled(3, 7)), [1, 2, 1, 1, 2, 1])
   expect scaling.grid.seats == [[1, 0, 0], [0, 1, 1], [0, 1, 0]]
+}
+
+test "it's no tie if the other table would break a promise" {
+  promised = [Promise { district: 0, party: 1 }]
+  scaling = finished([[100, 100], [100, 100]], [1, 1, 1, 1], promised)
+  expect scaling.grid.seats == [[0, 1], [1, 0]] and tie_count(scaling) == 0
 }
