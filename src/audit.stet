@@ -4,7 +4,7 @@ import big { Nat }
 import ./count { Outcome, Table, count }
 import ./entitlement { Entitlement }
 import ./fraction { Fraction }
-import ./poll { Poll }
+import ./poll { Poll, Votes }
 import ./promises
 import ./rounding { Award }
 
@@ -101,18 +101,70 @@ fn qualifying(poll: Poll) -> List<Bool> {
   })
 }
 
-fn rounds_to(votes: Int, top: Nat, bottom: Nat, award: Award) -> Bool {
-  claim if result {
-    promises.rounds_to(votes, top.value(), bottom.value(), award)
+// By district, and then party.
+pub fn leaders(poll: Poll) -> List<List<Bool>> {
+  claim result.size == poll.votes.size and every district, row in result {
+    row.size == poll.election.parties.size
+      and every party, leads in row { leads == promises.leads(poll, district, party) }
   }
 
-  if top.is_zero() or bottom.is_zero() or award.seats < 0 { return false }
+  qualifies = qualifying(poll)
+  poll.votes.map(row => List.filled_by(row.size, party => leads(row, qualifies, party)))
+}
+
+fn leads(row: [Votes], qualifies: [Bool], party: Size) -> Bool {
+  require qualifies.size == row.size, party < row.size
+
+  if not qualifies[party] or row[party] == 0 { return false }
+  for rival, votes in row {
+    if qualifies[rival] and votes > row[party] { return false }
+  }
+
+  true
+}
+
+fn promised(poll: Poll) -> List<List<Int>> {
+  claim result.size == poll.votes.size and every district, row in result {
+    row.size == poll.election.parties.size
+      and every party, seats in row { seats == promises.promised(poll, district, party) }
+  }
+
+  if not poll.election.leader_gets_seat { return poll.votes.map(row => row.map(_ => 0)) }
+  leaders(poll)
+    .map(row => List.filled_by(row.size, party => if is_only_one(row, party) { 1 } else { 0 }))
+}
+
+fn is_only_one(marks: [Bool], at: Size) -> Bool {
+  require at < marks.size
+
+  if not marks[at] { return false }
+  for other, is_marked in marks {
+    if is_marked and other != at { return false }
+  }
+
+  true
+}
+
+pub fn minimum_seats(poll: Poll) -> List<Int> {
+  claim result.size == poll.election.parties.size
+  claim every party, seats in result { seats == promises.minimum_seats(poll, party) }
+
+  by_district = promised(poll)
+  List.filled_by(poll.election.parties.size, party => by_district.sum(row => row[party]))
+}
+
+fn rounds_to(votes: Int, top: Nat, bottom: Nat, minimum: Int, award: Award) -> Bool {
+  claim if result {
+    promises.rounds_to(votes, top.value(), bottom.value(), minimum, award)
+  }
+
+  if top.is_zero() or bottom.is_zero() or minimum < 0 or award.seats < minimum { return false }
   twice = bottom.to_integer().mul_int(2 * votes)
   versus_below = twice.compare(top.to_integer().mul_int(2 * award.seats - 1))
   versus_above = twice.compare(top.to_integer().mul_int(2 * award.seats + 1))
   match award.tie {
-    none => versus_below > 0 and versus_above < 0
-    some(:won) => versus_below == 0
+    none => (versus_below > 0 or award.seats == minimum) and versus_above < 0
+    some(:won) => versus_below == 0 and award.seats > minimum
     some(:lost) => versus_above == 0
   }
 }
@@ -120,11 +172,17 @@ fn rounds_to(votes: Int, top: Nat, bottom: Nat, award: Award) -> Bool {
 fn is_entitlement(poll: Poll, found: Entitlement) -> Bool {
   claim if result { promises.is_entitlement(poll, found) }
 
-  parties = poll.election.parties.size
+  (parties, minimums) = (poll.election.parties.size, minimum_seats(poll))
   if found.qualifies != qualifying(poll) or found.awards.size != parties { return false }
   for party in 0..parties {
     votes = if found.qualifies[party] { support(poll, party) } else { 0 }
-    if not rounds_to(votes, found.divisor.top, found.divisor.bottom, found.awards[party]) {
+    if not rounds_to(
+      votes,
+      found.divisor.top,
+      found.divisor.bottom,
+      minimums[party],
+      found.awards[party],
+    ) {
       return false
     }
   }
@@ -154,10 +212,18 @@ fn totals_fit(poll: Poll, entitled: [Award], awards: [List<Award>]) -> Bool {
   true
 }
 
-fn entry_rounds(votes: Int, district: Fraction, party: Fraction, award: Award) -> Bool {
-  claim if result { promises.entry_rounds(votes, district, party, award) }
+fn entry_rounds(
+  votes: Int,
+  district: Fraction,
+  party: Fraction,
+  minimum: Int,
+  award: Award,
+) -> Bool {
+  claim if result {
+    promises.entry_rounds(votes, district, party, minimum, award)
+  }
 
-  rounds_to(votes, district.top.mul(party.top), district.bottom.mul(party.bottom), award)
+  rounds_to(votes, district.top.mul(party.top), district.bottom.mul(party.bottom), minimum, award)
 }
 
 fn is_reproducible(poll: Poll, found: Entitlement, seats: Table) -> Bool {
@@ -169,12 +235,14 @@ fn is_reproducible(poll: Poll, found: Entitlement, seats: Table) -> Bool {
     return false
   }
 
+  minimums = promised(poll)
   for district in 0..districts {
     for party in 0..parties {
       if not entry_rounds(
         if found.qualifies[party] { poll.votes[district][party] } else { 0 },
         seats.district_divisors[district],
         seats.party_divisors[party],
+        minimums[district][party],
         seats.awards[district][party],
       ) {
         return false
@@ -186,6 +254,7 @@ fn is_reproducible(poll: Poll, found: Entitlement, seats: Table) -> Bool {
 }
 
 // Some districts' seats, the parties that had votes there, and what those are entitled to in all.
+// Promised seats are left out of both.
 pub data Shortage { needed: Int, parties: List<Bool>, available: Int }
 
 fn Shortage.is_real(self) -> Bool { @available < @needed }
@@ -198,15 +267,18 @@ pub fn shortage(poll: Poll, entitled: [Award], short: [Bool]) -> Shortage {
     is_there == promises.has_votes_in(poll, short, party)
   }
 
+  (by_district, by_party) = (promised(poll), minimum_seats(poll))
   var found = Shortage { needed: 0, parties: [], available: 0 }
   for district, is_short in short {
-    if is_short { found.needed += poll.election.districts[district].seats }
+    if is_short {
+      found.needed += poll.election.districts[district].seats - by_district[district].sum()
+    }
   }
 
   for party, award in entitled {
     has_votes = has_votes_in(poll, short, party)
     found.parties.push(has_votes)
-    if has_votes { found.available += award.seats }
+    if has_votes { found.available += award.seats - by_party[party] }
   }
 
   found

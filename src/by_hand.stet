@@ -27,6 +27,7 @@ spec fn party_checks_out(shown: Publication, at: Int) -> Bool {
       if party.qualifies { party.votes } else { 0 },
       divisor.top,
       divisor.bottom,
+      party.minimum_seats else 0,
       Award { seats: party.seats, tie: party.tie },
     )
 }
@@ -43,10 +44,17 @@ spec fn entry_checks_out(entry: Entry, district: DistrictResult, party: PartyRes
   if not party.qualifies { return seats == 0 and entry.tie is none }
   row = read_number(district.divisor else "") else return false
   column = read_number(party.divisor else "") else return false
-  rounds_to(entry.votes, row.top * column.top, row.bottom * column.bottom, Award {
-    seats,
-    tie: entry.tie,
-  })
+  rounds_to(
+    entry.votes,
+    row.top * column.top,
+    row.bottom * column.bottom,
+    promised(district, party),
+    Award { seats, tie: entry.tie },
+  )
+}
+
+spec fn promised(district: DistrictResult, party: PartyResult) -> Int {
+  if district.leaders is some([only]) and only == party.name { 1 } else { 0 }
 }
 
 pub proof fn every_published_table_checks_out(shown: Publication, poll: Poll, outcome: Outcome) {
@@ -92,6 +100,7 @@ proof fn a_party_checks_out(
   if read_number(shown.overall_divisor else "") is some(divisor) {
     equal_divisors_round_alike(
       if party.qualifies { party.votes } else { 0 },
+      promises.minimum_seats(poll, at),
       found.awards[at],
       found.divisor.top.value(),
       found.divisor.bottom.value(),
@@ -137,7 +146,13 @@ proof fn an_entry_checks_out(
   column: Fraction,
   award: Award,
 ) {
-  require promises.entry_rounds(if party.qualifies { entry.votes } else { 0 }, row, column, award)
+  require promises.entry_rounds(
+    if party.qualifies { entry.votes } else { 0 },
+    row,
+    column,
+    promised(district, party),
+    award,
+  )
   require entry.party == party.name, entry.seats == award.seats, entry.tie == award.tie
   require faithful.shows_divisor(district.divisor, row),
     not party.qualifies or faithful.shows_divisor(party.divisor, column)
@@ -148,6 +163,7 @@ proof fn an_entry_checks_out(
       and read_number(party.divisor else "") is some(second) {
     equal_divisors_round_alike(
       entry.votes,
+      promised(district, party),
       award,
       row.top.value() * column.top.value(),
       row.bottom.value() * column.bottom.value(),
@@ -159,14 +175,15 @@ proof fn an_entry_checks_out(
 
 proof fn equal_divisors_round_alike(
   votes: Int,
+  minimum: Int,
   award: Award,
   top: Int,
   bottom: Int,
   other_top: Int,
   other_bottom: Int,
 ) {
-  require rounds_to(votes, top, bottom, award),
+  require rounds_to(votes, top, bottom, minimum, award),
     other_bottom > 0,
     other_top * bottom == top * other_bottom
-  claim rounds_to(votes, other_top, other_bottom, award)
+  claim rounds_to(votes, other_top, other_bottom, minimum, award)
 }

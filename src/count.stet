@@ -1,6 +1,7 @@
 // The whole count, from opened votes to an outcome.
-import ./entitlement { Entitlement, counted_votes, divide_among_parties }
+import ./entitlement { Entitlement, divide_among_parties }
 import ./fraction { Fraction }
+import ./law
 import ./poll { Poll }
 import ./rounding { Award }
 import ./scaling
@@ -27,7 +28,8 @@ pub fn count(poll: Poll) -> Outcome {
 
 fn place_seats(poll: Poll, entitlement: Entitlement) -> Table {
   totals = poll.district_seats() + entitlement.awards.map(award => award.seats)
-  var fitted = scaling.fit(counted_votes(poll, entitlement.qualifies), totals)
+  promised = law.promised_seats(poll, entitlement.qualifies)
+  var fitted = scaling.fit(law.counted_votes(poll, entitlement.qualifies), totals, promised)
   ties.round_off_divisors(edit fitted)
   ties.settle_ties(edit fitted)
   Table {

@@ -45,6 +45,7 @@ pub data Election {
   threshold_percent: Percent,
   district_threshold_percent: Percent? = none,
   vote_per_seat: Bool = false,
+  leader_gets_seat: Bool = false,
   districts: Districts,
   parties: Parties,
 }
@@ -53,5 +54,5 @@ pub data Election {
 pub Election is Json { omits_defaults = true }
 
 pub fn Election.has_optional_terms(self) -> Bool {
-  @district_threshold_percent is not none or @vote_per_seat
+  @district_threshold_percent is not none or @vote_per_seat or @leader_gets_seat
 }

@@ -23,6 +23,7 @@ data NewElection is Json {
   threshold_percent: Percent,
   district_threshold_percent: PercentOrFalse = PercentOrFalse { percent: none },
   vote_per_seat: Bool = false,
+  leader_gets_seat: Bool = false,
   districts: Districts,
   parties: Parties,
 }
@@ -47,6 +48,7 @@ fn create(office: Staff<Text>, request: Request, new: NewElection) -> Response {
     threshold_percent: new.threshold_percent,
     district_threshold_percent: new.district_threshold_percent.percent,
     vote_per_seat: new.vote_per_seat,
+    leader_gets_seat: new.leader_gets_seat,
     districts: new.districts,
     parties: new.parties,
   }

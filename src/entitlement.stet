@@ -13,29 +13,23 @@ pub type Division =
   | unplaceable(Entitlement, short_districts: List<Bool>)
   | no_party_qualifies
 
-// The votes that can win seats, which leaves out those for parties that don't qualify.
-pub fn counted_votes(poll: Poll, qualifies: [Bool]) -> List<List<Int>> {
-  poll.votes.map(row => List.filled_by(row.size, party => if qualifies[party] {
-    row[party]
-  } else {
-    0
-  }))
-}
-
 pub fn divide_among_parties(poll: Poll) -> Division {
   (totals, qualifies) = (law.support(poll), law.qualifying(poll))
   if not qualifies.has(true) { return :no_party_qualifies }
 
   weights =
     List.filled_by(totals.size, party => Fraction(if qualifies[party] { totals[party] } else { 0 }))
-  var seats = List.filled(totals.size, 0)
-  divisor =
-    fit_divisor(weights, List.filled(totals.size, 0), edit seats, poll.district_seats().sum())
-  var awards =
-    List.filled_by(seats.size, party => award(weights[party].over(divisor), seats[party]))
+  promised = law.promised_seats(poll, qualifies)
+  minimums = List.filled_by(totals.size, party => promised.count(seat => seat.party == party))
+  var seats = copy minimums
+  divisor = fit_divisor(weights, minimums, edit seats, poll.district_seats().sum())
+  var awards = List.filled_by(
+    seats.size,
+    party => award(weights[party].over(divisor), seats[party], minimums[party]),
+  )
 
-  var placement = Placement(counted_votes(poll, qualifies), poll.district_seats())
-  place_and_settle_ties(edit awards, edit placement)
+  var placement = Placement(law.counted_votes(poll, qualifies), poll.district_seats(), promised)
+  place_and_settle_ties(edit awards, minimums, edit placement)
   short = placement.short_districts(parties_that(:won, awards), parties_that(:lost, awards))
   entitlement = Entitlement { qualifies, divisor, awards }
   if short.has(true) { :unplaceable(entitlement, short) } else { :placeable(entitlement) }
@@ -47,7 +41,7 @@ fn parties_that(tie: Tie, awards: [Award]) -> List<Int> {
 
 // Tied seats go to the parties that are listed first, but pass over one that has no room for
 // another. Otherwise a tie could make a table impossible where one exists.
-fn place_and_settle_ties(edit awards: [Award], edit placement: Placement) {
+fn place_and_settle_ties(edit awards: [Award], minimums: [Int], edit placement: Placement) {
   var tied_seats = 0
   for party, edit each_award in awards {
     if each_award.tie is some(:won) {
@@ -55,7 +49,7 @@ fn place_and_settle_ties(edit awards: [Award], edit placement: Placement) {
       tied_seats += 1
     }
 
-    for _ in 0..each_award.seats { _ = placement.place(party) }
+    for _ in minimums[party]..each_award.seats { _ = placement.place(party) }
   }
 
   // The second pass hands out what nobody had room for, so that the awards still add up.

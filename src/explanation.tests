@@ -33,3 +33,11 @@ test "with a district threshold, they give both ways to qualify" {
   expect words.contains("its votes are at least threshold_percent of total_votes")
   expect words.contains("at least district_threshold_percent") and not words.contains("voters")
 }
+
+test "with a seat for each leader, they give the minimums, and what a shortage leaves out" {
+  votes = each(placeable, short, empty)
+  words = published(poll_of([1, 3], votes, leader_gets_seat: true)).explanation
+  expect words.contains("A sole leader is promised one seat there")
+  expect words.contains("never fewer than its minimum_seats") == (votes != empty)
+  expect words.contains("leave out promised seats") == (votes == short)
+}

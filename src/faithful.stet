@@ -29,6 +29,7 @@ pub spec fn shows_parts(
     and shown.threshold_percent == poll.election.threshold_percent
     and shown.district_threshold_percent == poll.election.district_threshold_percent
     and shown.vote_per_seat == poll.election.vote_per_seat
+    and shown.leader_gets_seat == poll.election.leader_gets_seat
     and shown.total_votes == poll.votes.sum(row => row.sum())
     and shows_if(poll.election.vote_per_seat, shown.total_voters, promises.total_voters(poll))
     and (shown.outcome is :awarded) == (seats is not none)
@@ -71,6 +72,7 @@ pub spec fn shows_party(
     and shows_if(poll.election.vote_per_seat, line.voters, promises.party_voters(poll, party))
     and shows_reached_in(line.reached_in, poll, party)
     and line.qualifies == (found?.qualifies.get(party) else false)
+    and shows_minimum(line.minimum_seats, poll, party)
     and line.seats == (award?.seats else 0)
     and line.tie == award?.tie
     and shows_divisor(
@@ -86,10 +88,21 @@ pub spec fn shows_reached_in(shown: List<Text>?, poll: Poll, party: Int) -> Bool
   is_in_use and lists_just(listed, names, at => promises.reached_in(poll, at, party))
 }
 
+pub spec fn shows_minimum(shown: Int?, poll: Poll, party: Int) -> Bool {
+  shows_if(poll.election.leader_gets_seat, shown, promises.minimum_seats(poll, party))
+}
+
+pub spec fn shows_leaders(shown: List<Text>?, poll: Poll, district: Int) -> Bool {
+  listed = shown else return not poll.election.leader_gets_seat
+  poll.election.leader_gets_seat
+    and lists_just(listed, poll.election.parties, at => promises.leads(poll, district, at))
+}
+
 pub spec fn shows_district(line: DistrictResult, poll: Poll, seats: Table?, district: Int) -> Bool {
   poll.election.districts.get(district) is some(terms)
     and line.name == terms.name
     and line.seats == terms.seats
+    and shows_leaders(line.leaders, poll, district)
     and shows_divisor(line.divisor, seats?.district_divisors.get(district))
     and line.entries.size == poll.election.parties.size
     and every party, entry in line.entries {

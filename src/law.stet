@@ -1,5 +1,6 @@
 // What an election's terms make of the votes, before any seats are divided.
 import ./election { Percent }
+import ./grid { Promise }
 import ./poll { Poll }
 
 // What counts for each party overall, which is its voters if each had a vote for every seat, and
@@ -34,4 +35,27 @@ fn is_strong_somewhere(poll: Poll, party: Int) -> Bool {
 
 fn reaches(threshold: Percent, part: Int, whole: Int) -> Bool {
   part > 0 and part * 10_000 >= threshold.units * whole
+}
+
+// The votes that can win seats, which leaves out those for parties that don't qualify.
+pub fn counted_votes(poll: Poll, qualifies: [Bool]) -> List<List<Int>> {
+  poll.votes.map(row => List.filled_by(row.size, party => if qualifies[party] {
+    row[party]
+  } else {
+    0
+  }))
+}
+
+// A seat for each district's sole leader, if the election promises that.
+pub fn promised_seats(poll: Poll, qualifies: [Bool]) -> List<Promise> {
+  var promised = List<Promise>()
+  if not poll.election.leader_gets_seat { return promised }
+  for district, row in counted_votes(poll, qualifies) {
+    party = row.find_max_by(votes => votes) else panic("an election has a party")
+    if row[party] > 0 and row.count(votes => votes == row[party]) == 1 {
+      promised.push(Promise { district, party })
+    }
+  }
+
+  promised
 }

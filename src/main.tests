@@ -81,6 +81,7 @@ test "an optional term is shown just if it's in use" with scenarios {
     office = log_in("office")
     for (field, sent, shown) in [
       ("vote_per_seat", "true", "true"),
+      ("leader_gets_seat", "true", "true"),
       ("district_threshold_percent", "30.01", "30.01"),
       ("district_threshold_percent", "0", "0.00"),
       ("district_threshold_percent", `"100"`, "100.00"),
@@ -102,6 +103,7 @@ test "a bad value for an optional term is refused by its name" with scenarios {
     office = log_in("office")
     for (field, values) in [
       ("vote_per_seat", [`"yes"`, "1", "null"]),
+      ("leader_gets_seat", [`"true"`, "0", "null"]),
       ("district_threshold_percent", ["100.01", "4.999", "-1", "true", "null"]),
     ] {
       for value in values {

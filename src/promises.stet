@@ -58,14 +58,41 @@ pub spec fn qualifies(poll: Poll, party: Int) -> Bool {
       or any district in 0..poll.votes.size { reached_in(poll, district, party) })
 }
 
+pub spec fn leads(poll: Poll, district: Int, party: Int) -> Bool {
+  qualifies(poll, party)
+    and votes_at(poll, district, party) > 0
+    and every rival in 0..poll.election.parties.size {
+      not qualifies(poll, rival)
+        or votes_at(poll, district, rival) <= votes_at(poll, district, party)
+    }
+}
+
+// The least that an entry may be.
+pub spec fn promised(poll: Poll, district: Int, party: Int) -> Int {
+  is_sole_leader = leads(poll, district, party) and every rival in 0..poll.election.parties.size {
+    rival == party or not leads(poll, district, rival)
+  }
+
+  if poll.election.leader_gets_seat and is_sole_leader { 1 } else { 0 }
+}
+
+pub spec fn minimum_seats(poll: Poll, party: Int) -> Int {
+  range_list(0, poll.votes.size).sum(district => promised(poll, district, party))
+}
+
+pub spec fn promised_in(poll: Poll, district: Int) -> Int {
+  range_list(0, poll.election.parties.size).sum(party => promised(poll, district, party))
+}
+
 // The quotient votes / (top / bottom) is less than half a seat from the award, or exactly half a
-// seat away and declared as a tie.
-pub spec fn rounds_to(votes: Int, top: Int, bottom: Int, award: Award) -> Bool {
+// seat away and declared as a tie. But an award at its minimum covers any lower quotient, with no
+// tie.
+pub spec fn rounds_to(votes: Int, top: Int, bottom: Int, minimum: Int, award: Award) -> Bool {
   twice = 2 * votes * bottom
   (below, above) = ((2 * award.seats - 1) * top, (2 * award.seats + 1) * top)
-  top > 0 and bottom > 0 and award.seats >= 0 and match award.tie {
-    none => below < twice < above
-    some(:won) => twice == below
+  top > 0 and bottom > 0 and award.seats >= minimum >= 0 and match award.tie {
+    none => (below < twice or award.seats == minimum) and twice < above
+    some(:won) => twice == below and award.seats > minimum
     some(:lost) => twice == above
   }
 }
@@ -80,6 +107,7 @@ pub spec fn is_entitlement(poll: Poll, found: Entitlement) -> Bool {
           if found.qualifies[party] { support(poll, party) } else { 0 },
           found.divisor.top.value(),
           found.divisor.bottom.value(),
+          minimum_seats(poll, party),
           found.awards[party],
         )
     }
@@ -112,15 +140,22 @@ pub spec fn is_reproducible(poll: Poll, found: Entitlement, seats: Table) -> Boo
           if found.qualifies[party] { poll.votes[district][party] } else { 0 },
           seats.district_divisors[district],
           seats.party_divisors[party],
+          promised(poll, district, party),
           seats.awards[district][party],
         )
       }
     }
 }
 
-pub spec fn entry_rounds(votes: Int, district: Fraction, party: Fraction, award: Award) -> Bool {
+pub spec fn entry_rounds(
+  votes: Int,
+  district: Fraction,
+  party: Fraction,
+  minimum: Int,
+  award: Award,
+) -> Bool {
   top = district.top.value() * party.top.value()
-  rounds_to(votes, top, district.bottom.value() * party.bottom.value(), award)
+  rounds_to(votes, top, district.bottom.value() * party.bottom.value(), minimum, award)
 }
 
 pub spec fn has_votes_in(poll: Poll, districts: [Bool], party: Int) -> Bool {
@@ -129,16 +164,25 @@ pub spec fn has_votes_in(poll: Poll, districts: [Bool], party: Int) -> Bool {
   }
 }
 
+// This and seats_available leave out the promised seats.
 pub spec fn seats_needed(poll: Poll, short: [Bool]) -> Int {
   districts = poll.election.districts
   range_list(0, districts.size).sum(district => {
-    if short.get(district) == true { districts.get(district)?.seats else 0 } else { 0 }
+    if short.get(district) == true {
+      (districts.get(district)?.seats else 0) - promised_in(poll, district)
+    } else {
+      0
+    }
   })
 }
 
 pub spec fn seats_available(poll: Poll, entitled: [Award], short: [Bool]) -> Int {
   range_list(0, entitled.size).sum(party => {
-    if has_votes_in(poll, short, party) { entitled.get(party)?.seats else 0 } else { 0 }
+    if has_votes_in(poll, short, party) {
+      (entitled.get(party)?.seats else 0) - minimum_seats(poll, party)
+    } else {
+      0
+    }
   })
 }
 

@@ -24,6 +24,7 @@ pub data Publication {
   threshold_percent: Percent,
   district_threshold_percent: Percent?,
   vote_per_seat: Bool = false,
+  leader_gets_seat: Bool = false,
   total_votes: Int,
   total_voters: Int?,
   overall_divisor: Text?,
@@ -40,12 +41,20 @@ pub data PartyResult {
   voters: Int?,
   reached_in: List<Text>?,
   qualifies: Bool,
+  minimum_seats: Int?,
   seats: Int,
   tie: Tie?,
   divisor: Text?,
 }
 
-pub data DistrictResult is Json { name: Text, seats: Int, divisor: Text?, entries: List<Entry> }
+pub data DistrictResult is Json {
+  name: Text,
+  seats: Int,
+  leaders: List<Text>?,
+  divisor: Text?,
+  entries: List<Entry>,
+}
+
 pub data Entry { party: Text, votes: Int, voters: Int? = none, seats: Int?, tie: Tie? }
 
 pub data ShortageResult {
@@ -74,11 +83,17 @@ fn describe(id: Str, saved: Count, entitlement: Entitlement?, seats: Table?) -> 
   claim result.id == id and result.counted_at == saved.at
 
   poll = saved.poll
+  minimums = if poll.election.leader_gets_seat { some(audit.minimum_seats(poll)) } else { none }
+  leaders = if poll.election.leader_gets_seat { some(audit.leaders(poll)) } else { none }
   parties = List.filled_by(
     poll.election.parties.size,
-    party => describe_party(poll, entitlement, seats, party),
+    party => describe_party(poll, entitlement, seats, party, minimums.map(it => it[party])),
   )
-  districts = List.filled_by(poll.votes.size, district => describe_district(poll, seats, district))
+  districts = List.filled_by(poll.votes.size, district => {
+    names = leaders.map(it => marked(poll.election.parties, it[district]))
+    describe_district(poll, seats, district, names)
+  })
+
   Publication {
     id,
     counted_at: saved.at,
@@ -90,6 +105,7 @@ fn describe(id: Str, saved: Count, entitlement: Entitlement?, seats: Table?) -> 
     threshold_percent: poll.election.threshold_percent,
     district_threshold_percent: poll.election.district_threshold_percent,
     vote_per_seat: poll.election.vote_per_seat,
+    leader_gets_seat: poll.election.leader_gets_seat,
     total_votes: poll.votes.sum(row => row.sum()),
     total_voters: if poll.election.vote_per_seat { audit.total_voters(poll) } else { none },
     overall_divisor: entitlement.map(it => it.divisor.exact_text()),
@@ -98,7 +114,14 @@ fn describe(id: Str, saved: Count, entitlement: Entitlement?, seats: Table?) -> 
   }
 }
 
-fn describe_party(poll: Poll, entitlement: Entitlement?, seats: Table?, party: Int) -> PartyResult {
+fn describe_party(
+  poll: Poll,
+  entitlement: Entitlement?,
+  seats: Table?,
+  party: Int,
+  minimum_seats: Int?,
+) -> PartyResult {
+  proved require faithful.shows_minimum(minimum_seats, poll, party)
   claim faithful.shows_party(result, poll, entitlement, seats, party)
 
   qualifies = entitlement?.qualifies[party] else false
@@ -111,18 +134,26 @@ fn describe_party(poll: Poll, entitlement: Entitlement?, seats: Table?, party: I
       _ => marked(district_names(poll), audit.reached_in(poll, party))
     ),
     qualifies,
+    minimum_seats,
     seats: award?.seats else 0,
     tie: award?.tie,
     divisor: if qualifies { seats.map(it => it.party_divisors[party].exact_text()) } else { none },
   }
 }
 
-fn describe_district(poll: Poll, seats: Table?, district: Int) -> DistrictResult {
+fn describe_district(
+  poll: Poll,
+  seats: Table?,
+  district: Int,
+  take leaders: List<Text>?,
+) -> DistrictResult {
+  proved require faithful.shows_leaders(leaders, poll, district)
   claim faithful.shows_district(result, poll, seats, district)
 
   DistrictResult {
     name: poll.election.districts[district].name,
     seats: poll.election.districts[district].seats,
+    leaders,
     divisor: seats.map(it => it.district_divisors[district].exact_text()),
     entries: List.filled_by(poll.election.parties.size, party => {
       award = seats.map(it => it.awards[district][party])

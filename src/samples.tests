@@ -11,6 +11,7 @@ pub fn poll_of(
   threshold_percent: Percent = 0,
   district_threshold_percent: Percent? = none,
   vote_per_seat: Bool = false,
+  leader_gets_seat: Bool = false,
 ) -> Poll {
   election = Election {
     name: "Assembly",
@@ -18,6 +19,7 @@ pub fn poll_of(
     threshold_percent,
     district_threshold_percent,
     vote_per_seat,
+    leader_gets_seat,
     districts: List.filled_by(seats.size, at => District { name: "D{at}", seats: seats[at] }),
     parties: List.filled_by(votes[0].size, at => "P{at}"),
   }

@@ -3,7 +3,7 @@ import ./count { Table }
 import ./entitlement { Entitlement }
 import ./fraction { Fraction }
 import ./poll { Poll }
-import ./promises { is_entitlement, is_reproducible, rounds_to, totals_fit }
+import ./promises { is_entitlement, is_reproducible, promised, rounds_to, totals_fit }
 import ./rounding { Award }
 
 pub proof fn only_a_tie_moves_a_partys_seat(
@@ -49,6 +49,7 @@ spec fn compares(excess: Int, first: Award, second: Award) -> Bool {
 
 proof fn two_roundings(
   votes: Int,
+  minimum: Int,
   top: Int,
   bottom: Int,
   first: Award,
@@ -56,7 +57,8 @@ proof fn two_roundings(
   other_bottom: Int,
   second: Award,
 ) {
-  require rounds_to(votes, top, bottom, first), rounds_to(votes, other_top, other_bottom, second)
+  require rounds_to(votes, top, bottom, minimum, first),
+    rounds_to(votes, other_top, other_bottom, minimum, second)
   claim compares(top * other_bottom - other_top * bottom, first, second)
 }
 
@@ -151,6 +153,7 @@ proof fn entries_compare(
   spec (c, d) = (second.district_divisors[district], second.party_divisors[party])
   two_roundings(
     votes,
+    promised(poll, district, party),
     a.top.value() * b.top.value(),
     a.bottom.value() * b.bottom.value(),
     first.awards[district][party],
