@@ -1,6 +1,7 @@
 import random
+import ./election { Percent }
 import ./poll { Votes }
-import ./samples { poll_of }
+import ./samples { poll_of, with_leaders }
 
 fn sample() -> Poll {
   poll_of([7, 5, 8], [[123, 912, 312], [45, 714, 255], [815, 414, 215]])
@@ -50,6 +51,26 @@ test "the audit refuses a shortage that only comes from how a tie was settled" {
   expect not passes(poll, :unplaceable(other_way, [false, true]))
 }
 
+test "the audit refuses an outcome that ignores one of the election's terms" {
+  votes: List<List<Votes>> = [[3_603, 2_400, 0], [600, 800, 0], [100, 150, 300]]
+  plain = poll_of([6, 2, 1], votes, 15)
+  with_term = each(
+    poll_of([6, 2, 1], votes, 15, district_threshold_percent: 30),
+    poll_of([6, 2, 1], votes, 15, vote_per_seat: true),
+  )
+  expect not passes(with_term, count(plain)) and not passes(plain, count(with_term))
+
+  // The entitlements are the same, and only the table breaks the promise.
+  second_wins = poll_of([4, 1], [[2_600, 1_400], [520, 480]])
+  expect not passes(with_leaders(second_wins, true), count(second_wins))
+}
+
+test "the audit refuses a tie that could only be lost by breaking a promise" {
+  poll = poll_of([3, 1], [[300, 300, 0], [0, 0, 100]], leader_gets_seat: true)
+  expect accepts(poll, (_, _) => {})
+  expect not accepts(poll, (found, _) => found.awards[2].tie = :won)
+}
+
 // These are too large for the search in count.tests. Their votes span many orders of magnitude.
 test "a middling election always passes its audit" (seed: u64) {
   set_time_limit(2m)
@@ -62,7 +83,12 @@ test "a middling election always passes its audit" (seed: u64) {
     Votes(if is_empty { 0 } else { 1 + rng.below(Int(10).pow(rng.below(digits + 1))) })
   }))
 
-  poll = poll_of(seats, votes)
+  (overall, local) = (Percent.units(rng.below(2_000)), Percent.units(rng.below(10_001)))
+  poll = each(
+    poll_of(seats, votes),
+    poll_of(seats, votes, leader_gets_seat: true),
+    poll_of(seats, votes, overall, local, vote_per_seat: true, leader_gets_seat: true),
+  )
   expect passes(poll, count(poll))
 }
 

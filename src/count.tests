@@ -1,12 +1,13 @@
 // These compare the count with a model that tries every way to hand out the seats. It knows nothing
 // of divisors: a Sainte-Laguë result is one that has the greatest product of votes / (2k - 1), over
-// each cell's first, second, … kth seat.
+// each cell's first, second, … kth seat. Where seats are promised, it's the greatest of those that
+// keep every promise.
 import big { Nat }
 import random
 import ./audit
 import ./election { Election, Percent }
 import ./poll { Votes }
-import ./samples { poll_of }
+import ./samples { poll_of, promised_by }
 
 type Rows = List<List<Int>>
 
@@ -28,6 +29,12 @@ fn tables(votes: [List<Int>], district_seats: [Int]) -> List<Rows> {
   if votes.is_empty() { return [Rows()] }
   rests = tables(votes[1..], district_seats[1..])
   sharings(votes[0], district_seats[0]).flat_map(row => rests.map(rest => [row] + rest))
+}
+
+fn keeping(promised: Rows, candidates: [Rows]) -> List<Rows> {
+  candidates.filter(seats => every district, row in promised {
+    every party, least in row { seats[district][party] >= least }
+  })
 }
 
 fn merit(votes: Rows, seats: Rows) -> (Nat, Nat) {
@@ -103,13 +110,15 @@ fn expect_as_model(poll: Poll) {
   })
 
   (votes, overall) = (only(qualifies, cast), only(qualifies, [totals]))
-  divisions = fairest(overall, tables(overall, [district_seats.sum()]))
+  promised = promised_by(terms, votes)
+  divisions =
+    fairest(overall, keeping([column_sums(promised)], tables(overall, [district_seats.sum()])))
   if divisions.is_empty() {
     expect outcome is :no_party_qualifies
     return
   }
 
-  all_tables = tables(votes, district_seats)
+  all_tables = keeping(promised, tables(votes, district_seats))
   for division in divisions {
     best = fairest(votes, all_tables.filter(seats => column_sums(seats) == division[0]))
     if best.is_empty() { continue }
@@ -148,12 +157,14 @@ test "the count matches a search of every table" (seed: u64) {
 }
 
 test "and does so under the optional terms" (seed: u64) {
+  set_time_limit(2m)
   var rng = random.new(seed)
   poll = small_poll(edit rng)
   election = Election {
     ..poll.election,
     district_threshold_percent: each(none, some(thresholds[rng.below(thresholds.size)])),
     vote_per_seat: each(false, true),
+    leader_gets_seat: each(false, true),
   }
 
   expect_as_model(Poll { ..poll, election })
@@ -162,5 +173,5 @@ test "and does so under the optional terms" (seed: u64) {
 test "and does so for every small election of two districts and three parties" {
   choices: List<Votes> = [0, 1, 3]
   votes = List.filled_by(2, _ => List.filled_by(3, _ => choices[each(0..3)]))
-  expect_as_model(poll_of([each(1, 2), 2], votes))
+  expect_as_model(poll_of([each(1, 2), 2], votes, leader_gets_seat: each(false, true)))
 }

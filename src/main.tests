@@ -423,6 +423,63 @@ test "a result's JSON keeps its form" with scenarios {
   })
 }
 
+const all_terms = """
+  \{"name": "Assembly", "closes_at": "2027-03-01T18:00:00Z", "threshold_percent": 15,
+  "district_threshold_percent": 30, "vote_per_seat": true, "leader_gets_seat": true,
+  "districts": [\{"name": "City", "seats": 6}, \{"name": "Vale", "seats": 2},
+    \{"name": "Peak", "seats": 1}],
+  "parties": ["Red", "Blue", "Green"]}
+  """
+
+test "all three terms outlast a restart before the count, and their result one after it"
+    with scenarios {
+  with_server(() => {
+    office = log_in("office")
+    created = office.post("/elections", all_terms)
+    election = "/elections/{created.text_at("id")}"
+    staff = Staffed { office, ann: sign_up("ann"), bo: sign_up("bo"), election }
+    for at, (red, blue, green) in [(3_603, 2_400, 0), (600, 800, 0), (100, 150, 300)] {
+      for name in ["ann", "bo"] {
+        expect office.put("{election}/districts/{at + 1}/officers/{name}", "").status() == 204
+      }
+
+      staff.send_in(at + 1, figures(red, blue, green).replace("Tiny", "Green"))
+    }
+
+    power_loss()
+    start([])
+    expect anonymous().get(election).body == created.body
+    move_clock(9h)
+    expect office.post("{election}/count", "").status() == 204
+    published = anonymous().get("{election}/result")
+    expect published.body.cut_text(`"has_ties":`).1
+      == `false,"threshold_percent":15.00,"district_threshold_percent":30.00,"vote_per_seat":true,`
+        + `"leader_gets_seat":true,"total_votes":7953,"total_voters":2251,"overall_divisor":"250",`
+        + `"parties":[{"name":"Red","votes":4303,"voters":1001,"reached_in":["City","Vale"],`
+        + `"qualifies":true,"minimum_seats":1,"seats":4,"divisor":"1.1"},`
+        + `{"name":"Blue","votes":3350,"voters":950,"reached_in":["City","Vale"],`
+        + `"qualifies":true,"minimum_seats":1,"seats":4,"divisor":"0.8"},`
+        + `{"name":"Green","votes":300,"voters":300,"reached_in":["Peak"],`
+        + `"qualifies":true,"minimum_seats":1,"seats":1,"divisor":"1"}],`
+        + `"districts":[{"name":"City","seats":6,"leaders":["Red"],"divisor":"1000","entries":[`
+        + `{"party":"Red","votes":3603,"voters":601,"seats":3},`
+        + `{"party":"Blue","votes":2400,"voters":400,"seats":3},`
+        + `{"party":"Green","votes":0,"voters":0,"seats":0}]},`
+        + `{"name":"Vale","seats":2,"leaders":["Blue"],"divisor":"1000","entries":[`
+        + `{"party":"Red","votes":600,"voters":300,"seats":1},`
+        + `{"party":"Blue","votes":800,"voters":400,"seats":1},`
+        + `{"party":"Green","votes":0,"voters":0,"seats":0}]},`
+        + `{"name":"Peak","seats":1,"leaders":["Green"],"divisor":"2000","entries":[`
+        + `{"party":"Red","votes":100,"voters":100,"seats":0},`
+        + `{"party":"Blue","votes":150,"voters":150,"seats":0},`
+        + `{"party":"Green","votes":300,"voters":300,"seats":1}]}]}`
+
+    power_loss()
+    start([])
+    expect anonymous().get("{election}/result").body == published.body
+  })
+}
+
 test "an impossible case is published with its reason" with scenarios {
   with_server(() => {
     staff = staffed()

@@ -1,12 +1,12 @@
 // These check that a table can be reproduced with a calculator, and not just in exact arithmetic.
-// A quotient's margin is how far it is from the nearest half, as a share of its own size. The model
-// works in logarithms, and shares no code with the count.
+// A quotient's margin is how far it is from the nearest half that would change its seats, as a
+// share of its own size. The model works in logarithms, and shares no code with the count.
 import big { Nat }
 import random
 import ./audit
 import ./count { Table }
 import ./poll { Poll, Votes }
-import ./samples { poll_of }
+import ./samples { poll_of, promised_with_no_threshold, with_leaders }
 
 // The logarithm of one line's divisor can shift by `room` against another's before a seat changes.
 data Bound { from: Size, to: Size, room: F64, is_tie: Bool }
@@ -18,6 +18,7 @@ fn log_ratio(larger: Nat, smaller: Nat) -> F64 {
 }
 
 fn bounds(poll: Poll, seats: Table) -> List<Bound> {
+  promised = promised_with_no_threshold(poll)
   var found = List<Bound>()
   for district, row in seats.awards {
     for party, award in row {
@@ -28,7 +29,7 @@ fn bounds(poll: Poll, seats: Table) -> List<Bound> {
       (divisor, column) = (first.top.mul(second.top), seats.awards.size + party)
       room_above = log_ratio(divisor.mul(Nat.from_u64(u64(2 * award.seats + 1))), twice)
       found.push(Bound { from: column, to: district, room: room_above, is_tie: award.tie == :lost })
-      if award.seats == 0 { continue }
+      if award.seats == promised[district][party] { continue }
       room_below = log_ratio(twice, divisor.mul(Nat.from_u64(u64(2 * award.seats - 1))))
       found.push(Bound { from: district, to: column, room: room_below, is_tie: award.tie == :won })
     }
@@ -91,7 +92,6 @@ fn close_poll(edit rng: random.Rng) -> Poll {
 test "every margin is a ten-thousandth, or a tenth of the best that divisors can do" (seed: u64) {
   set_time_limit(2m)
   var rng = random.new(seed)
-  expect_clear_of_halves(
-    if each(true, false) { chained_poll(edit rng) } else { close_poll(edit rng) }
-  )
+  poll = if each(true, false) { chained_poll(edit rng) } else { close_poll(edit rng) }
+  expect_clear_of_halves(with_leaders(poll, each(false, true)))
 }

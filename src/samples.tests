@@ -30,3 +30,21 @@ pub fn poll_of(
 pub fn published(poll: Poll) -> Publication {
   publish("e", Count { at: Moment.epoch(), poll, outcome: audit.audited_count(poll).outcome })
 }
+
+pub fn with_leaders(poll: Poll, leader_gets_seat: Bool) -> Poll {
+  Poll { ..poll, election: Election { ..poll.election, leader_gets_seat } }
+}
+
+// The models' own reading of which entries are promised a seat. `counted` has no votes for the
+// parties that don't qualify.
+pub fn promised_by(terms: Election, counted: [List<Int>]) -> List<List<Int>> {
+  counted.map(row => row.map(votes => {
+    is_sole_leader = votes > 0 and row.count(rival => rival >= votes) == 1
+    if terms.leader_gets_seat and is_sole_leader { 1 } else { 0 }
+  }))
+}
+
+// The same, where every party with votes qualifies.
+pub fn promised_with_no_threshold(poll: Poll) -> List<List<Int>> {
+  promised_by(poll.election, poll.votes.map(row => row.map(votes => Int(votes))))
+}

@@ -6,7 +6,7 @@ import ./audit
 import ./entitlement { divide_among_parties }
 import ./poll { Poll, Votes }
 import ./rounding { Award }
-import ./samples { poll_of }
+import ./samples { poll_of, promised_with_no_threshold, with_leaders }
 
 type Rows = List<List<Int>>
 
@@ -80,10 +80,17 @@ fn settlings(awards: [Award], seats: Int) -> Rows {
 
 // Returns whether any settling can be placed.
 fn expect_parties_in_order(poll: Poll, awards: [Award]) -> Bool {
-  district_seats = poll.district_seats()
+  promised = promised_with_no_threshold(poll)
+  district_seats =
+    List.filled_by(promised.size, at => poll.district_seats()[at] - promised[at].sum())
   room = poll.votes.map(row => row.map(votes => if votes > 0 { district_seats.sum() } else { 0 }))
   options = settlings(awards, awards.sum(award => tied_seats(award)))
-  placed = options.map(party_seats => Problem { room, district_seats, party_seats }.most_placed())
+  placed = options.map(option => {
+    party_seats = List.filled_by(option.size, at => option[at] - promised.sum(row => row[at]))
+    expect party_seats.all(seats => seats >= 0)
+    Problem { room, district_seats, party_seats }.most_placed()
+  })
+
   best = placed.find_where(seats => seats == placed.max()) else panic("there's always a settling")
   expect awards.map(award => award.seats) == options[best]
   placed[best] == district_seats.sum()
@@ -130,7 +137,7 @@ fn tied_poll(edit rng: random.Rng) -> Poll {
 test "ties go by the order of the lists, with up to 14 districts and 10 parties" (seed: u64) {
   set_time_limit(2m)
   var rng = random.new(seed)
-  poll = tied_poll(edit rng)
+  poll = with_leaders(tied_poll(edit rng), each(false, true))
   match audit.audited_count(poll).outcome {
     :awarded(found, seats) => {
       expect expect_parties_in_order(poll, found.awards)
