@@ -86,9 +86,49 @@ def call(method, path, body=None, token=None):
     return json.loads(text) if text else None
 
 
-def check_rounding(votes, divisor, award):
-    gap = votes / divisor - award["seats"]
+def check_rounding(votes, divisor, minimum, award):
+    gap = max(votes / divisor, minimum) - award["seats"]
     assert abs(gap) <= HALF and award.get("tie") == {HALF: "lost", -HALF: "won"}.get(gap), award
+
+
+def has_share(part, whole, percent):
+    return part > 0 and part * 10_000 >= round(percent * 100) * whole
+
+
+def check_qualifying(result, votes):
+    """Returns what counts for each party overall, which is nothing unless it qualifies."""
+    parties, districts = result["parties"], result["districts"]
+    field = "voters" if result.get("vote_per_seat") else "votes"
+    for district in districts:
+        for entry in district["entries"]:
+            voters = math.floor(Fraction(entry["votes"], district["seats"]) + HALF)
+            assert entry.get("voters") == (voters if field == "voters" else None)
+
+    total, local = result[f"total_{field}"], result.get("district_threshold_percent")
+    assert total == sum(party[field] for party in parties)
+    for p, party in enumerate(parties):
+        assert party[field] == sum(district["entries"][p][field] for district in districts)
+        reached = None if local is None else [
+            district["name"] for district, row in zip(districts, votes)
+            if has_share(row[p], sum(row), local)]
+        assert party.get("reached_in") == reached
+        assert party["qualifies"] == (has_share(party[field], total, result["threshold_percent"])
+                                      or party[field] > 0 and bool(reached))
+    return [party[field] if party["qualifies"] else 0 for party in parties]
+
+
+def check_leaders(result, counted):
+    """Returns the seats that are promised, by district and then party."""
+    in_use, names = result.get("leader_gets_seat"), [party["name"] for party in result["parties"]]
+    promised = []
+    for district, row in zip(result["districts"], counted):
+        most = max(row)
+        leaders = [name for name, votes in zip(names, row) if votes == most > 0] if in_use else None
+        assert district.get("leaders") == leaders
+        promised.append([int(leaders == [name]) for name in names])
+    for party, column in zip(result["parties"], zip(*promised)):
+        assert party.get("minimum_seats") == (sum(column) if in_use else None)
+    return promised
 
 
 def reaches(moves, start, goal):
@@ -116,17 +156,17 @@ def check_ties(districts):
     assert all(reaches(moves, target, source) for source, target in ties)
 
 
-def check_margins(districts, party_divisors):
+def check_margins(districts, party_divisors, counted, promised):
     """Each quotient that isn't a tie is a ten-thousandth clear of a half, or else no divisors could
     keep them all ten times as clear. src/margins.tests has the same model."""
     bounds = []
     for d, district in enumerate(districts):
         divisor = Fraction(district["divisor"])
         for p, entry in enumerate(district["entries"]):
-            quotient = entry["votes"] / (divisor * party_divisors[p])
-            if entry["votes"]:
+            quotient = counted[d][p] / (divisor * party_divisors[p])
+            if counted[d][p]:
                 bounds.append((DISTRICTS + p, d, (entry["seats"] + HALF) / quotient))
-            if entry["seats"]:
+            if entry["seats"] > promised[d][p]:
                 bounds.append((d, DISTRICTS + p, quotient / (entry["seats"] - HALF)))
 
     least = min(ratio for _, _, ratio in bounds if ratio != 1) - 1
@@ -147,9 +187,13 @@ def check(result, seats, votes):
     parties, districts = result["parties"], result["districts"]
     assert [[entry["votes"] for entry in district["entries"]] for district in districts] == votes
     assert sum(party["seats"] for party in parties) == sum(seats)
+    support = check_qualifying(result, votes)
+    counted = [[n if party["qualifies"] else 0 for n, party in zip(row, parties)] for row in votes]
+    promised = check_leaders(result, counted)
+    minimums = [sum(column) for column in zip(*promised)]
     for p, party in enumerate(parties):
-        assert party["votes"] == sum(row[p] for row in votes) and party["qualifies"]
-        check_rounding(party["votes"], Fraction(result["overall_divisor"]), party)
+        assert party["votes"] == sum(row[p] for row in votes)
+        check_rounding(support[p], Fraction(result["overall_divisor"]), minimums[p], party)
 
     entries = [entry for district in districts for entry in district["entries"]]
     assert result["has_ties"] == any("tie" in award for award in parties + entries)
@@ -157,32 +201,34 @@ def check(result, seats, votes):
     if result["outcome"] == "impossible":
         short = [d for d in range(DISTRICTS) if districts[d]["name"] in result["shortage"]["districts"]]
         present = [p for p in range(PARTIES) if any(votes[d][p] for d in short)]
-        assert sum(parties[p]["seats"] for p in present) < sum(seats[d] for d in short)
+        available = sum(parties[p]["seats"] - minimums[p] for p in present)
+        to_fill = sum(seats[d] - sum(promised[d]) for d in short)
+        shortage = result["shortage"]
+        assert shortage["seats_available"] == available < to_fill == shortage["seats_to_fill"]
         return
 
-    party_divisors = [Fraction(party["divisor"]) for party in parties]
-    for district, size in zip(districts, seats):
-        assert sum(entry["seats"] for entry in district["entries"]) == size
+    party_divisors = [Fraction(party["divisor"] if party["qualifies"] else 1) for party in parties]
+    for d, district in enumerate(districts):
+        assert sum(entry["seats"] for entry in district["entries"]) == seats[d]
         divisor = Fraction(district["divisor"])
-        for entry, party_divisor in zip(district["entries"], party_divisors):
-            check_rounding(entry["votes"], divisor * party_divisor, entry)
+        for p, entry in enumerate(district["entries"]):
+            check_rounding(counted[d][p], divisor * party_divisors[p], promised[d][p], entry)
     for p, party in enumerate(parties):
         assert sum(district["entries"][p]["seats"] for district in districts) == party["seats"]
     check_ties(districts)
-    check_margins(districts, party_divisors)
+    check_margins(districts, party_divisors, counted, promised)
 
 
-def hold_election(shape, office, ann, bo):
+def hold_election(office, ann, bo, shape, terms={}, seats=[SEATS // DISTRICTS] * DISTRICTS, pad="x"):
     cell = shape()
     votes = [[cell(d, p) for p in range(PARTIES)] for d in range(DISTRICTS)]
-    seats = [SEATS // DISTRICTS] * DISTRICTS
-    parties = [f"Party {p} ".ljust(200, "x") for p in range(PARTIES)]
+    parties = [f"Party {p} ".ljust(200, pad) for p in range(PARTIES)]
     closes = datetime.now(timezone.utc) + timedelta(seconds=3)
     path = "/elections/" + call("POST", "/elections", {
         "name": shape.__name__, "closes_at": closes.isoformat(), "threshold_percent": 0,
-        "districts": [{"name": f"District {d} ".ljust(200, "x"), "seats": size}
+        "districts": [{"name": f"District {d} ".ljust(200, pad), "seats": size}
                       for d, size in enumerate(seats)],
-        "parties": parties}, office)["id"]
+        "parties": parties, **terms}, office)["id"]
 
     for number, row in enumerate(votes, 1):
         district, figures = f"{path}/districts/{number}", {"votes": dict(zip(parties, row))}
@@ -202,25 +248,32 @@ def hold_election(shape, office, ann, bo):
           f"{time.monotonic() - counted:.1f} s, longest divisor {longest}", flush=True)
 
     assert result["outcome"] == ("impossible" if shape is impossible else "awarded")
+    assert all(result[term] == value for term, value in terms.items())
     check(result, seats, votes)
     return path, result
 
 
-server = start()
-try:
-    office = call("POST", "/login", {"name": "office", "password": PASSWORD})["token"]
-    ann, bo = (call("POST", "/join", {"name": name, "password": PASSWORD})["token"]
-               for name in ["ann", "bo"])
-    held = [hold_election(shape, office, ann, bo)
-            for shape in [ordinary, all_tied, patchy_ties, wild, impossible, chain, lopsided, alike]]
-
-    server.kill()
-    server.wait()
+def run(elections):
     server = start()
-    for path, result in held:
-        assert call("GET", f"{path}/result") == result
-    server.terminate()
-    assert server.wait(20) == 0, "the server didn't stop cleanly"
-finally:
-    server.kill()
-    server.wait()
+    try:
+        office = call("POST", "/login", {"name": "office", "password": PASSWORD})["token"]
+        ann, bo = (call("POST", "/join", {"name": name, "password": PASSWORD})["token"]
+                   for name in ["ann", "bo"])
+        held = [hold_election(office, ann, bo, **election) for election in elections]
+
+        server.kill()
+        server.wait()
+        server = start()
+        for path, result in held:
+            assert call("GET", f"{path}/result") == result
+        server.terminate()
+        assert server.wait(20) == 0, "the server didn't stop cleanly"
+    finally:
+        server.kill()
+        server.wait()
+
+
+SHAPES = [ordinary, all_tied, patchy_ties, wild, impossible, chain, lopsided, alike]
+
+if __name__ == "__main__":
+    run([dict(shape=shape) for shape in SHAPES])
