@@ -9,105 +9,124 @@ import ./poll { Poll }
 import ./promises { is_right, rounds_to }
 import ./publication { DistrictResult, Entry, PartyResult, Publication }
 import ./rounding { Award }
+import ./terms_by_hand { minimum_seats, promised, shows_standing, standings_check_out, support }
 
 pub spec fn checks_out(shown: Publication) -> Bool {
-  (every party in 0..shown.parties.size { party_checks_out(shown, party) })
-    and every district in shown.districts { district_checks_out(district, shown.parties) }
+  standings_check_out(shown)
+    and (every party in 0..shown.parties.size { entitlement_checks_out(shown, party) })
+    and (shown.outcome is :impossible or table_checks_out(shown))
 }
 
-spec fn party_checks_out(shown: Publication, at: Int) -> Bool {
+spec fn table_checks_out(shown: Publication) -> Bool {
+  (every party in 0..shown.parties.size { party_adds_up(shown, party) })
+    and every district in 0..shown.districts.size { district_checks_out(shown, district) }
+}
+
+spec fn entitlement_checks_out(shown: Publication, at: Int) -> Bool {
   party = shown.parties.get(at) else return false
+  if not party.qualifies { return party.seats == 0 and party.tie is none }
   divisor = read_number(shown.overall_divisor else "") else return false
-  party.votes == shown.districts.sum(district => district.entries.get(at)?.votes else 0)
-    and party.seats == shown.districts.sum(district => district.entries.get(at)?.seats else 0)
-    and party.qualifies
-      == (party.votes > 0
-        and party.votes * 10_000 >= shown.threshold_percent.units * shown.total_votes)
-    and rounds_to(
-      if party.qualifies { party.votes } else { 0 },
-      divisor.top,
-      divisor.bottom,
-      party.minimum_seats else 0,
-      Award { seats: party.seats, tie: party.tie },
-    )
+  rounds_to(support(shown, at), divisor.top, divisor.bottom, minimum_seats(shown, at), Award {
+    seats: party.seats,
+    tie: party.tie,
+  })
 }
 
-spec fn district_checks_out(district: DistrictResult, parties: [PartyResult]) -> Bool {
-  district.entries.size == parties.size
+spec fn party_adds_up(shown: Publication, at: Int) -> Bool {
+  party = shown.parties.get(at) else return false
+  party.seats == shown.districts.sum(district => district.entries.get(at)?.seats else 0)
+}
+
+spec fn district_checks_out(shown: Publication, at: Int) -> Bool {
+  district = shown.districts.get(at) else return false
+  district.entries.size == shown.parties.size
     and district.seats == district.entries.sum(entry => entry.seats else 0)
-    and every at, entry in district.entries { entry_checks_out(entry, district, parties[at]) }
+    and every party, entry in district.entries {
+      entry_checks_out(entry, district, shown.parties[party], promised(shown, at, party))
+    }
 }
 
-spec fn entry_checks_out(entry: Entry, district: DistrictResult, party: PartyResult) -> Bool {
+spec fn entry_checks_out(
+  entry: Entry,
+  district: DistrictResult,
+  party: PartyResult,
+  minimum: Int,
+) -> Bool {
   seats = entry.seats else return false
   if entry.party != party.name { return false }
   if not party.qualifies { return seats == 0 and entry.tie is none }
   row = read_number(district.divisor else "") else return false
   column = read_number(party.divisor else "") else return false
-  rounds_to(
-    entry.votes,
-    row.top * column.top,
-    row.bottom * column.bottom,
-    promised(district, party),
-    Award { seats, tie: entry.tie },
-  )
+  rounds_to(entry.votes, row.top * column.top, row.bottom * column.bottom, minimum, Award {
+    seats,
+    tie: entry.tie,
+  })
 }
 
-spec fn promised(district: DistrictResult, party: PartyResult) -> Int {
-  if district.leaders is some([only]) and only == party.name { 1 } else { 0 }
-}
-
-pub proof fn every_published_table_checks_out(shown: Publication, poll: Poll, outcome: Outcome) {
-  require is_right(poll, outcome), shows(shown, poll, outcome), shown.outcome is :awarded
+pub proof fn every_published_result_checks_out(shown: Publication, poll: Poll, outcome: Outcome) {
+  require is_right(poll, outcome), shows(shown, poll, outcome)
   claim checks_out(shown)
 
-  if outcome is :awarded(found, seats) {
-    prove every party in 0..shown.parties.size { party_checks_out(shown, party) } by {
-      a_party_checks_out(shown, poll, found, seats, party)
-    }
+  match outcome {
+    :awarded(found, seats) => {
+      entitlements_check_out(shown, poll, found, seats)
+      prove every party in 0..shown.parties.size { party_adds_up(shown, party) } by {
+        a_party_adds_up(shown, poll, found, seats, party)
+      }
 
-    prove every district in 0..shown.districts.size {
-      district_checks_out(shown.districts[district], shown.parties)
-    } by {
-      a_district_checks_out(shown, poll, found, seats, district)
+      prove every district in 0..shown.districts.size { district_checks_out(shown, district) } by {
+        a_district_checks_out(shown, poll, found, seats, district)
+      }
+    }
+    :unplaceable(found, _) => entitlements_check_out(shown, poll, found, none)
+    :no_party_qualifies => terms_by_hand.is_shown(shown, poll, none, none)
+  }
+
+  terms_by_hand.every_standing_checks_out(shown, poll)
+}
+
+proof fn entitlements_check_out(shown: Publication, poll: Poll, found: Entitlement, seats: Table?) {
+  require promises.is_entitlement(poll, found), faithful.shows_parts(shown, poll, found, seats)
+  claim shows_standing(shown, poll)
+  claim every party in 0..shown.parties.size { entitlement_checks_out(shown, party) }
+
+  terms_by_hand.is_shown(shown, poll, found, seats)
+  prove every at in 0..shown.parties.size { entitlement_checks_out(shown, at) } by {
+    terms_by_hand.same_minimum(shown, poll, at)
+    prove shows_party(shown.parties[at], poll, found, seats, at)
+    if not found.qualifies[at] { prove promises.minimum_seats(poll, at) == 0 }
+    if read_number(shown.overall_divisor else "") is some(divisor) {
+      equal_divisors_round_alike(
+        if found.qualifies[at] { promises.support(poll, at) } else { 0 },
+        promises.minimum_seats(poll, at),
+        found.awards[at],
+        found.divisor.top.value(),
+        found.divisor.bottom.value(),
+        divisor.top,
+        divisor.bottom,
+      )
     }
   }
 }
 
-proof fn a_party_checks_out(
+proof fn a_party_adds_up(
   shown: Publication,
   poll: Poll,
   found: Entitlement,
   seats: Table,
   at: Int,
 ) {
-  require promises.is_entitlement(poll, found),
-    promises.totals_fit(poll, found.awards, seats.awards)
+  require promises.totals_fit(poll, found.awards, seats.awards)
   require faithful.shows_parts(shown, poll, found, seats), 0 <= at < shown.parties.size
-  claim party_checks_out(shown, at)
+  claim party_adds_up(shown, at)
 
-  spec party = shown.parties[at]
   prove every district in 0..shown.districts.size {
     shown.districts[district].entries.get(at) is some(entry)
-      and entry.votes == poll.votes[district][at]
       and entry.seats == seats.awards[district][at].seats
   }
 
-  prove shown.districts.sum(district => district.entries.get(at)?.votes else 0)
-    == poll.votes.sum(row => row.get(at) else 0)
   prove shown.districts.sum(district => district.entries.get(at)?.seats else 0)
     == seats.awards.sum(row => row.get(at)?.seats else 0)
-  if read_number(shown.overall_divisor else "") is some(divisor) {
-    equal_divisors_round_alike(
-      if party.qualifies { party.votes } else { 0 },
-      promises.minimum_seats(poll, at),
-      found.awards[at],
-      found.divisor.top.value(),
-      found.divisor.bottom.value(),
-      divisor.top,
-      divisor.bottom,
-    )
-  }
 }
 
 proof fn a_district_checks_out(
@@ -119,20 +138,29 @@ proof fn a_district_checks_out(
 ) {
   require promises.is_reproducible(poll, found, seats),
     promises.totals_fit(poll, found.awards, seats.awards)
-  require faithful.shows_parts(shown, poll, found, seats), 0 <= at < shown.districts.size
-  claim district_checks_out(shown.districts[at], shown.parties)
+  require faithful.shows_parts(shown, poll, found, seats),
+    shows_standing(shown, poll),
+    0 <= at < shown.districts.size
+  claim district_checks_out(shown, at)
 
   spec district = shown.districts[at]
   prove shows_district(district, poll, seats, at)
   prove every party in 0..shown.parties.size {
-    entry_checks_out(district.entries[party], district, shown.parties[party])
+    entry_checks_out(
+      district.entries[party],
+      district,
+      shown.parties[party],
+      promised(shown, at, party),
+    )
   } by {
+    terms_by_hand.same_promise(shown, poll, at, party)
     an_entry_checks_out(
       district.entries[party],
       district,
       shown.parties[party],
       seats.district_divisors[at],
       seats.party_divisors[party],
+      promised(shown, at, party),
       seats.awards[at][party],
     )
   }
@@ -144,26 +172,28 @@ proof fn an_entry_checks_out(
   party: PartyResult,
   row: Fraction,
   column: Fraction,
+  minimum: Int,
   award: Award,
 ) {
   require promises.entry_rounds(
     if party.qualifies { entry.votes } else { 0 },
     row,
     column,
-    promised(district, party),
+    minimum,
     award,
   )
   require entry.party == party.name, entry.seats == award.seats, entry.tie == award.tie
   require faithful.shows_divisor(district.divisor, row),
     not party.qualifies or faithful.shows_divisor(party.divisor, column)
-  claim entry_checks_out(entry, district, party)
+  require party.qualifies or minimum == 0
+  claim entry_checks_out(entry, district, party, minimum)
 
   if party.qualifies
       and read_number(district.divisor else "") is some(first)
       and read_number(party.divisor else "") is some(second) {
     equal_divisors_round_alike(
       entry.votes,
-      promised(district, party),
+      minimum,
       award,
       row.top.value() * column.top.value(),
       row.bottom.value() * column.bottom.value(),

@@ -2,9 +2,12 @@
 import ./count { Outcome, Table }
 import ./entitlement { Entitlement }
 import ./poll { Poll }
-import ./promises { has_votes_in, is_entitlement, is_right, is_shortage, qualifies, totals_fit }
+import ./promises {
+  has_votes_in, is_entitlement, is_right, is_shortage, minimum_seats, promised, qualifies, support,
+  totals_fit,
+}
 import ./rounding { Award }
-import ./uniqueness { only_a_tie_moves_a_partys_seat, seats_at }
+import ./uniqueness { only_a_tie_moves_a_partys_seat, seats_at, totals_by_position }
 
 // A party never wins a seat where it had no votes, or anywhere if it missed the threshold.
 pub proof fn no_seat_without_votes(
@@ -22,15 +25,41 @@ pub proof fn no_seat_without_votes(
   }
 }
 
-// A party with more votes overall is never entitled to fewer seats.
+// Where the election promises it, a qualifying party that beats all the others in a district has a
+// seat there.
+pub proof fn a_sole_leader_is_seated(
+  poll: Poll,
+  found: Entitlement,
+  seats: Table,
+  district: Size,
+  party: Size,
+) {
+  require is_right(poll, :awarded(found, seats)), poll.election.leader_gets_seat
+  require district < poll.election.districts.size, party < poll.election.parties.size
+  require found.qualifies[party], poll.votes[district][party] > 0
+  require every rival, votes in poll.votes[district] {
+    rival == party or not found.qualifies[rival] or votes < poll.votes[district][party]
+  }
+
+  claim seats.awards[district][party].seats >= 1
+}
+
+// A party with more votes overall, or more voters where those count, is never entitled to fewer
+// seats. The two exceptions are a smaller party that has just the seats that it was promised, and
+// one that qualified by a district where the larger didn't qualify at all.
 pub proof fn more_votes_never_hurt(poll: Poll, found: Entitlement, larger: Size, smaller: Size) {
   require is_entitlement(poll, found)
   require larger < poll.election.parties.size, smaller < poll.election.parties.size
-  require promises.overall_vote(poll, larger) > promises.overall_vote(poll, smaller)
+  require support(poll, larger) > support(poll, smaller)
   claim found.awards[larger].seats >= found.awards[smaller].seats
+    or (poll.election.leader_gets_seat
+      and found.awards[smaller].seats == minimum_seats(poll, smaller))
+    or (not qualifies(poll, larger)
+      and any district in 0..poll.votes.size { promises.reached_in(poll, district, smaller) })
 }
 
-// When districts are reported as short, no table at all has the right totals, however unfair.
+// When districts are reported as short, no table at all has the right totals and keeps every
+// promise, however unfair.
 pub proof fn a_shortage_leaves_no_table(
   poll: Poll,
   entitled: [Award],
@@ -40,49 +69,77 @@ pub proof fn a_shortage_leaves_no_table(
   require totals_fit(poll, entitled, awards)
   require every district in 0..poll.election.districts.size {
     every party in 0..poll.election.parties.size {
-      awards[district][party].seats >= 0
+      awards[district][party].seats >= promised(poll, district, party)
         and (poll.votes[district][party] > 0 or awards[district][party].seats == 0)
     }
   }
 
   claim not is_shortage(poll, entitled, short)
 
-  // Add up the short districts' seats by row, and then by column.
+  // Add up the short districts' unpromised seats by row, and then by column.
   spec districts = range_list(0, awards.size)
   spec parties = range_list(0, entitled.size)
+  totals_by_position(poll, entitled, awards)
   prove every district in districts {
-    row_total(awards, short, entitled.size, district)
+    row_total(poll, awards, short, district)
       == if short.get(district) == true {
-        poll.election.districts.get(district)?.seats else 0
+        (poll.election.districts.get(district)?.seats else 0) - promises.promised_in(poll, district)
       } else {
         0
       }
   }
 
   prove every party in parties {
-    column_total(awards, short, party)
-      <= if has_votes_in(poll, short, party) { entitled.get(party)?.seats else 0 } else { 0 }
+    column_total(poll, awards, short, party) <= seats_inside(poll, entitled, short, party)
+  } by {
+    sum_le(
+      districts,
+      district => short_seats_at(poll, awards, short, district, party),
+      district => seats_at(awards, district, party) - promised(poll, district, party),
+    )
   }
 
   sum_by_rows_or_columns(
     districts,
     parties,
-    (district, party) => short_seats_at(awards, short, district, party),
-    district => row_total(awards, short, entitled.size, district),
-    party => column_total(awards, short, party),
+    (district, party) => short_seats_at(poll, awards, short, district, party),
+    district => row_total(poll, awards, short, district),
+    party => column_total(poll, awards, short, party),
+  )
+
+  // The rows then come to the seats that are needed, and the columns to at most those available.
+  prove districts.sum(district => row_total(poll, awards, short, district))
+    == promises.seats_needed(poll, short)
+  prove parties.sum(party => seats_inside(poll, entitled, short, party))
+    == promises.seats_available(poll, entitled, short)
+  sum_le(
+    parties,
+    party => column_total(poll, awards, short, party),
+    party => seats_inside(poll, entitled, short, party),
   )
 }
 
-spec fn short_seats_at(awards: [List<Award>], short: [Bool], district: Int, party: Int) -> Int {
-  if short.get(district) == true { seats_at(awards, district, party) } else { 0 }
+spec fn short_seats_at(
+  poll: Poll,
+  awards: [List<Award>],
+  short: [Bool],
+  district: Int,
+  party: Int,
+) -> Int {
+  if short.get(district) == true {
+    seats_at(awards, district, party) - promised(poll, district, party)
+  } else {
+    0
+  }
 }
 
-spec fn row_total(awards: [List<Award>], short: [Bool], parties: Int, district: Int) -> Int {
-  range_list(0, parties).sum(party => short_seats_at(awards, short, district, party))
+spec fn row_total(poll: Poll, awards: [List<Award>], short: [Bool], district: Int) -> Int {
+  range_list(0, poll.election.parties.size)
+    .sum(party => short_seats_at(poll, awards, short, district, party))
 }
 
-spec fn column_total(awards: [List<Award>], short: [Bool], party: Int) -> Int {
-  range_list(0, awards.size).sum(district => short_seats_at(awards, short, district, party))
+spec fn column_total(poll: Poll, awards: [List<Award>], short: [Bool], party: Int) -> Int {
+  range_list(0, awards.size).sum(district => short_seats_at(poll, awards, short, district, party))
 }
 
 // When a case is called impossible, no right division of the seats can be placed at all, whatever
@@ -98,7 +155,7 @@ pub proof fn impossible_means_no_table(
     totals_fit(poll, other.awards, awards)
   require every district in 0..poll.election.districts.size {
     every party in 0..poll.election.parties.size {
-      awards[district][party].seats >= 0
+      awards[district][party].seats >= promised(poll, district, party)
         and (poll.votes[district][party] > 0 or awards[district][party].seats == 0)
     }
   }
@@ -164,5 +221,9 @@ proof fn a_shortage_outlasts_ties(
 spec fn seats_of(entitled: [Award], party: Int) -> Int { entitled.get(party)?.seats else 0 }
 
 spec fn seats_inside(poll: Poll, entitled: [Award], short: [Bool], party: Int) -> Int {
-  if has_votes_in(poll, short, party) { seats_of(entitled, party) } else { 0 }
+  if has_votes_in(poll, short, party) {
+    seats_of(entitled, party) - minimum_seats(poll, party)
+  } else {
+    0
+  }
 }

@@ -255,7 +255,7 @@ proof fn gains_cancel(poll: Poll, entitled: [Award], first: Table, second: Table
   }
 }
 
-proof fn totals_by_position(poll: Poll, entitled: [Award], awards: [List<Award>]) {
+pub proof fn totals_by_position(poll: Poll, entitled: [Award], awards: [List<Award>]) {
   require totals_fit(poll, entitled, awards)
   claim every row in 0..poll.election.districts.size {
     range_list(0, poll.election.parties.size).sum(column => seats_at(awards, row, column))
