@@ -131,8 +131,7 @@ pub spec fn shows_shortage(
     and lists_just(shown.parties, parties, at => promises.has_votes_in(poll, short, at))
 }
 
+// The wanted names, once each and in their order.
 pub spec fn lists_just(listed: [Text], names: [Text], is_wanted: fn(Int) -> Bool) -> Bool {
-  every name: Text {
-    listed.has(name) == any at in 0..names.size { is_wanted(at) and names[at] == name }
-  }
+  listed == range_list(0, names.size).filter(is_wanted).map(at => names.get(at) else "")
 }
