@@ -79,7 +79,7 @@ pub proof fn every_published_result_checks_out(shown: Publication, poll: Poll, o
       }
     }
     :unplaceable(found, _) => entitlements_check_out(shown, poll, found, none)
-    :no_party_qualifies => terms_by_hand.is_shown(shown, poll, none, none)
+    :no_party_qualifies => {}
   }
 
   terms_by_hand.every_standing_checks_out(shown, poll)
@@ -90,7 +90,6 @@ proof fn entitlements_check_out(shown: Publication, poll: Poll, found: Entitleme
   claim shows_standing(shown, poll)
   claim every party in 0..shown.parties.size { entitlement_checks_out(shown, party) }
 
-  terms_by_hand.is_shown(shown, poll, found, seats)
   prove every at in 0..shown.parties.size { entitlement_checks_out(shown, at) } by {
     terms_by_hand.same_minimum(shown, poll, at)
     prove shows_party(shown.parties[at], poll, found, seats, at)
@@ -119,11 +118,6 @@ proof fn a_party_adds_up(
   require promises.totals_fit(poll, found.awards, seats.awards)
   require faithful.shows_parts(shown, poll, found, seats), 0 <= at < shown.parties.size
   claim party_adds_up(shown, at)
-
-  prove every district in 0..shown.districts.size {
-    shown.districts[district].entries.get(at) is some(entry)
-      and entry.seats == seats.awards[district][at].seats
-  }
 
   prove shown.districts.sum(district => district.entries.get(at)?.seats else 0)
     == seats.awards.sum(row => row.get(at)?.seats else 0)

@@ -204,12 +204,14 @@ proof fn a_shortage_outlasts_ties(
   if every party in parties {
     if found.awards[party].tie is some(:lost) { not has_votes_in(poll, short, party) }
   } {
+    // No party inside lost a tie, so none of them can gain.
     sum_le(
       parties,
       party => seats_inside(poll, other.awards, short, party),
       party => seats_inside(poll, found.awards, short, party),
     )
   } else {
+    // No party outside won one, so none of those can lose.
     sum_le(
       parties,
       party => seats_of(found.awards, party) - seats_inside(poll, found.awards, short, party),

@@ -1,7 +1,5 @@
 // The first half of the check in by_hand.stet. From a publication alone, a member of the public
 // works out each party's standing: its voters, whether it qualifies, and what it's promised.
-import ./count { Table }
-import ./entitlement { Entitlement }
 import ./faithful { lists_just, shows_if }
 import ./poll { Poll }
 import ./promises { per_seat }
@@ -117,15 +115,6 @@ pub spec fn shows_standing(shown: Publication, poll: Poll) -> Bool {
     }
 }
 
-pub proof fn is_shown(shown: Publication, poll: Poll, found: Entitlement?, seats: Table?) {
-  require faithful.shows_parts(shown, poll, found, seats)
-  require every party in 0..poll.election.parties.size {
-    (found?.qualifies.get(party) else false) == promises.qualifies(poll, party)
-  }
-
-  claim shows_standing(shown, poll)
-}
-
 pub proof fn every_standing_checks_out(shown: Publication, poll: Poll) {
   require shows_standing(shown, poll)
   claim standings_check_out(shown)
@@ -173,7 +162,6 @@ proof fn a_district_stands(shown: Publication, poll: Poll, at: Int) {
 
   same_leaders(shown, poll, at)
   prove shown.parties.map(it => it.name) == poll.election.parties
-  prove leaders_check_out(shown, at)
 }
 
 proof fn same_leaders(shown: Publication, poll: Poll, district: Int) {
