@@ -52,6 +52,18 @@ this table, in which Red's seat in South is 900 ÷ (1900 × 0.9) = 0.53, rounded
 | Seats | 3 | 4 | 7 | |
 | Divisor | 0.9 | 1.1 | | |
 
+## Optional terms
+
+`POST /elections` also takes these, in any combination. `false` is the same as leaving one out. The
+election and its result show the terms in use, and a term's fields appear only then, whatever the
+outcome. The result's `explanation` says how to check it under them, and NOTES.md has the fine points.
+
+| Term | What it does | Fields that it adds to the result |
+|-|-|-|
+| `"vote_per_seat": true` | Divides each entry's votes by its district's seats, to the nearest whole voter. Voters replace votes for `threshold_percent` and the overall division, but not in the table | `voters` for each entry and party, and `total_voters` |
+| `"district_threshold_percent": 30` | A party also qualifies, everywhere, with this share of the votes in any one district | Each party's `reached_in` |
+| `"leader_gets_seat": true` | Promises a seat in each district to the qualifying party with the most votes there, unless that lead is shared. No entry or entitlement is rounded below what's promised | Each district's `leaders`, and each party's `minimum_seats` |
+
 ## Routes
 
 Bodies are JSON. Below, `E` is `/elections/ID`, and `D` is `E/districts/N`, where N counts from 1 in
@@ -77,11 +89,12 @@ In a result:
 - Divisors are chosen to suit a calculator. Either every quotient that isn't a tie is a
   ten-thousandth of itself clear of a half, or the nearest is at least a tenth as clear as any
   divisors could make it. So an entry takes many digits to check only if the votes are very close.
+  That leaves out the half below a promised seat, since the entry is 1 on either side of it.
 - A quotient of exactly a half is a tie, and its party or entry has `"tie": "won"` or `"lost"`.
-  `has_ties` says whether there are any.
+  `has_ties` says whether there are any. It's no tie if rounding it down would break a promise.
 - If no table exists, `outcome` is `impossible`. Either no party qualifies, or `shortage` names
   districts that have more seats than all the parties with votes in them are entitled to, whoever
-  wins any ties.
+  wins any ties. Both of its figures leave out promised seats.
 
 An election may have 300 districts, 100 parties, 3,000 seats, and a billion votes for each party in
 each district. At that size, most counts take a few seconds. The slowest that was tried, with
@@ -92,27 +105,34 @@ that's cut short by a shutdown saves nothing, and can be started again.
 
 **Checked on every count,** by an audit that is proved to accept nothing else (src/promises.stet
 says exactly what). A count that failed it would get a 500 and publish nothing.
-- Just the parties that reach the threshold qualify, and their seats are their overall votes rounded
-  by one divisor.
+- Just the parties that reach a threshold qualify, and their seats are their overall votes, or
+  voters, rounded by one divisor and raised to any minimum.
 - Every district and every party gets exactly its seats.
-- Each entry is its votes rounded by the two divisors, and every exact half is marked as a tie.
+- Each entry is its votes rounded by the two divisors, and raised to 1 if it's promised a seat.
+- Every exact half is marked as a tie, unless rounding it down would break a promise.
 - A case is called impossible only if no party qualifies, or it has a shortage that no other
   settling of the ties would cure.
 
 **Proved** of any outcome that passes the audit (src/harms.stet, src/uniqueness.stet):
 - A party never wins a seat where it had no votes.
-- A party with more votes is never entitled to fewer seats.
-- If a case is called impossible, no table exists, whatever the overall divisor and whoever wins
-  the ties.
+- Where the election promises it, every sole leader has a seat in its district.
+- A party with more votes (or voters, where those count) is never entitled to fewer seats, unless the
+  smaller one has just its promised seats, or qualified by a district while the larger didn't qualify.
+- If a case is called impossible, no table exists under the election's terms, whatever the overall
+  divisor and whoever wins the ties.
 - No tie goes undeclared. Other divisors could change a party's seats only if it's marked as tied,
   and with those seats fixed, could change only the entries that are marked.
 
-**Proved** of a result's JSON (src/faithful.stet, src/by_hand.stet):
+**Proved** of a result's JSON (src/faithful.stet, src/by_hand.stet, src/terms_by_hand.stet):
 - It reads back as that election's saved count, with each name, vote, seat, tie, divisor and
   shortage in its place. `has_ties` is true just if a tie is marked.
+- It has the right value for each term and each of its fields, and none for a term that isn't in
+  use. Lists of names are in the election's order.
 - Each divisor's text is its exact value. Reducing it uses the library's gcd, which isn't proved,
   so that is checked on every call.
-- If it has an audited table, the totals add up, and the divisors as written give every seat and tie.
+- If its outcome was audited, its own figures and terms give its voters, who qualifies, the leaders
+  and the minimums, and the overall divisor as written gives each entitlement and its tie. If it has
+  a table, the totals add up, and the divisors as written give every entry and its tie.
 
 **Proved** of every route (`State.rules` in src/state.stet):
 - Only the office calls an election, appoints officers, discards a return or counts.
@@ -148,11 +168,13 @@ says exactly what). A count that failed it would get a 500 and publish nothing.
 
 **Only tested:**
 - That the count always ends with an outcome that passes the audit, and that the route saves it.
+- That an election is saved with the terms that were sent, that unused terms are left out of the
+  JSON's text, and the words of the `explanation`.
 - That each marked tie could really go the other way, and that ties are settled as NOTES.md says.
   Elections of up to 4 districts and 4 parties are compared with a search of every table, and those
-  of up to 14 and 10 with a search of their ties. test/largest.py checks the largest elections from
-  their JSON alone, which covers the order of ties in the table. Their order among 100 parties is
-  tested on one election with a known answer.
+  of up to 14 and 10 with a search of their ties, with and without promised seats. The scripts in
+  test/ check the largest elections from their JSON alone, which covers the order of ties in the
+  table. Their order among 100 parties is tested on one election with a known answer.
 - That the divisors keep quotients clear of a half, by a model of the best that any could do.
 - That the running server keeps the seal, handlers and all, before and after polls close.
 - That a wrong try is saved before it's answered, even with a full disk or many tries at once, and

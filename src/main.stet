@@ -1,9 +1,10 @@
 // An election office's server, which awards an assembly's seats by party and by district at once.
 //
 // What must never happen, and what stops it:
-// - A result has wrong totals, an entry that its divisors don't give, a seat without votes, or a
-//   false report that no table exists. `audit.audited_count` lets no such outcome through, and
-//   `State.rules` proves that no route saves one.
+// - A result has wrong totals, an entry that its divisors don't give, a seat without votes, a
+//   sole leader without its promised seat, or a false report that no table exists under the
+//   election's terms. `audit.audited_count` lets no such outcome through, and `State.rules` proves
+//   that no route saves one.
 // - A calculator gets an entry wrong where other divisors would have made it plain.
 //   `margins.spread` keeps quotients clear of the halves, which is only tested, in margins.tests.
 // - A result's JSON says something other than what was saved. `results.result_json` has a claim.
