@@ -56,7 +56,7 @@ this table, in which Red's seat in South is 900 ÷ (1900 × 0.9) = 0.53, rounded
 
 `POST /elections` also takes these, in any combination. `false` is the same as leaving one out. The
 election and its result show the terms in use, and a term's fields appear only then, whatever the
-outcome. The result's `explanation` says how to check it under them, and NOTES.md has the fine points.
+outcome. The result's `explanation` says how to check it under them. NOTES.md has the details.
 
 | Term | What it does | Fields that it adds to the result |
 |-|-|-|
@@ -116,8 +116,9 @@ says exactly what). A count that failed it would get a 500 and publish nothing.
 **Proved** of any outcome that passes the audit (src/harms.stet, src/uniqueness.stet):
 - A party never wins a seat where it had no votes.
 - Where the election promises it, every sole leader has a seat in its district.
-- A party with more votes (or voters, where those count) is never entitled to fewer seats, unless the
-  smaller one has just its promised seats, or qualified by a district while the larger didn't qualify.
+- A party with more votes (or voters, where those count) is never entitled to fewer seats, unless
+  the smaller one has just its promised seats, or qualified by a district while the larger didn't
+  qualify at all.
 - If a case is called impossible, no table exists under the election's terms, whatever the overall
   divisor and whoever wins the ties.
 - No tie goes undeclared. Other divisors could change a party's seats only if it's marked as tied,
