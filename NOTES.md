@@ -1,7 +1,9 @@
 # Notes
 
 ## Open questions about the spec
-None. The owner has settled the earlier ones, and their answers are among the other rules below.
+- What should happen if an order to extend polling arrives after the count? The ticket says that an
+  extension works whether or not polls have closed, and doesn't mention the count. Extending then would
+  break rules 7 and 10, so it gets 409 `counted`, and the office has to call another election.
 
 ## Rules that must always hold
 1. Every district gets exactly its seats, and every party exactly those that it's entitled to under
@@ -19,6 +21,19 @@ None. The owner has settled the earlier ones, and their answers are among the ot
 7. A published result never changes, and nor does the election or a return that it came from.
 8. Where the election promises it, every sole leader has a seat in its district in any published
    table.
+9. Only the office can move a closing time, and it only ever moves later.
+10. Once an extension is acknowledged, the election isn't counted before the new time.
+
+## Extending polling
+- Until the count, the office may move `closes_at` to any later time in the future, as often as it
+  likes, even if polls have closed. `extended_from` is always the time that it was called with.
+- The time is judged first: 400 `already_closed`, then 400 `earlier_closing`, then 200 with no change
+  if it's the present closing time. Only a time that would move it gets 409 `counted`.
+- Officers, returns and tries stay as they are. So a confirmed return still stands, and the office
+  has to discard it if that district has more votes to report.
+- An extension that's saved while a count is running stops that count from being published. The
+  count gets 409 `polls_open`, or 409 `closing_changed` if the new time has passed too, and then it
+  can be asked for again at once.
 
 ## The optional terms
 An election may use any of `vote_per_seat`, `district_threshold_percent` and `leader_gets_seat`.
@@ -55,8 +70,8 @@ An election may use any of `vote_per_seat`, `district_threshold_percent` and `le
   them.
 - Seats are never left empty, so a district with no votes for any qualifying party makes the whole
   result impossible.
-- An election's terms can't be edited or removed, and polls have to close in the future. To mend a
-  mistake, the office calls another election.
+- Apart from an extension, an election's terms can't be edited or removed, and polls have to close
+  in the future. To mend any other mistake, the office calls another election.
 - Names of districts and of parties must differ by more than case.
 - Each threshold has up to two decimal places. Exactly reaching it is enough, and the votes of
   parties that miss it are part of the total.
