@@ -1,4 +1,4 @@
-// What the office fixes about an election before any return arrives.
+// What the office fixes about an election when it calls it. Only the closing time can move.
 import json { Json }
 import unicode
 
@@ -42,6 +42,7 @@ fn are_distinct(names: [Name]) -> Bool {
 pub data Election {
   name: Name,
   closes_at: Moment,
+  extended_from: Moment? = none,  // The closing time that it was called with, if that has moved.
   threshold_percent: Percent,
   district_threshold_percent: Percent? = none,
   vote_per_seat: Bool = false,
@@ -50,7 +51,7 @@ pub data Election {
   parties: Parties,
 }
 
-// An optional term is shown only if it's in use.
+// An optional term is shown only if it's in use, and `extended_from` only after an extension.
 pub Election is Json { omits_defaults = true }
 
 pub fn Election.has_optional_terms(self) -> Bool {

@@ -98,12 +98,22 @@ pub State is saved_state.Stored {
     State { elections, officers, returns, tallies, counts } = after
 
     called_by_office = elections.all_changes(before.elections, (_, _, _) => tx.role >= office_role)
-    kept_called_by_office = tx.keeps_rule("only the office calls an election", called_by_office)
+    kept_called_by_office =
+      tx.keeps_rule("only the office calls or extends an election", called_by_office)
     proved require kept_called_by_office
 
-    elections_are_fixed = elections.all_old_rows(before.elections, _ => false)
-    kept_elections_are_fixed = tx.keeps_rule("an election never changes", elections_are_fixed)
-    proved require kept_elections_are_fixed
+    only_extended = elections.all_changes(before.elections, (_, was, new) => {
+      later = new else return false
+      earlier = was else return later.extended_from is none
+      called_for = earlier.extended_from else earlier.closes_at
+      earlier.closes_at < later.closes_at
+        and tx.now < later.closes_at
+        and later == Election { ..earlier, closes_at: later.closes_at, extended_from: called_for }
+    })
+
+    kept_only_extended =
+      tx.keeps_rule("an election changes only to close later, and in the future", only_extended)
+    proved require kept_only_extended
 
     appointed_by_office = officers.all_changes(before.officers, (_, _, _) => tx.role >= office_role)
     kept_appointed_by_office =
@@ -210,8 +220,10 @@ pub State is saved_state.Stored {
     }
 
     counts_are_final = counts.all_old_rows(before.counts, _ => false)
+      and elections.all_changes(before.elections, (id, was, _) => was is none or not counts.has(id))
       and returns.all_changes(before.returns, ((id, _), _, _) => not counts.has(id))
-    kept_counts_are_final = tx.keeps_rule("a count and its returns never change", counts_are_final)
+    kept_counts_are_final =
+      tx.keeps_rule("a count, its election and its returns never change", counts_are_final)
     proved require kept_counts_are_final
   }
 }

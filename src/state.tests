@@ -29,18 +29,41 @@ fn called() -> State {
   state
 }
 
-test "only the office calls an election" {
-  expect refusal(State {}, "office", state => state.elections.insert("e", assembly())) is none
-  expect refusal(State {}, "ann", state => state.elections.insert("e", assembly()))
-    == "only the office calls an election"
+fn extended(by: Duration) -> Election {
+  Election { ..assembly(), closes_at: closing + by, extended_from: closing }
 }
 
-test "an election never changes" {
-  earlier = Election { ..assembly(), closes_at: Moment.epoch() }
-  expect refusal(called(), "office", state => state.elections.put("e", earlier))
-    == "an election never changes"
-  expect refusal(called(), "office", state => state.elections.remove("e"))
-    == "an election never changes"
+test "only the office calls or extends an election" {
+  rule = "only the office calls or extends an election"
+  expect refusal(State {}, "office", state => state.elections.insert("e", assembly())) is none
+  expect refusal(State {}, "ann", state => state.elections.insert("e", assembly())) == rule
+  expect refusal(called(), "office", state => state.elections.put("e", extended(1h))) is none
+  expect refusal(called(), "ann", state => state.elections.put("e", extended(1h))) == rule
+}
+
+test "an election changes only to close later, and in the future" {
+  rule = "an election changes only to close later, and in the future"
+  for wrong in [
+    Election { ..assembly(), closes_at: Moment.epoch() },
+    extended(0s),
+    Election { ..extended(1h), extended_from: none },
+    Election { ..extended(1h), threshold_percent: 50 },
+  ] {
+    expect refusal(called(), "office", state => state.elections.put("e", wrong), closing - 1m)
+      == rule
+  }
+
+  expect refusal(called(), "office", state => state.elections.remove("e")) == rule
+  expect refusal(called(), "office", state => state.elections.put("e", extended(1h)), closing + 1h)
+    == rule
+  expect refusal(State {}, "office", state => state.elections.insert("e", extended(1h))) == rule
+
+  var once = called()
+  once.elections.put("e", extended(2h))
+  expect refusal(once, "office", state => state.elections.put("e", extended(3h))) is none
+  for wrong in [extended(1h), Election { ..extended(3h), extended_from: closing + 2h }] {
+    expect refusal(once, "office", state => state.elections.put("e", wrong)) == rule
+  }
 }
 
 fn appoint(edit state: State, name: Str) {
@@ -161,10 +184,11 @@ test "only the office counts" {
   expect refusal(confirmed(), "ann", state => add_count(edit state, 7)) == "only the office counts"
 }
 
-test "a count and its returns never change" {
-  rule = "a count and its returns never change"
+test "a count, its election and its returns never change" {
+  rule = "a count, its election and its returns never change"
   var counted = confirmed()
   add_count(edit counted, 7)
   expect refusal(counted, "office", state => state.counts.remove("e")) == rule
+  expect refusal(counted, "office", state => state.elections.put("e", extended(1h))) == rule
   expect refusal(counted, "office", state => state.returns.remove(("e", 0))) == rule
 }
