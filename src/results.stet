@@ -17,8 +17,8 @@ pub fn add_routes(edit router: http.Router<Text>) {
   })
 }
 
-// The count is too slow to run inside a change, so the change checks that its returns still stand.
-// Asking again does no harm.
+// The count is too slow to run inside a change, so the change checks that its closing time and its
+// returns still stand. Asking again does no harm.
 fn count(office: Staff<Text>, request: Request, id: Str) -> Response {
   counted = http.empty(204).header("location", "/elections/{id}/result")
   now = Clock.now()
@@ -38,8 +38,11 @@ pub fn poll_to_count(state: State, id: Str, now: Moment) -> Poll? {
 fn save(edit state: State, id: Str, now: Moment, audited: Audited) {
   (poll, outcome) = (audited.poll, audited.outcome)
   if state.counts.has(id) { return }
-  if state.elections.get(id) != some(poll.election) { panic("an election never changes") }
   access.require_closed(state, id, now)
+  if state.elections.get(id) != some(poll.election) {
+    fail error.conflict("polling was extended during the count", code: "closing_changed")
+  }
+
   if not state.has_confirmed(id, poll.votes) {
     fail error.conflict("a return changed during the count", code: "returns_changed")
   }
