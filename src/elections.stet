@@ -1,15 +1,17 @@
-// The routes for calling an election and looking one up.
+// The routes for calling an election, extending its polling and looking one up.
 import error
 import format
 import json { Json }
 import server/http { Anyone, Created, Reply, Request, Response, Staff }
 import server/store
 import server/verbs { Verbs }
+import ./access
 import ./election { Districts, Election, Name, Parties, Percent }
 import ./state { State, database }
 
 pub fn add_routes(edit router: http.Router<Text>) {
   router.write("POST /elections", create)
+  router.write("POST /elections/:id/extension", extend)
   router.read("GET /elections", list)
   router.read("GET /elections/:id", show)
 }
@@ -60,9 +62,39 @@ fn create(office: Staff<Text>, request: Request, new: NewElection) -> Response {
 }
 
 pub fn add_election(edit state: State, id: Str, now: Moment, election: Election) -> ElectionReply {
-  error.check(now < election.closes_at, "closes_at has already passed", code: "already_closed")
+  require_future(election.closes_at, now)
   state.elections.insert(id, election)
   ElectionReply { id, election: format.Flat { value: election } }
+}
+
+fn require_future(closes_at: Moment, now: Moment) {
+  error.check(now < closes_at, "closes_at has already passed", code: "already_closed")
+}
+
+data Extension is Json { closes_at: Moment }
+
+fn extend(office: Staff<Text>, request: Request, id: Str, extension: Extension) -> Response {
+  database.write(request, office, (state, tx) => {
+    http.json_of(200, extend_polling(edit state, id, tx.now, extension.closes_at))
+  })
+}
+
+pub fn extend_polling(edit state: State, id: Str, now: Moment, closes_at: Moment) -> ElectionReply {
+  election = error.found(state.elections.get(id))
+  require_future(closes_at, now)
+  error.check(
+    election.closes_at <= closes_at,
+    "closes_at is earlier than the present closing time",
+    code: "earlier_closing",
+  )
+
+  if closes_at != election.closes_at {
+    access.require_uncounted(state, id)
+    extended_from = election.extended_from else election.closes_at
+    state.elections.put(id, Election { ..election, closes_at, extended_from })
+  }
+
+  terms_of(state, id)
 }
 
 fn show(_: Anyone, request: Request, id: Str) -> ElectionReply {

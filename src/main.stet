@@ -13,8 +13,10 @@
 //   confirming.
 // - Someone guesses at a return more than three times, or unseen. `returns.try_to_confirm` spends a
 //   try for each answer, and `State.rules` sees that it's recorded.
-// - One officer's word gets counted, or an election or its result changes. `State.rules` refuses
-//   those, whichever route tries.
+// - One officer's word gets counted, or a result or a counted election changes. `State.rules`
+//   refuses those, whichever route tries.
+// - An election changes in any way but the office moving its closing time later, or is counted
+//   before that time. `State.rules` refuses those too, even for a count that had already begun.
 
 import cores
 import settings

@@ -1,5 +1,6 @@
 // These tests run the real server on a simulated network, disk and clock, which starts just after
 // 09:00 on 2027-03-01.
+import json
 import tasks
 import server/access_test { Customer }
 import server/request_search
@@ -115,8 +116,8 @@ test "a bad value for an optional term is refused by its name" with scenarios {
 }
 
 // Calls an election, and returns its path.
-fn call_election(office: TestClient) -> Text {
-  "/elections/{office.post("/elections", terms).text_at("id")}"
+fn call_election(office: TestClient, sent: Str = terms) -> Text {
+  "/elections/{office.post("/elections", sent).text_at("id")}"
 }
 
 test "the office appoints and dismisses a district's officers" with scenarios {
@@ -165,13 +166,13 @@ test "a new password ends the old sessions" with scenarios {
 // Ann and Bo are the officers of both districts.
 data Staffed { office: TestClient, ann: TestClient, bo: TestClient, election: Text }
 
-fn staffed() -> Staffed {
+fn staffed(sent: Str = terms) -> Staffed {
   (office, ann, bo) = (log_in("office"), sign_up("ann"), sign_up("bo"))
-  Staffed { office, ann, bo, election: staffed_election(office) }
+  Staffed { office, ann, bo, election: staffed_election(office, sent) }
 }
 
-fn staffed_election(office: TestClient) -> Text {
-  election = call_election(office)
+fn staffed_election(office: TestClient, sent: Str = terms) -> Text {
+  election = call_election(office, sent)
   for path in ["1/officers/ann", "1/officers/bo", "2/officers/ann", "2/officers/bo"] {
     expect office.put("{election}/districts/{path}", "").status() == 204
   }
@@ -494,6 +495,168 @@ test "an impossible case is published with its reason" with scenarios {
   })
 }
 
+fn two_parties(closes_at: Str = "2027-03-01T18:00:00Z") -> Text {
+  terms.replace(`, "Tiny"`, "").replace("2027-03-01T18:00:00Z", closes_at)
+}
+
+fn red_and_blue(red: Int, blue: Int) -> Text { "\{\"votes\": \{\"Red\": {red}, \"Blue\": {blue}}}" }
+
+fn closing(time: Str) -> Text { json.object().put("closes_at", time).finish() }
+
+fn Staffed.extend_to(self, time: Str) -> Reply {
+  @office.post("{@election}/extension", closing(time))
+}
+
+fn Staffed.shown(self) -> Text { anonymous().get(@election).body }
+
+test "an extension moves the closing time, and shows the one that was first called" with scenarios {
+  with_server(() => {
+    staff = staffed(two_parties("2099-03-01T18:00:00Z"))
+    called = staff.shown()
+    expect not called.contains("extended_from")
+    same = staff.extend_to("2099-03-01T19:00:00+01:00")
+    expect same.status() == 200 and same.body == called and staff.shown() == called
+
+    first_time = `"2099-03-01T18:00:00.000Z"`
+    for (sent, closes_at) in [
+      ("2099-03-01T21:30:00+01:00", "2099-03-01T20:30:00.000Z"),
+      ("2099-03-02T18:00:00Z", "2099-03-02T18:00:00.000Z"),
+      ("2099-03-02T18:00:00Z", "2099-03-02T18:00:00.000Z"),
+    ] {
+      expected = called.replace(first_time, "\"{closes_at}\",\"extended_from\":{first_time}")
+      extended = staff.extend_to(sent)
+      expect extended.status() == 200 and extended.body == expected and staff.shown() == expected
+      listed = anonymous().get("/elections")
+      expect listed.text_at("elections.0.closes_at") == closes_at
+      expect not listed.contains("extended_from")
+    }
+
+    before_restart = staff.shown()
+    power_loss()
+    start([])
+    expect staff.shown() == before_restart
+  })
+}
+
+test "an extension that's refused changes nothing" with scenarios {
+  with_server(() => {
+    staff = staffed(two_parties("2099-03-01T18:00:00Z"))
+    Staffed { office, ann, election, .. } = staff
+    extended = staff.extend_to("2099-03-02T18:00:00Z")
+    for (time, code) in [
+      ("2099-03-02T17:59:59Z", "earlier_closing"),
+      ("2020-01-01T00:00:00Z", "already_closed"),
+    ] {
+      refused = staff.extend_to(time)
+      expect refused.status() == 400 and refused.text_at("error") == code
+    }
+
+    (extension, good) = ("{election}/extension", closing("2099-03-03T18:00:00Z"))
+    for (path, body, field) in [
+      (extension, "\{}", "closes_at"),
+      (extension, `{"closes_at": null}`, "closes_at"),
+      (extension, closing("2099-03-03T18:00:00"), "closes_at"),
+      (extension, good.replace("}", `, "threshold_percent": 3}`), "threshold_percent"),
+      ("/elections", terms_with(`"extended_from": "2027-03-01T17:00:00Z"`), "extended_from"),
+    ] {
+      refused = office.post(path, body)
+      expect refused.status() == 400 and refused.text_at("field") == field
+    }
+
+    expect ann.post(extension, good).status() == 403
+    expect anonymous().post(extension, good).status() == 401
+    expect office.post("/elections/unknown/extension", good).status() == 404
+    expect staff.shown() == extended.body
+  })
+}
+
+test "an extension after polls have closed puts off the count, and keeps the returns"
+    with scenarios {
+  with_server(() => {
+    staff = staffed(two_parties())
+    Staffed { office, election, .. } = staff
+    staff.send_in(1, red_and_blue(5_100, 3_900))
+    staff.send_in(2, red_and_blue(900, 4_800))
+    move_clock(9h)
+    expect staff.extend_to("2027-03-01T18:00:00Z").text_at("error") == "already_closed"
+    expect staff.extend_to("2027-03-01T18:00:30Z").status() == 200
+    expect status_of(election, 1) == "confirmed" and status_of(election, 2) == "confirmed"
+
+    early = office.post("{election}/count", "")
+    expect early.status() == 409 and early.text_at("error") == "polls_open"
+    expect early.text_at("message").contains("2027-03-01T18:00:30.000Z")
+    sealed = anonymous().get("{election}/result")
+    expect sealed.status() == 409 and sealed.text_at("error") == "sealed"
+
+    move_clock(30s)
+    expect office.post("{election}/count", "").status() == 204
+    published = anonymous().get("{election}/result")
+    expect published.int_at("parties.0.seats") == 3 and published.int_at("parties.1.seats") == 4
+    for (district, party, seats) in [(0, 0, 2), (0, 1, 2), (1, 0, 1), (1, 1, 2)] {
+      expect published.int_at("districts.{district}.entries.{party}.seats") == seats
+    }
+
+    expect not published.contains("extended_from")
+  })
+}
+
+test "an extension renews no tries" with scenarios {
+  with_server(() => {
+    staff = staffed(two_parties())
+    Staffed { office, ann, bo, election } = staff
+    (north, south) = ("{election}/districts/1", "{election}/districts/2")
+    (right, wrong) = (red_and_blue(5, 4), red_and_blue(4, 5))
+    for (district, misses) in [(north, 3), (south, 2)] {
+      expect ann.put("{district}/return", right).status() == 204
+      for _ in 0..misses {
+        expect answer_to(bo.post("{district}/confirmation", wrong)) == "figures_differ"
+      }
+    }
+
+    records =
+      [north, south].flat_map(it => ["tries", "officers", "return"].map(end => "{it}/{end}"))
+    as_before = records.map(path => office.get(path).body)
+    expect staff.extend_to("2027-03-01T20:00:00Z").status() == 200
+    expect records.map(path => office.get(path).body) == as_before
+    expect status_of(election, 1) == "locked" and status_of(election, 2) == "submitted"
+
+    refused = bo.post("{north}/confirmation", right)
+    expect refused.status() == 409 and refused.text_at("error") == "locked"
+    expect answer_to(bo.post("{south}/confirmation", wrong)) == "figures_differ"
+    expect status_of(election, 2) == "locked"
+  })
+}
+
+test "an extension keeps the optional terms" with scenarios {
+  with_server(() => {
+    optional = `"district_threshold_percent": 30, "vote_per_seat": true, "leader_gets_seat": true`
+    staff = staffed(terms_with(optional).replace(`, "Tiny"`, ""))
+    extended = staff.extend_to("2027-03-01T20:00:00Z")
+    expect extended.json_at("district_threshold_percent") == "30.00"
+    expect extended.json_at("vote_per_seat") == "true"
+    expect extended.json_at("leader_gets_seat") == "true"
+    expect staff.shown() == extended.body
+  })
+}
+
+test "a counted election can't be extended, even if the clock is set back" with scenarios {
+  with_server(() => {
+    staff = ready_to_count()
+    expect staff.office.post("{staff.election}/count", "").status() == 204
+    as_counted = staff.sights()
+    expect staff.extend_to("2027-03-01T17:00:00Z").text_at("error") == "already_closed"
+    for step in [0h, -2h] {
+      move_clock(step)
+      refused = staff.extend_to("2027-03-01T20:00:00Z")
+      expect refused.status() == 409 and refused.text_at("error") == "counted"
+    }
+
+    expect staff.extend_to("2027-03-01T17:00:00Z").text_at("error") == "earlier_closing"
+    expect staff.extend_to("2027-03-01T18:00:00Z").status() == 200
+    expect staff.sights() == as_counted
+  })
+}
+
 // Only Ann is in on the secret, since repeating her request shows which figures it had.
 test "until polls close, nobody else can tell one return from another" with scenarios {
   set_time_limit(5m)
@@ -685,6 +848,7 @@ fn set_up_customer(name: Str) -> Customer {
     staff_only: [
       "POST /elections",
       "POST /elections/:id/count",
+      "POST /elections/:id/extension",
       "/elections/:id/districts/:district/officers/*",
       "GET /elections/:id/districts/:district/tries",
       "GET DELETE /elections/:id/districts/:district/return",

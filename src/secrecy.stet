@@ -22,6 +22,7 @@ const routes: List<Text> = [
   "GET /elections",
   "GET /elections/:id",
   "POST /elections",
+  "POST /elections/:id/extension",
   "GET /elections/:id/districts/:district/officers",
   "PUT /elections/:id/districts/:district/officers/:name",
   "DELETE /elections/:id/districts/:district/officers/:name",
@@ -41,6 +42,7 @@ pub type Call =
   | list_elections(Wanted)
   | show_election
   | call_election(Election)
+  | extend(Moment)
   | list_officers
   | appoint(Member?)
   | dismiss(Member?)
@@ -101,6 +103,8 @@ pub fn sealed_votes_change_no_reply(
     :show_election => agree(edit one, edit other, state => elections.terms_of(state, id))
     :call_election(terms) =>
       agree(edit one, edit other, state => elections.add_election(edit state, id, now, terms))
+    :extend(closes_at) =>
+      agree(edit one, edit other, state => elections.extend_polling(edit state, id, now, closes_at))
     :list_officers =>
       agree(edit one, edit other, state => officers.appointments(state, id, district))
     :appoint(member) => agree(
