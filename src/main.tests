@@ -6,6 +6,7 @@ import server/access_test { Customer }
 import server/request_search
 import server/scenarios {
   Reply, TestClient, anonymous, as_user, checkpoint, move_clock, power_loss, set_disk_fault, start,
+  wait,
 }
 import server/two_worlds
 import ./poll { Votes }
@@ -795,6 +796,79 @@ test "a return that's sent back during the count is either counted or gone" with
 
     result = anonymous().get("{election}/result").status()
     expect (first, second, sent_back, result) is (204, 204, 409, 200) | (409, 409, 204, 409)
+  })
+}
+
+test "of a count and an extension that race, just one succeeds" with scenarios {
+  with_server(() => {
+    staff = ready_to_count()
+    (counted, extended) = simulate(
+      only: [],
+      () => tasks.all(
+        () => staff.office.post("{staff.election}/count", ""),
+        () => staff.extend_to("2027-03-01T20:00:00Z"),
+      ),
+    )
+
+    result = anonymous().get("{staff.election}/result").status()
+    if extended.status() == 200 {
+      expect counted.text_at("error") == "polls_open" and result == 409
+    } else {
+      expect extended.text_at("error") == "counted" and counted.status() == 204 and result == 200
+    }
+
+    expect staff.shown().contains("extended_from") == (extended.status() == 200)
+  })
+}
+
+// The slow disk lets the count open the returns before it can see the extension.
+test "a count that has begun is stopped by an extension" with scenarios {
+  with_server(() => {
+    staff = ready_to_count()
+    set_disk_fault(:slow(2s))
+    (extended, counted) = tasks.all(
+      () => staff.extend_to("2027-03-01T20:00:00Z"),
+      () => {
+        wait(1s)
+        expect not staff.shown().contains("extended_from")
+        staff.office.post("{staff.election}/count", "")
+      },
+    )
+
+    set_disk_fault(:ok)
+    expect extended.status() == 200 and counted.text_at("error") == "polls_open"
+    expect anonymous().get("{staff.election}/result").text_at("error") == "sealed"
+    move_clock(2h)
+    expect staff.office.post("{staff.election}/count", "").status() == 204
+  })
+}
+
+test "of extensions that are sent at once, the latest time stands" with scenarios {
+  with_server(() => {
+    staff = staffed()
+    replies = simulate(
+      only: [],
+      () => tasks.map([20, 21, 19], hour => staff.extend_to("2027-03-01T{hour}:00:00Z")),
+    )
+
+    expect replies[1].text_at("closes_at") == "2027-03-01T21:00:00.000Z"
+    expect replies[1].text_at("extended_from") == "2027-03-01T18:00:00.000Z"
+    expect staff.shown() == replies[1].body
+    expect replies.all(it => it.status() == 200 or it.text_at("error") == "earlier_closing")
+  })
+}
+
+test "whatever fails, an extension that was acknowledged holds off the count" with scenarios {
+  with_server(() => {
+    staff = ready_to_count()
+    extended = simulate(() => staff.extend_to("2027-03-01T20:00:00Z"))
+    if extended.end is :status(200) {
+      expect staff.shown() == extended.body
+      expect staff.office.post("{staff.election}/count", "").text_at("error") == "polls_open"
+    }
+
+    retried = staff.extend_to("2027-03-01T20:00:00Z")
+    expect retried.text_at("extended_from") == "2027-03-01T18:00:00.000Z"
   })
 }
 
