@@ -219,7 +219,17 @@ def check(result, seats, votes):
     check_margins(districts, party_divisors, counted, promised)
 
 
-def hold_election(office, ann, bo, shape, terms={}, seats=[SEATS // DISTRICTS] * DISTRICTS, pad="x"):
+def extend(office, path):
+    """Returns the new closing time, which is a few seconds away."""
+    called, closes = call("GET", path), datetime.now(timezone.utc) + timedelta(seconds=3)
+    extended = call("POST", f"{path}/extension", {"closes_at": closes.isoformat()}, office)
+    assert datetime.fromisoformat(extended["closes_at"].replace("Z", "+00:00")) == closes
+    assert extended == dict(called, closes_at=extended["closes_at"], extended_from=called["closes_at"])
+    return closes
+
+
+def hold_election(office, ann, bo, shape, terms={}, seats=[SEATS // DISTRICTS] * DISTRICTS, pad="x",
+                  is_extended=False):
     cell = shape()
     votes = [[cell(d, p) for p in range(PARTIES)] for d in range(DISTRICTS)]
     parties = [f"Party {p} ".ljust(200, pad) for p in range(PARTIES)]
@@ -237,6 +247,8 @@ def hold_election(office, ann, bo, shape, terms={}, seats=[SEATS // DISTRICTS] *
         call("PUT", f"{district}/return", figures, ann)
         call("POST", f"{district}/confirmation", figures, bo)
 
+    if is_extended:
+        closes = extend(office, path)
     assert all(it["status"] == "confirmed" for it in call("GET", f"{path}/districts")["districts"])
     time.sleep(max(0, (closes - datetime.now(timezone.utc)).total_seconds()))
     began = time.monotonic()

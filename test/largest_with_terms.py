@@ -13,6 +13,6 @@ run([
     # Every seat is promised.
     dict(shape=wild, terms=LEADERS, seats=[1] * DISTRICTS),
     # The longest result: every party leads and reaches the threshold everywhere, and JSON doubles
-    # the length of each name.
-    dict(shape=all_tied, terms=ALL_TERMS, pad='"'),
+    # the length of each name. It's also the longest election to extend.
+    dict(shape=all_tied, terms=ALL_TERMS, pad='"', is_extended=True),
 ])
