@@ -80,6 +80,27 @@ fn extend(office: Staff<Text>, request: Request, id: Str, extension: Extension) 
 }
 
 pub fn extend_polling(edit state: State, id: Str, now: Moment, closes_at: Moment) -> ElectionReply {
+  claim succeeds
+    == ((old state).elections.row(id) is some(was)
+      and now < closes_at
+      and (was.closes_at == closes_at
+        or (was.closes_at < closes_at and (old state).counts.row(id) is none)))
+  claim if succeeds {
+    state.elections.row(id) is some(saved)
+      and saved.closes_at == closes_at
+      and result.election.value == saved
+  }
+
+  // No district has to send in its figures again, and no other election is touched.
+  claim identical(state.officers, old state.officers)
+    and identical(state.returns, old state.returns)
+    and identical(state.tallies, old state.tallies)
+    and every other: Text {
+      if other != id {
+        state.elections.row(other) == (old state).elections.row(other)
+      }
+    }
+
   election = error.found(state.elections.get(id))
   require_future(closes_at, now)
   error.check(
