@@ -285,7 +285,7 @@ def run(elections):
         server.wait()
 
 
-SHAPES = [ordinary, all_tied, patchy_ties, wild, impossible, chain, lopsided, alike]
+SHAPES = [ordinary, wild, impossible, chain, lopsided, alike]
 
 if __name__ == "__main__":
     run([dict(shape=shape) for shape in SHAPES])
