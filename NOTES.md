@@ -2,8 +2,8 @@
 
 ## Open questions about the spec
 - What should happen if an order to extend polling arrives after the count? The ticket says that an
-  extension works whether or not polls have closed, and doesn't mention the count. Extending then would
-  break rules 7 and 10, so it gets 409 `counted`, and the office has to call another election.
+  extension works whether or not polls have closed, and doesn't mention the count. Extending then
+  would break rules 7 and 10, so it gets 409 `counted`, and the office has to call another election.
 
 ## Rules that must always hold
 1. Every district gets exactly its seats, and every party exactly those that it's entitled to under
@@ -27,8 +27,8 @@
 ## Extending polling
 - Until the count, the office may move `closes_at` to any later time in the future, as often as it
   likes, even if polls have closed. `extended_from` is always the time that it was called with.
-- The time is judged first: 400 `already_closed`, then 400 `earlier_closing`, then 200 with no change
-  if it's the present closing time. Only a time that would move it gets 409 `counted`.
+- The time is judged first: 400 `already_closed`, then 400 `earlier_closing`, then 200 with no
+  change if it's the present closing time. Only a time that would move it gets 409 `counted`.
 - Officers, returns and tries stay as they are. So a confirmed return still stands, and the office
   has to discard it if that district has more votes to report.
 - An extension that's saved while a count is running stops that count from being published. The

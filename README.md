@@ -64,6 +64,21 @@ outcome. The result's `explanation` says how to check it under them. NOTES.md ha
 | `"district_threshold_percent": 30` | A party also qualifies, everywhere, with this share of the votes in any one district | Each party's `reached_in` |
 | `"leader_gets_seat": true` | Promises a seat in each district to the qualifying party with the most votes there, unless that lead is shared. No entry or entitlement is rounded below what's promised | Each district's `leaders`, and each party's `minimum_seats` |
 
+## Extending polling
+
+If a storm or a court order keeps polls open, the office moves the closing time, even if the old one
+has passed:
+
+    as $office POST $election/extension '{"closes_at": "2099-03-01T21:30:00+01:00"}'
+
+That answers with the election, which from then on also shows `extended_from`, the closing time that
+it was called with. The count waits for the new time. Officers, returns and tries stay as they were.
+
+A time that isn't in the future gets 400 `already_closed`, one before the present closing time gets
+400 `earlier_closing`, and one that equals it changes nothing. A result is final, so after the count
+a later time gets 409 `counted`. A count that's still running when an extension is saved gets 409
+`polls_open`, or `closing_changed` if the new time has passed too, and has to be asked for again.
+
 ## Routes
 
 Bodies are JSON. Below, `E` is `/elections/ID`, and `D` is `E/districts/N`, where N counts from 1 in
@@ -77,6 +92,7 @@ the election's list. A refusal is `{"error": CODE, "message": …}`.
 | Anyone | `GET E/result` | Gives the votes, seats, divisors and ties, or 409 `sealed` before the count |
 | Signed in | `POST /logout`, `POST /password` | The second takes `old_password` and `password` |
 | Office | `POST /elections` | Calls an election |
+| Office | `POST E/extension` | Moves `closes_at` later, until the count |
 | Office | `PUT` or `DELETE D/officers/NAME`, `GET D/officers` | Appoints, dismisses or lists officers |
 | Officer | `PUT D/return` | Submits every party's votes, in place of any unconfirmed return |
 | Second officer | `POST D/confirmation` | Confirms by entering the same votes, or gets 409 `figures_differ`. After three of those it's `locked`, until it's submitted again |
@@ -136,15 +152,21 @@ says exactly what). A count that failed it would get a 500 and publish nothing.
   a table, the totals add up, and the divisors as written give every entry and its tie.
 
 **Proved** of every route (`State.rules` in src/state.stet):
-- Only the office calls an election, appoints officers, discards a return or counts.
+- Only the office calls or extends an election, appoints officers, discards a return or counts.
 - A return is submitted by one of its district's officers, and confirmed unchanged by another.
 - Confirming takes one of a return's three tries, and only a new submission renews them. Each try is
   recorded for good, under the officer who made it.
-- A result is saved only after polls close, with exactly every district's confirmed votes, and with
-  an outcome that is right for those votes in all that the audit checks.
-- An election, a result and a counted return never change.
+- A result is saved only once the closing time, as last extended, has come. It has exactly every
+  district's confirmed votes, and an outcome that is right for them in all that the audit checks.
+- All that can change in an election is its closing time, and only to a later one in the future.
+  `extended_from` is then the time that it was called with, and until then there's none.
+- A result never changes, and nor do its election and its returns.
 
-**Proved** of the functions behind the routes (src/returns.stet, src/access.stet, src/secrecy.stet):
+**Proved** of the functions behind the routes (src/elections.stet, src/returns.stet, src/access.stet,
+src/secrecy.stet):
+- An extension succeeds just if its time is in the future, and is either the present closing time or
+  a later one for an uncounted election. The election then closes at that time, and is the answer.
+  No officer, return, try or other election changes.
 - An officer's submission is taken if it names just the election's parties, unless the return is
   confirmed or counted. Each party gets the figure that was entered under its name.
 - While a try is left, a second officer's figures confirm a return just if they're the same. Each
@@ -171,6 +193,7 @@ says exactly what). A count that failed it would get a 500 and publish nothing.
 - That the count always ends with an outcome that passes the audit, and that the route saves it.
 - That an election is saved with the terms that were sent, that unused terms are left out of the
   JSON's text, and the words of the `explanation`.
+- Which refusal an extension gets, or a count that it overtakes, and where `extended_from` is shown.
 - That each marked tie could really go the other way, and that ties are settled as NOTES.md says.
   Elections of up to 4 districts and 4 parties are compared with a search of every table, and those
   of up to 14 and 10 with a search of their ties, with and without promised seats. The scripts in
