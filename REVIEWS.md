@@ -1,0 +1,54 @@
+# Reviews
+
+## 2027-01-09, after extensions were added (3b61700)
+
+**No bug found.**
+
+### What was tried
+All of it went through the built server.
+- 8,000 random elections of up to 12 districts and 8 parties, full of zeros and ties, under every
+  mix of the terms. Each result was checked from its JSON by the checks in test/largest.py. A
+  separate search agreed on which were impossible, and on who got each tied seat overall.
+- 20 elections of the largest size. The slowest count took 61 seconds, as README.md warns.
+- Odd times, thresholds, figures, names, district numbers and pages of the list.
+- A stranger on each route for the office or an officer, repeats with and without a key, 20 guesses
+  at once, the same count 8 times at once, and 60 readers of a 38 MB result during a count.
+- An extension, a discard, a replaced return, a kill and a shutdown, each in the middle of a count.
+- The first release's data in this build, a second server on one folder, and a data file cut short.
+
+Not tried: setting the machine's clock, and a full disk.
+
+### For the owner to decide
+Each of these was seen, and none breaks the spec. The likeliest to hurt come first.
+1. **A mistyped extension can't be undone.** After one to 2072 in place of 2027, the right time got
+   400 `earlier_closing` and the count got 409 `polls_open`. The ticket asks for that, but the only
+   way out is to call another election and collect every return again. Should an extension have a
+   limit?
+2. **Votes cast in the extra time can be left out with no warning.** A district confirmed 900 and
+   100, and polling was extended. Its new figures got 409 `already_confirmed`, and the count
+   published the old ones for good. The office has to remember to discard such a return. Nothing
+   shows that a return was confirmed before polls closed, with or without an extension.
+3. **An order to extend that comes after the count** gets 409 `counted`. It's the open question in
+   NOTES.md.
+4. **One district can make the whole result impossible, for good.** It happened when a one-seat
+   district voted only for a local party that missed the 5% threshold. An earlier ticket chose this.
+5. **The office alone can change a district's votes.** It discarded a confirmed 900 to 100, and two
+   new accounts sent in 100 to 900. The result shows no sign of that. An earlier ticket chose to
+   trust the office.
+6. **An office account can't be removed.** After a restart with a new `OFFICE_NAME`, the old
+   account's token still worked as the office. A new `OFFICE_PASSWORD` under the old name was
+   ignored. So whoever steals that password, and changes it, keeps the office's powers. README.md
+   doesn't say so.
+7. **Anyone may take a name that looks like another.** `оffice`, with a Cyrillic о, signed up and
+   could be appointed. Two parties' names may also differ by just an invisible character.
+8. **The seal has the gaps that README.md names.** A sealed figure was found unencrypted in the data
+   folder. With an officer's token and `idempotency-key`, 200 guesses picked out that officer's
+   figures, even after their dismissal. A new submission gave a guesser more tries.
+9. **A data file that's cut short after a crash is accepted,** with a line in the log. That lost an
+   acknowledged extension, and the election was then counted at its old time. After a clean stop,
+   the server refuses such a file. This is the store's way, so check any copy of a crashed server's
+   data.
+10. **Some divisors don't fit a calculator.** A contrived chain of 100 districts, with two parties
+    in each, gave a divisor of 131 characters, nearly all zeros. With the most lopsided votes it was
+    774. A result that the first release saved also keeps its shortage of too few districts, as
+    README.md says.
