@@ -119,12 +119,16 @@ that's cut short by a shutdown saves nothing, and can be started again.
 
 ## How sure it is
 
-**Checked on every count,** by an audit that is proved to accept nothing else (src/promises.stet
-says exactly what). A count that failed it would get a 500 and publish nothing.
-- Just the parties that reach a threshold qualify, and their seats are their overall votes, or
-  voters, rounded by one divisor and raised to any minimum.
+**Checked on every count,** by an audit. The audit is proved to pass only an outcome that keeps
+these rules (src/promises.stet has them exactly). A count that failed it would get a 500 and publish
+nothing.
+- A party qualifies just if it reaches a threshold, and has some votes (or voters, where those
+  count).
+- Each qualifying party's seats are its overall votes or voters, divided by the overall divisor and
+  rounded, but never fewer than it was promised. Other parties get none.
 - Every district and every party gets exactly its seats.
-- Each entry is its votes rounded by the two divisors, and raised to 1 if it's promised a seat.
+- Each entry of a qualifying party is its votes, divided by the two divisors and rounded, but at
+  least 1 if it's promised a seat.
 - Every exact half is marked as a tie, unless rounding it down would break a promise.
 - A case is called impossible only if no party qualifies, or it has a shortage that no other
   settling of the ties would cure.
@@ -137,8 +141,9 @@ says exactly what). A count that failed it would get a 500 and publish nothing.
   qualify at all.
 - If a case is called impossible, no table exists under the election's terms, whatever the overall
   divisor and whoever wins the ties.
-- No tie goes undeclared. Other divisors could change a party's seats only if it's marked as tied,
-  and with those seats fixed, could change only the entries that are marked.
+- No tie goes undeclared. Other divisors could change a party's seats only if it's marked as tied.
+  While every party keeps its seats, they could change only the entries that are marked. So if a
+  party's tie went the other way, unmarked entries could change too.
 
 **Proved** of a result's JSON (src/faithful.stet, src/by_hand.stet, src/terms_by_hand.stet):
 - It reads back as that election's saved count, with each name, vote, seat, tie, divisor and
@@ -147,33 +152,36 @@ says exactly what). A count that failed it would get a 500 and publish nothing.
   use. Lists of names are in the election's order.
 - Each divisor's text is its exact value. Reducing it uses the library's gcd, which isn't proved,
   so that is checked on every call.
-- If its outcome was audited, its own figures and terms give its voters, who qualifies, the leaders
-  and the minimums, and the overall divisor as written gives each entitlement and its tie. If it has
-  a table, the totals add up, and the divisors as written give every entry and its tie.
+- If its outcome was audited, anyone can check it from the JSON alone. Its votes and terms give the
+  voters, who qualifies, the leaders and the minimums. Its divisors, as written, give each party's
+  seats, each entry and each tie. If it has a table, the totals add up.
 
 **Proved** of every route (`State.rules` in src/state.stet):
-- Only the office calls or extends an election, appoints officers, discards a return or counts.
+- Only the office calls or extends an election, appoints or dismisses officers, discards a return or
+  counts.
 - A return is submitted by one of its district's officers, and confirmed unchanged by another.
 - Confirming takes one of a return's three tries, and only a new submission renews them. Each try is
   recorded for good, under the officer who made it.
-- A result is saved only once the closing time, as last extended, has come. It has exactly every
-  district's confirmed votes, and an outcome that is right for them in all that the audit checks.
+- A result is saved only once the closing time, as last extended, has come. Its votes are exactly
+  the confirmed returns of all the districts, and its outcome keeps the audit's rules.
 - All that can change in an election is its closing time, and only to a later one in the future.
-  `extended_from` is then the time that it was called with, and until then there's none.
-- A result never changes, and nor do its election and its returns.
+  Just an extended election has `extended_from`, which is the time that it was called with.
+- A saved result never changes, and nor do its election and its returns.
 
-**Proved** of the functions behind the routes (src/elections.stet, src/returns.stet, src/access.stet,
+**Proved** of the functions behind the routes (src/elections.stet, src/returns.stet,
+src/access.stet,
 src/secrecy.stet):
-- An extension succeeds just if its time is in the future, and is either the present closing time or
-  a later one for an uncounted election. The election then closes at that time, and is the answer.
-  No officer, return, try or other election changes.
+- An extension succeeds just if its time is in the future and no earlier than the present closing
+  time, except that a counted election's time can't move. The election then closes at that time, and
+  the reply shows it as saved. No officer, return, try or other election changes.
 - An officer's submission is taken if it names just the election's parties, unless the return is
   confirmed or counted. Each party gets the figure that was entered under its name.
-- While a try is left, a second officer's figures confirm a return just if they're the same. Each
-  answer to that spends a try.
+- A second officer's figures confirm a return just if they're the same, a try is left, and whoever
+  submitted it is still an officer there. Each comparison spends a try, whether or not they match.
 - No reply or refusal depends on a sealed vote, before or after polls close, however many requests
   are made. The two exceptions are whether a try matches, and a count that opens the returns.
-- Only the count can open them, and it does so just when polls have closed and all are confirmed.
+- Only the count can open the returns, and it does so just when polls have closed and every
+  district's is confirmed.
 
 **Where the proofs stop:**
 - They trust the server library's store, sign-in, JSON and clock.
@@ -191,8 +199,14 @@ src/secrecy.stet):
 
 **Only tested:**
 - That the count always ends with an outcome that passes the audit, and that the route saves it.
-- That an election is saved with the terms that were sent, that unused terms are left out of the
-  JSON's text, and the words of the `explanation`.
+- That an election is saved as it was sent, with its closing time, districts, seats, parties and
+  terms. The proofs start from the saved election.
+- That appointing or dismissing an officer takes effect, for just that person and district, and that
+  the office can't be one. The proofs start from the saved list of officers.
+- What's shown of a return: its status, who signed it, and each officer's numbers of tries and
+  misses.
+- That unused terms are left out of the JSON's text, and the words of the `explanation`. Those words
+  aren't saved with a result, so a later release could change them.
 - Which refusal an extension gets, or a count that it overtakes, and where `extended_from` is shown.
 - That each marked tie could really go the other way, and that ties are settled as NOTES.md says.
   Elections of up to 4 districts and 4 parties are compared with a search of every table, and those
