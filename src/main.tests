@@ -5,8 +5,8 @@ import tasks
 import server/access_test { Customer }
 import server/request_search
 import server/scenarios {
-  Reply, TestClient, anonymous, as_user, checkpoint, move_clock, power_loss, set_disk_fault, start,
-  wait,
+  Reply, TestClient, anonymous, as_user, checkpoint, move_clock, power_loss, program_is_running,
+  send_sigterm, set_disk_fault, start, start_command, wait,
 }
 import server/two_worlds
 import ./poll { Votes }
@@ -161,6 +161,66 @@ test "a new password ends the old sessions" with scenarios {
       office.post("/password", `{"old_password":"office password","password":"a better one"}`)
     expect office.post("/elections", terms).status() == 401
     expect as_user("office").with_login(changed).post("/elections", terms).status() == 201
+  })
+}
+
+// Restarts the server with this name for the office. An empty one is the same as none.
+fn start_as(name: Str) {
+  start(["OFFICE_NAME={name}", "OFFICE_PASSWORD={name} password"])
+}
+
+// This leaves the server stopped.
+fn expect_no_start_as(name: Str, password: Str = "another password") {
+  if program_is_running() { send_sigterm() }
+  server = start_command("OFFICE_NAME='{name}' OFFICE_PASSWORD='{password}'")
+  expect server.wait_for_exit(1m) is some(code) and code != 0
+  expect server.stderr().contains("OFFICE_NAME")
+}
+
+fn login_with(name: Str, password: Str) -> Reply {
+  anonymous().post("/login", json.object().put("name", name).put("password", password).finish())
+}
+
+test "a new name for the office shuts out the old account, and what that did stands"
+    with scenarios {
+  with_server(() => {
+    Staffed { office, ann, election, .. } = staffed()
+    north = "{election}/districts/1"
+    theft = `{"old_password":"office password","password":"the thief's own"}`
+    thief = as_user("thief").with_login(office.post("/password", theft))
+    for name in ["office2", "office2", ""] {
+      start_as(name)
+      expect ann.put("{north}/return", figures(5, 4, 0)).status() == 204
+      expect thief.post("/elections", terms).status() == 401
+      expect thief.delete("{north}/return").status() == 401
+      expect thief.post("/password", `{"old_password":"the thief's own","password":"yet another"}`)
+          .status()
+        == 401
+      expect login_with("office", "office password").status() == 401
+      expect login_with("office", "the thief's own").text_at("error") == "shut_out"
+
+      successor = log_in("office2")
+      expect successor.post("/elections", terms).status() == 201
+      expect successor.delete("{north}/officers/bo").status() == 204
+      expect successor.put("{north}/officers/bo", "").status() == 204
+    }
+  })
+}
+
+test "the server doesn't start under the name of a replaced office, or of anyone else"
+    with scenarios {
+  with_server(() => {
+    (office, ann) = (log_in("office"), sign_up("ann"))
+    start_as("office2")
+    for name in ["office", "ann"] { expect_no_start_as(name) }
+
+    start(["OFFICE_NAME=office2", "OFFICE_PASSWORD=another password"])
+    expect log_in("office2").post("/elections", terms).status() == 201
+    expect [ann, log_in("ann"), office].map(it => it.post("/elections", terms).status())
+      == [403, 403, 401]
+    for name in ["office", "office2", "ann"] {
+      expect login_with(name, "another password").status() == 401
+    }
   })
 }
 
