@@ -6,14 +6,14 @@ import server/access_test { Customer }
 import server/request_search
 import server/scenarios {
   Reply, TestClient, anonymous, as_user, checkpoint, move_clock, power_loss, program_is_running,
-  send_sigterm, set_disk_fault, start, start_command, wait,
+  run_command, send_sigterm, set_disk_fault, start, start_command, wait,
 }
 import server/two_worlds
 import ./poll { Votes }
 
-fn with_server(scene: fn()) {
-  scenarios.run(main, settings: ["OFFICE_NAME=office", "OFFICE_PASSWORD=office password"], scene)
-}
+const office_settings: [Str] = ["OFFICE_NAME=office", "OFFICE_PASSWORD=office password"]
+
+fn with_server(scene: fn()) { scenarios.run(main, settings: office_settings, scene) }
 
 fn sign_up(name: Str) -> TestClient {
   as_user(name).with_login(anonymous().post("/join", "name={name}&password={name}+password", :form))
@@ -222,6 +222,98 @@ test "the server doesn't start under the name of a replaced office, or of anyone
       expect login_with(name, "another password").status() == 401
     }
   })
+}
+
+// Earlier releases added an office account, and left the others as they were.
+fn earlier_release(_program: Str) -> u8 {
+  {
+    with saved_state.Store = database.open() {
+      members.add_admin_from_env("OFFICE_NAME", "OFFICE_PASSWORD", database, office_role)
+      database.close()
+    }
+  } catch _ {
+    return 1
+  }
+
+  0
+}
+
+type Person = office | ann | bo | cy
+type Standing = in_office | replaced | public
+data Account { client: TestClient, standing: Standing }
+
+type AccountStep =
+  | join(Person)
+  | start_as(Person, in_capitals: Bool)
+  | start_with_short_password(Person)
+  | start_with_no_name
+  | start_earlier_release(Person)
+
+// After each step, every account has to have just the standing that the model gives it.
+fn play_accounts(steps: [AccountStep]) {
+  scenarios.run(main, settings: office_settings, other_programs: earlier_release, () => {
+    var accounts =
+      Map.of_pairs([(Person.office, Account { client: log_in("office"), standing: :in_office })])
+    for step in steps {
+      match step {
+        :join(person) => if not accounts.has(person) {
+          accounts[person] = Account { client: sign_up(person.name), standing: :public }
+        }
+        :start_as(person, in_capitals) => {
+          name = if in_capitals { person.name.upper_ascii() } else { Text(person.name) }
+          match accounts.get(person)?.standing {
+            none => {
+              start(["OFFICE_NAME={name}", "OFFICE_PASSWORD={person.name} password"])
+              for _, edit account in accounts {
+                if account.standing is :in_office { account.standing = :replaced }
+              }
+
+              accounts[person] = Account { client: log_in(person.name), standing: :in_office }
+            }
+            some(:in_office) => start(["OFFICE_NAME={name}", "OFFICE_PASSWORD=another password"])
+            some(:replaced | :public) => expect_no_start_as(name)
+          }
+        }
+        :start_with_short_password(person) => if accounts.get(person)?.standing
+            is some(:in_office) {
+          start(["OFFICE_NAME={person.name}", "OFFICE_PASSWORD=short"])
+        } else {
+          expect_no_start_as(person.name, "short")
+        }
+        :start_with_no_name => start_as("")
+        :start_earlier_release(person) => if not accounts.has(person) {
+          send_sigterm()
+          given = "OFFICE_NAME={person.name} OFFICE_PASSWORD='{person.name} password'"
+          expect run_command(given, program: "earlier").exit_code == 0
+          start_as("")
+          accounts[person] = Account { client: log_in(person.name), standing: :in_office }
+        }
+      }
+
+      if not program_is_running() { start_as("") }
+      for person, account in accounts {
+        acted = account.client.post("/elections", terms).status()
+        logged_in = login_with(person.name, "{person.name} password").status()
+        expect (acted, logged_in) == match account.standing {
+          :in_office => (201, 200)
+          :replaced => (401, 403)
+          :public => (403, 200)
+        }
+      }
+    }
+  })
+}
+
+type AccountSteps = List<AccountStep> where it.size <= 8
+
+test "however the server is started, just the right accounts are the office" (steps: AccountSteps)
+    with scenarios {
+  play_accounts(steps)
+}
+
+test "a third name shuts out both of the office accounts that an earlier release left"
+    with scenarios {
+  play_accounts([:start_earlier_release(:ann), :start_as(:ann, false), :start_as(:bo, false)])
 }
 
 // Ann and Bo are the officers of both districts.
