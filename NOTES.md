@@ -23,6 +23,14 @@
    table.
 9. Only the office can move a closing time, and it only ever moves later.
 10. Once an extension is acknowledged, the election isn't counted before the new time.
+11. Once a new office account is added, no earlier one can ever act again.
+
+## Replacing the office
+- The server also refuses to start if an unused `OFFICE_NAME` can't be added, as when
+  `OFFICE_PASSWORD` is missing or too short. The earlier office then hasn't been shut out.
+- An empty `OFFICE_NAME` is the same as none, and the name's case doesn't matter.
+- A replaced office's login gets 403 `shut_out` with the right password. Its name stays taken, and it
+  can't be an officer.
 
 ## Extending polling
 - Until the count, the office may move `closes_at` to any later time in the future, as often as it

@@ -52,6 +52,22 @@ this table, in which Red's seat in South is 900 ÷ (1900 × 0.9) = 0.53, rounded
 | Seats | 3 | 4 | 7 | |
 | Divisor | 0.9 | 1.1 | | |
 
+## Replacing the office
+
+If the office's password is lost or stolen, stop the server, and start it under a name that no
+account has:
+
+    OFFICE_NAME=office2 OFFICE_PASSWORD='another long password' tmp/main
+
+That account becomes the only office. Before any request is served, every earlier one is shut out for
+good: its tokens get 401, and it can't log in. What it did stands, so look over each district's
+officers and who signed its return.
+
+Starting with no `OFFICE_NAME`, or with a working office's, changes no account or password. So if an
+earlier release left several office accounts, they all work until you start under a new name. With
+any other existing name, including a replaced office's, the server refuses to start and changes no
+account.
+
 ## Optional terms
 
 `POST /elections` also takes these, in any combination. `false` is the same as leaving one out. The
@@ -198,6 +214,7 @@ src/secrecy.stet):
   check than a calculator has.
 
 **Only tested:**
+- That a new office account shuts out every earlier one, and which names the server starts under.
 - That the count always ends with an outcome that passes the audit, and that the route saves it.
 - That an election is saved as it was sent, with its closing time, districts, seats, parties and
   terms. The proofs start from the saved election.

@@ -1,11 +1,43 @@
-// Signing up and logging in. An account can do nothing until the office appoints it to a district.
-// None can be deleted, since returns name the officers who vouched for them.
+// Signing up, logging in and replacing the office. An account can do nothing until the office
+// appoints it to a district. None can be deleted, since returns name the officers who vouched for
+// them.
 import json { Json }
+import settings
 import server/account
 import server/http { Anyone, NoLimit, Request, Response, SignedIn }
 import server/members
+import server/saved_state { Draft }
 import server/verbs { Verbs }
-import ./state { database }
+import ./state { database, office_role }
+
+// An unused OFFICE_NAME becomes the only office, in one change, so no crash can leave two. Fails if
+// that setting names anyone but a working office afterward.
+pub fn set_up_office() {
+  members.add_admin_from_env_with(
+    "OFFICE_NAME",
+    "OFFICE_PASSWORD",
+    database,
+    office_role,
+    (Draft { tx, .. }, added) => {
+      for member in tx.members.list().items {
+        if member.role >= office_role and member.id != added.id {
+          members.disable(edit tx, member.id, members.allowed_by_app(), database)
+        }
+      }
+    },
+  )
+
+  // The library only logs a warning if it adds nobody, which would leave a stolen account working.
+  name = settings.text("OFFICE_NAME") else return
+  office = database.members().any_by_name(name)
+    else fail settings.invalid("OFFICE_NAME", "its account couldn't be added, as logged above")
+  if office.role < office_role or office.disabled {
+    fail settings.invalid(
+      "OFFICE_NAME",
+      "it belongs to a replaced office or to someone else. Give the present office's name, or an unused one",
+    )
+  }
+}
 
 pub fn add_routes(edit router: http.Router<Text>) {
   router.write("POST /logout", log_out)

@@ -17,6 +17,8 @@
 //   refuses those, whichever route tries.
 // - An election changes in any way but the office moving its closing time later, or is counted
 //   before that time. `State.rules` refuses those too, even for a count that had already begun.
+// - An office account acts after it has been replaced. `accounts.set_up_office` disables it in the
+//   change that adds the new one, and nothing enables an account, by a claim below.
 
 import cores
 import settings
@@ -40,6 +42,7 @@ claim never uses private_rows.read_as except [access.open_returns]
 claim never uses private_rows.Private.read_for_index
 claim never uses access.open_returns except [results.poll_to_count]
 claim never uses results.poll_to_count except [results.count]
+claim never uses members.enable
 
 fn add_routes(edit router: http.Router<Text>) {
   // A new route has to be added to the proof that it keeps the seal.
@@ -70,7 +73,7 @@ fn main() {
   // Check the settings first, since opening the data may upgrade it, and that can't be undone.
   http_config.validate(host)
   with saved_state.Store = database.open() {
-    members.add_admin_from_env("OFFICE_NAME", "OFFICE_PASSWORD", database, office_role)
+    accounts.set_up_office()
     cores.each(config.core_count(port), _ => {
       http.serve(
         host,

@@ -224,6 +224,20 @@ test "the server doesn't start under the name of a replaced office, or of anyone
   })
 }
 
+test "whatever fails as the office is replaced, just one account is the office" with scenarios {
+  with_server(() => {
+    office = log_in("office")
+    simulate(() => start_as("office2"))
+    start_as("")
+    was_added = login_with("office2", "office2 password").status() == 200
+    expect office.post("/elections", terms).status() == if was_added { 401 } else { 201 }
+
+    start_as("office2")
+    expect office.post("/elections", terms).status() == 401
+    expect log_in("office2").post("/elections", terms).status() == 201
+  })
+}
+
 // Earlier releases added an office account, and left the others as they were.
 fn earlier_release(_program: Str) -> u8 {
   {
