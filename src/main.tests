@@ -824,6 +824,49 @@ test "a counted election can't be extended, even if the clock is set back" with 
   })
 }
 
+fn under(key: Str, client: TestClient) -> TestClient { client.with_header("idempotency-key", key) }
+
+// The right figures are 42 and 7. `send` has to answer them just as it answers a wrong guess.
+fn expect_already_done(send: fn(Str) -> Reply) {
+  (right, wrong) = (send(red_and_blue(42, 7)), send(red_and_blue(41, 7)))
+  expect right.status() == 409 and right.text_at("error") == "already_done"
+  expect wrong.status() == 409 and wrong.body == right.body
+}
+
+test "a submission's key doesn't tell whether a guess matches it" with scenarios {
+  with_server(() => {
+    Staffed { office, ann, bo, election } = staffed(two_parties())
+    north = "{election}/districts/1"
+    expect under("k1", ann).put("{north}/return", red_and_blue(42, 7)).status() == 204
+    expect_already_done(guess => under("k1", ann).put("{north}/return", guess))
+
+    start([])
+    expect_already_done(guess => under("k1", ann).put("{north}/return", guess))
+    expect office.delete("{north}/officers/ann").status() == 204
+    expect_already_done(guess => under("k1", ann).put("{north}/return", guess))
+
+    expect office.get("{north}/tries").json_at("officers") == "[]"
+    expect office.put("{north}/officers/ann", "").status() == 204
+    expect bo.post("{north}/confirmation", red_and_blue(42, 7)).status() == 204
+  })
+}
+
+test "nor does a try's key, which stays free until a try is saved" with scenarios {
+  with_server(() => {
+    Staffed { office, ann, bo, election } = staffed(two_parties())
+    (south, confirmation) = ("{election}/districts/2", "{election}/districts/2/confirmation")
+    expect answer_to(under("k2", bo).post(confirmation, red_and_blue(42, 7))) == "not_submitted"
+    expect ann.put("{south}/return", red_and_blue(42, 7)).status() == 204
+
+    expect answer_to(under("k2", bo).post(confirmation, red_and_blue(41, 7))) == "figures_differ"
+    expect_already_done(guess => under("k2", bo).post(confirmation, guess))
+    expect answer_to(under("k3", bo).post(confirmation, red_and_blue(42, 7))) == "confirmed"
+    expect_already_done(guess => under("k3", bo).post(confirmation, guess))
+    expect answer_to(under("k3", bo).post(confirmation, red_and_blue(40, 7))) == "already_done"
+    expect office.get("{south}/tries").json_at("officers") == `[{"name":"bo","tries":2,"misses":1}]`
+  })
+}
+
 // Only Ann is in on the secret, since repeating her request shows which figures it had.
 test "until polls close, nobody else can tell one return from another" with scenarios {
   set_time_limit(5m)
