@@ -867,6 +867,91 @@ test "nor does a try's key, which stays free until a try is saved" with scenario
   })
 }
 
+type Officer = ann | bo
+
+fn Staffed.client(self, officer: Officer) -> TestClient {
+  if officer is :ann { @ann } else { @bo }
+}
+
+data Entry { by: Officer, is_try: Bool, has_key: Bool }
+
+// An officer has one key for each route of each election, so most requests with one are repeats.
+fn Staffed.enter(self, entry: Entry, red: Int) -> Reply {
+  var client = copy @client(entry.by)
+  if entry.has_key {
+    client = under("{entry.is_try}-{@election.trim_prefix("/elections/")}", client)
+  }
+
+  (north, votes) = ("{@election}/districts/1", red_and_blue(red, 7))
+  if entry.is_try {
+    client.post("{north}/confirmation", votes)
+  } else {
+    client.put("{north}/return", votes)
+  }
+}
+
+type SealStep =
+  | enter_true_figures(Entry)
+  | guess(Entry)
+  | guess_on_full_disk(Entry)
+  | dismiss(Officer)
+  | appoint(Officer)
+  | restart
+
+// Red has 42 votes in one election and 41 in the other, and each guess is 42 in both.
+fn play_guesses(steps: [SealStep]) {
+  with_server(() => {
+    first = staffed(two_parties())
+    second = Staffed { ..first, election: staffed_election(first.office, two_parties()) }
+    both = [(first, 42), (second, 41)]
+    for (staff, red) in both {
+      expect staff.enter(Entry { by: :ann, is_try: false, has_key: true }, red).status() == 204
+    }
+
+    for step in steps {
+      if step is :restart { start([]) }
+      if step is :guess_on_full_disk(_) { set_disk_fault(:full, optional: true) }
+      outcomes = both.map(((staff, red)) => {
+        north = "{staff.election}/districts/1"
+        tries = staff.office.get("{north}/tries").body
+        reply = match step {
+          :enter_true_figures(entry) => staff.enter(entry, red)
+          :guess(entry) | :guess_on_full_disk(entry) => staff.enter(entry, 42)
+          :dismiss(officer) => staff.office.delete("{north}/officers/{officer.name}")
+          :appoint(officer) => staff.office.put("{north}/officers/{officer.name}", "")
+          :restart => anonymous().get("{staff.election}/districts")
+        }
+
+        ("{reply.status()} {reply.body}", staff.office.get("{north}/tries").body != tries)
+      })
+
+      set_disk_fault(:ok)
+      (answer, is_recorded) = outcomes[0]
+      if is_recorded and outcomes[1].1 and answer != outcomes[1].0 { return }
+      expect outcomes[0] == outcomes[1]
+    }
+
+    expect first.sights() == second.sights()
+  })
+}
+
+type SealSteps = List<SealStep> where it.size <= 12
+
+test "even to an officer, only a recorded try tells two returns apart" (steps: SealSteps)
+    with scenarios {
+  play_guesses(steps)
+}
+
+test "that holds for every kind of guess, before and after a try" with scenarios {
+  by = each(Officer.all)
+  guess = Entry { by, is_try: each(false, true), has_key: each(false, true) }
+  steps: List<SealStep> = [:guess_on_full_disk(guess), :guess(guess)]
+  confirmation: List<SealStep> = [
+    :enter_true_figures(Entry { by: :bo, is_try: true, has_key: true }),
+  ]
+  play_guesses(if each(false, true) { confirmation + steps } else { steps })
+}
+
 // Only Ann is in on the secret, since repeating her request shows which figures it had.
 test "until polls close, nobody else can tell one return from another" with scenarios {
   set_time_limit(5m)
