@@ -15,7 +15,8 @@
    says so when one can.
 5. Nobody sees a return's votes before the count, which is after polls close. All that anyone can
    learn is whether a try at confirming it matched, and each submission allows three tries. Each
-   try is recorded for good, under the officer who made it.
+   try is recorded for good, under the officer who made it. No other answer tells whether a guess
+   matches, even to someone with an officer's login and key.
 6. No return counts until a second officer of its district has entered those very figures, in one of
    those tries.
 7. A published result never changes, and nor does the election or a return that it came from.
@@ -92,8 +93,9 @@ An election may use any of `vote_per_seat`, `district_threshold_percent` and `le
 - Any of a district's officers may replace its unconfirmed return, and no record of the old one is
   kept.
 - A return's three tries are shared by all of its district's officers. A request that's refused
-  before its figures are compared takes none, and nor does a repeat with the same `idempotency-key`.
-  A wrong try uses up its key, so corrected figures need a new one.
+  before its figures are compared takes none.
+- An officer's keys are shared by all districts and elections, and by submissions and tries. A wrong
+  try uses up its key too, so corrected figures need a new one.
 - A person may be an officer of several districts. The office's account can't be an officer.
 - A dismissed officer's return can't be confirmed, though its status is still `submitted`. One that
   was already confirmed stands.

@@ -116,6 +116,12 @@ the election's list. A refusal is `{"error": CODE, "message": …}`.
 | Office | `GET D/tries` | Shows how many `tries` each officer has made at confirming, and how many were `misses` |
 | Office | `POST E/count` | Opens the returns and publishes the result, once polls have closed and all are confirmed |
 
+A write may have an `idempotency-key` header, so that it's done once even if it's sent again within a
+day. Once a submission or a try has been saved under a key, any well-formed figures under it get 409
+`already_done`, the same ones or not. That changes nothing and spends no try, so use a new key for
+new figures, and see `GET E/districts` for how the first request went. A request that was refused
+before anything was saved leaves its key free.
+
 In a result:
 - Divisors are exact, and are text. One is a fraction such as `"200/3"` only in a result with ties.
 - Divisors are chosen to suit a calculator. Either every quotient that isn't a tie is a
@@ -205,9 +211,7 @@ src/secrecy.stet):
   answer, or the routes for accounts. Any code can test a complete guess at a sealed return, so a
   handler that did that itself would get past the seal's proof. A new route fails the proof until
   it's listed in src/secrecy.stet.
-- They don't cover a repeated `idempotency-key`, which the library answers. Someone who has an
-  officer's login and key can test any number of guesses at the figures which that officer sent, and
-  those aren't recorded as tries. So make each key random.
+- They don't cover a repeated `idempotency-key`, which the library answers.
 - They say nothing of how long a reply takes, or of a request that panics.
 - A result that an earlier release saved is served as it was. If it's an impossible case with an
   overall tie, its shortage may name too few districts. Its divisors may also take more digits to
@@ -231,7 +235,8 @@ src/secrecy.stet):
   test/ check the largest elections from their JSON alone, which covers the order of ties in the
   table. Their order among 100 parties is tested on one election with a known answer.
 - That the divisors keep quotients clear of a half, by a model of the best that any could do.
-- That the running server keeps the seal, handlers and all, before and after polls close.
+- That the running server keeps the seal, handlers and all, before and after polls close, even from
+  someone with an officer's login and key.
 - That a wrong try is saved before it's answered, even with a full disk or many tries at once, and
   that nothing acknowledged is lost in a crash.
 

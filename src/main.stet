@@ -12,7 +12,8 @@
 //   below, and secrecy.stet proves that no other reply depends on them, but for a try at
 //   confirming.
 // - Someone guesses at a return more than three times, or unseen. `returns.try_to_confirm` spends a
-//   try for each answer, and `State.rules` sees that it's recorded.
+//   try for each answer, and `State.rules` sees that it's recorded. A route that takes figures is
+//   `sensitive`, so a repeated idempotency key doesn't compare them, which is only tested.
 // - One officer's word gets counted, or a result or a counted election changes. `State.rules`
 //   refuses those, whichever route tries.
 // - An election changes in any way but the office moving its closing time later, or is counted

@@ -9,6 +9,7 @@ import server/scenarios {
   run_command, send_sigterm, set_disk_fault, start, start_command, wait,
 }
 import server/two_worlds
+import server/verbs { Verbs }
 import ./poll { Votes }
 
 const office_settings: [Str] = ["OFFICE_NAME=office", "OFFICE_PASSWORD=office password"]
@@ -478,9 +479,8 @@ test "a try that can't be saved gets no answer, and one that's repeated is spent
 
     for (red, answer) in [(1, "figures_differ"), (9, "confirmed")] {
       retrying = bo.with_header("idempotency-key", "try-{red}")
-      for _ in 0..4 {
-        expect answer_to(retrying.post(confirmation, figures(red, 0, 0))) == answer
-      }
+      answers = List.filled_by(4, _ => answer_to(retrying.post(confirmation, figures(red, 0, 0))))
+      expect answers == [answer, "already_done", "already_done", "already_done"]
     }
   })
 }
@@ -867,6 +867,76 @@ test "nor does a try's key, which stays free until a try is saved" with scenario
   })
 }
 
+// Earlier releases saved a hash of the figures with a key, as the library does on a plain route.
+fn release_that_hashed_figures(_program: Str) -> u8 {
+  {
+    with saved_state.Store = database.open() {
+      http.serve("127.0.0.1", 8090, http.Config {}, sign_in, http.coded_errors, router => {
+        router.write("PUT /elections/:id/districts/:district/return", save_key)
+        router.write("POST /elections/:id/districts/:district/confirmation", save_key)
+      }, store: database.upkeep())
+    }
+  } catch _ {
+    return 1
+  }
+
+  0
+}
+
+fn save_key(
+  caller: http.SignedIn<Text>,
+  request: http.Request,
+  _id: Str,
+  _district: Int,
+  _figures: returns.Figures,
+) -> http.Response {
+  database.write(request, caller, (_, _) => http.empty(204))
+}
+
+test "nor does a key that an earlier release saved" with scenarios {
+  scenarios.run(
+    main,
+    settings: office_settings,
+    other_programs: release_that_hashed_figures,
+    () => {
+      Staffed { ann, bo, election, .. } = staffed(two_parties())
+      north = "{election}/districts/1"
+      send_sigterm()
+      earlier = start_command("", program: "earlier")
+      wait(1s)
+      expect under("k1", ann).put("{north}/return", red_and_blue(42, 7)).status() == 204
+      expect under("k2", bo).post("{north}/confirmation", red_and_blue(42, 7)).status() == 204
+      earlier.signal(:kill)
+
+      start([])
+      expect_already_done(guess => under("k1", ann).put("{north}/return", guess))
+      expect_already_done(guess => under("k2", bo).post("{north}/confirmation", guess))
+    },
+  )
+}
+
+test "of guesses that are sent at once under one key, just one is compared" with scenarios {
+  with_server(() => {
+    Staffed { office, ann, bo, election } = staffed(two_parties())
+    north = "{election}/districts/1"
+    expect ann.put("{north}/return", red_and_blue(42, 7)).status() == 204
+    answers = simulate(only: [], () => tasks.map([40, 41, 42], red => {
+      answer_to(under("k1", bo).post("{north}/confirmation", red_and_blue(red, 7)))
+    }))
+
+    expect answers.count(answer => answer == "already_done") == 2
+    expect office.get("{north}/tries").int_at("officers.0.tries") == 1
+  })
+}
+
+test "on the other routes, a repeat gets the first answer" with scenarios {
+  with_server(() => {
+    office = under("k1", log_in("office"))
+    expect office.post("/elections", terms).body == office.post("/elections", terms).body
+    expect office.post("/elections", two_parties()).text_at("error") == "key_reused"
+  })
+}
+
 type Officer = ann | bo
 
 fn Staffed.client(self, officer: Officer) -> TestClient {
@@ -952,24 +1022,31 @@ test "that holds for every kind of guess, before and after a try" with scenarios
   play_guesses(if each(false, true) { confirmation + steps } else { steps })
 }
 
-// Only Ann is in on the secret, since repeating her request shows which figures it had.
-test "until polls close, nobody else can tell one return from another" with scenarios {
+// Not even Ann can read her return back, but `two_worlds` needs an owner who can tell the worlds
+// apart. So a bystander's session ends in just one of them.
+fn log_out_before(bystander: TestClient, secret: fn() -> Reply) -> Reply {
+  expect bystander.post("/logout", "").status() == 204
+  secret()
+}
+
+test "until polls close, nobody can tell one return from another" with scenarios {
   set_time_limit(5m)
   two_worlds.run(with_server, worlds => {
     staff = staffed()
     (north, one, other) = ("{staff.election}/districts/1", figures(5, 4, 0), figures(4, 5, 0))
     staff.send_in(2, figures(1, 1, 0))
-    outsiders = [staff.office, staff.bo, sign_up("cy"), anonymous()]
+    outsiders = [staff.office, staff.ann, staff.bo, sign_up("cy"), anonymous()]
+    bystander = sign_up("di")
     _ = worlds.secretly_either(
-      owner: staff.ann,
+      owner: bystander,
       outsiders,
       () => staff.send_in_secretly(north, one),
-      () => staff.send_in_secretly(north, other),
+      () => log_out_before(bystander, () => staff.send_in_secretly(north, other)),
     )
 
     _ = staff.ann.with_header("idempotency-key", "north").put("{north}/return", one)
     expect outsiders.map(it => it.post("{staff.election}/count", "").status())
-      == [409, 403, 403, 401]
+      == [409, 403, 403, 403, 401]
   })
 }
 
@@ -991,17 +1068,19 @@ test "nor can they once polls have closed, while a return awaits its confirmatio
       staff.send_in(2, figures(1, 1, 0))
       move_clock(9h)
       ann = staff.ann.with_header("idempotency-key", "north")
-      outsiders = [staff.office, staff.bo, anonymous()]
+      outsiders = [staff.office, staff.ann, staff.bo, anonymous()]
+      bystander = sign_up("di")
       _ = worlds.secretly_either(
-        owner: staff.ann,
+        owner: bystander,
         outsiders,
         () => ann.put("{north}/return", one),
-        () => ann.put("{north}/return", other),
+        () => log_out_before(bystander, () => ann.put("{north}/return", other)),
       )
 
       _ = ann.put("{north}/return", one)
       expect answer_to(staff.bo.post("{north}/confirmation", figures(0, 77, 0))) == "figures_differ"
-      expect outsiders.map(it => it.post("{staff.election}/count", "").status()) == [409, 403, 401]
+      expect outsiders.map(it => it.post("{staff.election}/count", "").status())
+        == [409, 403, 403, 401]
       expect answer_to(staff.office.post("{staff.election}/count", "")) == "unconfirmed_returns"
     },
     except: ["POST /elections/:id/districts/:district/confirmation"],

@@ -13,9 +13,20 @@ pub fn add_routes(edit router: http.Router<Text>) {
   router.read("GET /elections/:id/districts", progress)
   router.read("GET /elections/:id/districts/:district/return", signatures)
   router.read("GET /elections/:id/districts/:district/tries", tries)
-  router.write("PUT /elections/:id/districts/:district/return", submit)
-  router.write("POST /elections/:id/districts/:district/confirmation", confirm)
   router.write("DELETE /elections/:id/districts/:district/return", send_back)
+
+  // The library would otherwise tell whether a request under a used key has the same figures.
+  router.with(http.Options { sensitive: true }, group => {
+    group.write("PUT /elections/:id/districts/:district/return", submit)
+    group.write("POST /elections/:id/districts/:district/confirmation", confirm)
+  })
+}
+
+// A key that an earlier release saved matches no sensitive request, not even an exact repeat, so
+// the library takes it for another request's.
+fn used_key_as_done(take refusal: error.Error) -> error.Error {
+  if refusal.server_kind() is not :key_reused { return refusal }
+  error.new_with_cause(409, "this key was already used", :key_conflict, code: "already_done")
 }
 
 pub type Status = missing | submitted | locked | confirmed
@@ -121,7 +132,9 @@ fn submit(
   database.write(request, caller, (state, tx) => {
     save_return(edit state, tx.user_id, id, district, figures)
     http.empty(204)
-  })
+  }) catch refusal {
+    fail used_key_as_done(refusal)
+  }
 }
 
 // The user is an officer of the district, and has entered a figure for each party in time.
@@ -171,7 +184,9 @@ fn confirm(
   saved = database.write(request, caller, (state, tx) => {
     matches = try_to_confirm(edit state, tx.user_id, id, district, figures)
     http.empty(if matches { 204 } else { saved_as_wrong })
-  })
+  }) catch refusal {
+    fail used_key_as_done(refusal)
+  }
 
   if saved.status == saved_as_wrong {
     fail error.conflict("these figures differ from the submitted ones", code: "figures_differ")
