@@ -767,6 +767,46 @@ test "an extension after polls have closed puts off the count, and keeps the ret
   })
 }
 
+// Returns the names of the districts that have `before_extension`, which is never shown as false.
+fn Staffed.marked(self) -> List<Text> {
+  districts = anonymous().get("{@election}/districts")
+  expect not districts.contains(`"before_extension":false`)
+  [0, 1]
+    .filter(at => districts.json_at("districts.{at}").contains(`"before_extension":true`))
+    .map(at => districts.text_at("districts.{at}.name"))
+}
+
+test "a return that was submitted before the latest extension is marked" with scenarios {
+  with_server(() => {
+    staff = staffed(two_parties())
+    Staffed { office, ann, bo, election } = staff
+    (north, south) = ("{election}/districts/1", "{election}/districts/2")
+    staff.send_in(1, red_and_blue(5_100, 3_900))
+    expect staff.extend_to("2027-03-01T18:00:00Z").status() == 200 and staff.marked() == []
+    expect staff.extend_to("2027-03-01T19:00:00Z").status() == 200 and staff.marked() == ["North"]
+    expect ann.put("{south}/return", red_and_blue(900, 4_800)).status() == 204
+    expect staff.marked() == ["North"]
+
+    expect staff.extend_to("2027-03-01T20:00:00Z").status() == 200
+    expect staff.marked() == ["North", "South"]
+    expect bo.post("{south}/confirmation", red_and_blue(900, 4_800)).status() == 204
+    expect staff.marked() == ["North", "South"]
+    start([])
+    expect staff.marked() == ["North", "South"]
+
+    expect office.delete("{north}/return").status() == 204
+    expect status_of(election, 1) == "missing" and staff.marked() == ["South"]
+    staff.send_in(1, red_and_blue(5_100, 3_900))
+    expect staff.marked() == ["South"]
+
+    move_clock(11h)
+    expect office.post("{election}/count", "").status() == 204
+    published = anonymous().get("{election}/result")
+    expect published.int_at("parties.0.seats") == 3 and published.int_at("parties.1.seats") == 4
+    expect staff.marked() == ["South"]
+  })
+}
+
 test "an extension renews no tries" with scenarios {
   with_server(() => {
     staff = staffed(two_parties())
