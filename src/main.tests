@@ -807,6 +807,70 @@ test "a return that was submitted before the latest extension is marked" with sc
   })
 }
 
+type Place = north | south
+type Shift = earlier | same | later
+
+type MarkStep =
+  | submit(Place)
+  | confirm(Place, is_right: Bool)
+  | discard(Place)
+  | extend(Shift)
+  | extend_another_election
+  | set_clock_back
+  | crash
+
+type MarkSteps = List<MarkStep> where it.size <= 16
+
+test "whatever happens, just the returns from before an extension are marked" (steps: MarkSteps)
+    with scenarios {
+  with_server(() => {
+    staff = staffed(two_parties())
+    another = Staffed { ..staff, election: call_election(staff.office) }
+    staff.send_in(2, red_and_blue(42, 7))
+    var closes_at = Moment.from_seconds(1_803_924_000)  // 18:00
+    var is_marked: List<Bool?> = [none, false]          // none while there's no return
+    for at, step in steps {
+      match step {
+        :submit(place) => if staff.ann.put("{staff.path(place)}/return", red_and_blue(42, 7))
+              .status()
+            == 204 {
+          is_marked[Int(place)] = false
+        }
+        :confirm(place, is_right) => {
+          _ = staff.bo.post(
+            "{staff.path(place)}/confirmation",
+            red_and_blue(if is_right { 42 } else { 41 }, 7),
+          )
+        }
+        :discard(place) => {
+          _ = staff.office.delete("{staff.path(place)}/return")
+          is_marked[Int(place)] = none
+        }
+        :extend(:earlier) => expect staff.extend_to("{closes_at - 1ms}").status() == 400
+        :extend(:same) => expect staff.extend_to("{closes_at}").status() == 200
+        :extend(:later) => {
+          closes_at += 1ms
+          expect staff.extend_to("{closes_at}").status() == 200
+          is_marked = is_marked.map(mark => mark.map(_ => true))
+        }
+        :extend_another_election =>
+          expect another.extend_to("{closes_at + 1h * (at + 1)}").status() == 200
+        :set_clock_back => move_clock(-2h)
+        :crash => {
+          power_loss()
+          start([])
+        }
+      }
+
+      marked = staff.marked()
+      expect ["North", "South"].map(name => marked.has(name))
+        == is_marked.map(mark => mark else false)
+    }
+  })
+}
+
+fn Staffed.path(self, place: Place) -> Text { "{@election}/districts/{Int(place) + 1}" }
+
 test "an extension renews no tries" with scenarios {
   with_server(() => {
     staff = staffed(two_parties())
