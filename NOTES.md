@@ -25,6 +25,8 @@
 9. Only the office can move a closing time, and it only ever moves later.
 10. Once an extension is acknowledged, the election isn't counted before the new time.
 11. Once a new office account is added, no earlier one can ever act again.
+12. A return that was submitted before an extension is always marked, and a later one never is. That
+    leaves out extensions that were made before returns had such a mark.
 
 ## Replacing the office
 - The server also refuses to start if an unused `OFFICE_NAME` can't be added, as when

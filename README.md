@@ -90,6 +90,12 @@ has passed:
 That answers with the election, which from then on also shows `extended_from`, the closing time that
 it was called with. The count waits for the new time. Officers, returns and tries stay as they were.
 
+**Look at `GET E/districts` before you count.** A district has `"before_extension": true` just if its
+present return was submitted before the latest extension that moved the closing time. If that district
+stayed open, discard its return, so that it can send in all of its votes. Confirming or counting doesn't
+clear the mark, and it doesn't stop a count, since only the office knows which districts stayed open.
+An extension that was made under an earlier release marks nothing.
+
 A time that isn't in the future gets 400 `already_closed`, one before the present closing time gets
 400 `earlier_closing`, and one that equals it changes nothing. A result is final, so after the count
 a later time gets 409 `counted`. A count that's still running when an extension is saved gets 409
@@ -104,7 +110,7 @@ the election's list. A refusal is `{"error": CODE, "message": …}`.
 |-|-|-|
 | Anyone | `POST /join`, `POST /login` | Takes `name` and `password`, and gives a bearer `token` |
 | Anyone | `GET /elections`, `GET E` | Lists elections (`?limit=`, and `?from=` the last page's `next`), or shows one |
-| Anyone | `GET E/districts` | Says whether each return is `missing`, `submitted`, `locked` or `confirmed` |
+| Anyone | `GET E/districts` | Says whether each return is `missing`, `submitted`, `locked` or `confirmed`, and marks one that's `before_extension` |
 | Anyone | `GET E/result` | Gives the votes, seats, divisors and ties, or 409 `sealed` before the count |
 | Signed in | `POST /logout`, `POST /password` | The second takes `old_password` and `password` |
 | Office | `POST /elections` | Calls an election |
@@ -188,6 +194,8 @@ nothing.
   the confirmed returns of all the districts, and its outcome keeps the audit's rules.
 - All that can change in an election is its closing time, and only to a later one in the future.
   Just an extended election has `extended_from`, which is the time that it was called with.
+- Moving the closing time marks each of that election's returns as `before_extension`. A new
+  submission is unmarked, and nothing else changes a return's mark.
 - A saved result never changes, and nor do its election and its returns.
 
 **Proved** of the functions behind the routes (src/elections.stet, src/returns.stet,
@@ -224,7 +232,7 @@ src/secrecy.stet):
   terms. The proofs start from the saved election.
 - That appointing or dismissing an officer takes effect, for just that person and district, and that
   the office can't be one. The proofs start from the saved list of officers.
-- What's shown of a return: its status, who signed it, and each officer's numbers of tries and
+- What's shown of a return: its status and mark, who signed it, and each officer's numbers of tries and
   misses.
 - That unused terms are left out of the JSON's text, and the words of the `explanation`. Those words
   aren't saved with a result, so a later release could change them.

@@ -1,6 +1,7 @@
 // What the office fixes about an election when it calls it. Only the closing time can move.
 import json { Json }
 import unicode
+import server/store
 
 pub const max_districts = 300
 pub const max_parties = 100
@@ -43,6 +44,7 @@ pub data Election {
   name: Name,
   closes_at: Moment,
   extended_from: Moment? = none,  // The closing time that it was called with, if that has moved.
+  extensions: Size = 0,  // How often it has moved, leaving out any moves before this was stored.
   threshold_percent: Percent,
   district_threshold_percent: Percent? = none,
   vote_per_seat: Bool = false,
@@ -52,7 +54,12 @@ pub data Election {
 }
 
 // An optional term is shown only if it's in use, and `extended_from` only after an extension.
-pub Election is Json { omits_defaults = true }
+pub Election is Json {
+  omits_defaults = true
+  skip extensions
+}
+
+pub Election is store.Row
 
 pub fn Election.has_optional_terms(self) -> Bool {
   @district_threshold_percent is not none or @vote_per_seat or @leader_gets_seat

@@ -112,7 +112,8 @@ pub fn extend_polling(edit state: State, id: Str, now: Moment, closes_at: Moment
   if closes_at != election.closes_at {
     access.require_uncounted(state, id)
     extended_from = election.extended_from else election.closes_at
-    state.elections.put(id, Election { ..election, closes_at, extended_from })
+    extensions = election.extensions + 1
+    state.elections.put(id, Election { ..election, closes_at, extended_from, extensions })
   }
 
   terms_of(state, id)

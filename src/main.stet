@@ -18,6 +18,8 @@
 //   refuses those, whichever route tries.
 // - An election changes in any way but the office moving its closing time later, or is counted
 //   before that time. `State.rules` refuses those too, even for a count that had already begun.
+// - A return from before an extension passes for a later one. `State.rules` proves that moving the
+//   closing time marks it, and that only a new submission clears the mark.
 // - An office account acts after it has been replaced. `accounts.set_up_office` disables it in the
 //   change that adds the new one, and nothing enables an account, by a claim below.
 

@@ -30,7 +30,8 @@ fn used_key_as_done(take refusal: error.Error) -> error.Error {
 }
 
 pub type Status = missing | submitted | locked | confirmed
-pub data DistrictStatus is Json { number: Int, name: Text, status: Status }
+pub data DistrictStatus { number: Int, name: Text, status: Status, before_extension: Bool = false }
+pub DistrictStatus is Json { omits_defaults = true }
 pub data Progress is Json { districts: List<DistrictStatus> }
 
 fn status_of(state: State, key: DistrictKey) -> Status {
@@ -56,6 +57,7 @@ pub fn progress_of(state: State, id: Str) -> Progress {
         number: at + 1,
         name: districts[at].name,
         status: status_of(state, (id, at)),
+        before_extension: state.is_before_extension((id, at)),
       }
     }),
   }
@@ -162,12 +164,18 @@ pub fn save_return(edit state: State, user: Str, id: Str, district: Int, figures
     state.returns.differs_only_at(old state.returns, (id, district - 1))
       and holds(state, id, district, figures)
       and state.returns.row((id, district - 1))?.tries == 0
+      and not state.is_before_extension((id, district - 1))
   }
 
   key = access.officers_district(state, user, id, district)
-  votes = figures.in_party_order(error.found(state.elections.get(id)))
+  election = error.found(state.elections.get(id))
+  votes = figures.in_party_order(election)
   if status_of(state, key) is :confirmed { fail already_confirmed() }
-  state.returns.put(key, Return { votes: seal(id, votes), submitted_by: user })
+  state.returns.put(key, Return {
+    votes: seal(id, votes),
+    submitted_by: user,
+    extensions_before: election.extensions,
+  })
 }
 
 // The store saves nothing for a refusal, so a wrong try is saved under this status, and only then

@@ -27,7 +27,15 @@ pub const max_tries = 3
 
 pub type Tries = Int where 0 <= it <= max_tries
 
-pub data Return { votes: Sealed, submitted_by: Text, confirmed_by: Text? = none, tries: Tries = 0 }
+pub data Return {
+  votes: Sealed,
+  submitted_by: Text,
+  confirmed_by: Text? = none,
+  tries: Tries = 0,
+  // Its election's `extensions` when it was submitted. A time wouldn't do, as clocks can be set
+  // back.
+  extensions_before: Size = 0,
+}
 
 pub fn Return.is_confirmed(self) -> Bool { @confirmed_by is not none }
 
@@ -71,6 +79,25 @@ pub fn State.confirmed_return(self, key: DistrictKey) -> Return? {
   if sent.is_confirmed() { sent } else { none }
 }
 
+// Whether the closing time has moved since the district's return was submitted.
+pub fn State.is_before_extension(self, key: DistrictKey) -> Bool {
+  @returns.get(key) is some(sent)
+    and @elections.get(key.0) is some(election)
+    and sent.extensions_before < election.extensions
+}
+
+// No return comes after more extensions than its election has had. That's also true of rows from
+// before those numbers were stored, where both are 0.
+spec fn State.is_valid(self) -> Bool {
+  every key: DistrictKey {
+    if @returns.row(key) is some(sent) {
+      @elections.row(key.0) is some(election) and sent.extensions_before <= election.extensions
+    }
+  }
+}
+
+pub proof fn new_state_is_valid() { claim State {}.is_valid() }
+
 // Whether each row of `votes` is exactly its district's confirmed return.
 pub fn State.has_confirmed(self, id: Str, votes: [List<Votes>]) -> Bool {
   claim result == every district in 0..votes.size {
@@ -108,7 +135,12 @@ pub State is saved_state.Stored {
       called_for = earlier.extended_from else earlier.closes_at
       earlier.closes_at < later.closes_at
         and tx.now < later.closes_at
-        and later == Election { ..earlier, closes_at: later.closes_at, extended_from: called_for }
+        and later == Election {
+          ..earlier,
+          closes_at: later.closes_at,
+          extended_from: called_for,
+          extensions: earlier.extensions + 1,
+        }
     })
 
     kept_only_extended =
@@ -176,6 +208,29 @@ pub State is saved_state.Stored {
       tries_are_recorded and tallies_only_grow,
     )
     proved require kept_tries_are_recorded
+
+    knows_its_extensions = returns.all_changes(before.returns, ((id, _), was, new) => {
+      sent = new else return true
+      is_submission = not sent.is_confirmed() and sent.submitted_by == tx.user_id
+      sent.extensions_before
+        == if is_submission { elections.get(id)?.extensions } else { was?.extensions_before }
+    })
+
+    kept_knows_its_extensions =
+      tx.keeps_rule("a return records the extensions before its submission", knows_its_extensions)
+    proved require kept_knows_its_extensions
+
+    // Moving a closing time leaves every return of that election marked.
+    if not tx.skips_proof {
+      proved require if before.is_valid() { after.is_valid() }
+      proved require every key: DistrictKey {
+        if before.is_valid()
+            and before.returns.row(key) is not none
+            and elections.row(key.0)?.closes_at != before.elections.row(key.0)?.closes_at {
+          after.is_before_extension(key)
+        }
+      }
+    }
 
     confirmed_stands = returns.all_changes(before.returns, (_, was, new) => {
       if new is none { tx.role >= office_role } else { was?.confirmed_by is none }

@@ -29,8 +29,8 @@ fn called() -> State {
   state
 }
 
-fn extended(by: Duration) -> Election {
-  Election { ..assembly(), closes_at: closing + by, extended_from: closing }
+fn extended(by: Duration, extensions: Size = 1) -> Election {
+  Election { ..assembly(), closes_at: closing + by, extended_from: closing, extensions }
 }
 
 test "only the office calls or extends an election" {
@@ -46,6 +46,7 @@ test "an election changes only to close later, and in the future" {
   for wrong in [
     Election { ..assembly(), closes_at: Moment.epoch() },
     extended(0s),
+    extended(1h, extensions: 0),
     Election { ..extended(1h), extended_from: none },
     Election { ..extended(1h), threshold_percent: 50 },
   ] {
@@ -60,8 +61,8 @@ test "an election changes only to close later, and in the future" {
 
   var once = called()
   once.elections.put("e", extended(2h))
-  expect refusal(once, "office", state => state.elections.put("e", extended(3h))) is none
-  for wrong in [extended(1h), Election { ..extended(3h), extended_from: closing + 2h }] {
+  expect refusal(once, "office", state => state.elections.put("e", extended(3h, 2))) is none
+  for wrong in [extended(1h, 2), Election { ..extended(3h, 2), extended_from: closing + 2h }] {
     expect refusal(once, "office", state => state.elections.put("e", wrong)) == rule
   }
 }
@@ -151,6 +152,26 @@ test "each try is recorded for good, under the officer who made it" {
   miss(edit missed, "bo")
   expect refusal(missed, "office", state => state.tallies.remove(("e", 0, "bo"))) == rule
   expect refusal(missed, "office", state => state.tallies.put(("e", 0, "bo"), partial)) == rule
+}
+
+fn set_extensions_before(edit state: State, extensions: Size) {
+  expect state.returns.update(("e", 0), sent => { sent.extensions_before = extensions })
+}
+
+test "a return records the extensions before its submission" {
+  var overtaken = submitted()
+  overtaken.elections.put("e", extended(1h))
+  extensions = each(0, 1, 2)
+  rule: Text? = "a return records the extensions before its submission"
+  expect refusal(overtaken, "ann", state => {
+    file_return(edit state, 8, "ann")
+    set_extensions_before(edit state, extensions)
+  }) == if extensions == 1 { none } else { rule }
+
+  expect refusal(overtaken, "bo", state => {
+    file_return(edit state, 7, "ann", "bo")
+    set_extensions_before(edit state, extensions)
+  }) == if extensions == 0 { none } else { rule }
 }
 
 test "a confirmed return stands, and only the office discards one" {
