@@ -737,6 +737,46 @@ test "an extension that's refused changes nothing" with scenarios {
   })
 }
 
+fn is_too_far(reply: Reply) -> Bool {
+  reply.status() == 400 and reply.text_at("error") == "too_far"
+}
+
+test "an extension goes at most a week past the closing time, and can be repeated" with scenarios {
+  with_server(() => {
+    staff = staffed(two_parties("2099-03-01T18:00:00Z"))
+    expect staff.ann.put("{staff.election}/districts/1/return", red_and_blue(5, 4)).status() == 204
+    as_called = staff.sights()
+    for time in ["2172-03-01T18:00:00Z", "2099-03-08T18:00:01Z"] {
+      expect is_too_far(staff.extend_to(time)) and staff.sights() == as_called
+    }
+
+    for time in ["2099-03-08T18:00:00Z", "2099-03-15T18:00:00Z"] {
+      expect staff.extend_to(time).status() == 200
+    }
+  })
+}
+
+test "once polls have closed, the week starts now, and is judged before the count" with scenarios {
+  with_server(() => {
+    ready = ready_to_count()
+    is_counted = each(false, true)
+    if is_counted {
+      expect ready.office.post("{ready.election}/count", "").status() == 204
+    }
+
+    move_clock(24h * 30)
+    staff = Staffed { ..ready, office: log_in("office") }
+    expect is_too_far(staff.extend_to("2027-04-08T18:00:00Z"))
+
+    in_six_days = staff.extend_to("2027-04-06T18:00:00Z")
+    if is_counted {
+      expect in_six_days.status() == 409 and in_six_days.text_at("error") == "counted"
+    } else {
+      expect in_six_days.status() == 200
+    }
+  })
+}
+
 test "an extension after polls have closed puts off the count, and keeps the returns"
     with scenarios {
   with_server(() => {
