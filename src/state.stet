@@ -147,6 +147,16 @@ pub State is saved_state.Stored {
       tx.keeps_rule("an election changes only to close later, and in the future", only_extended)
     proved require kept_only_extended
 
+    // An extension can't be taken back, so a mistyped one mustn't put off the count for long.
+    within_a_week = elections.all_changes(before.elections, (_, was, new) => {
+      earlier = was else return true
+      later = new else return true
+      later.closes_at - earlier.closes_at <= 168h or later.closes_at - tx.now <= 168h
+    })
+
+    kept_within_a_week = tx.keeps_rule("an extension adds at most a week to the wait", within_a_week)
+    proved require kept_within_a_week
+
     appointed_by_office = officers.all_changes(before.officers, (_, _, _) => tx.role >= office_role)
     kept_appointed_by_office =
       tx.keeps_rule("only the office appoints and dismisses officers", appointed_by_office)
