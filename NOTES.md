@@ -1,9 +1,7 @@
 # Notes
 
 ## Open questions about the spec
-- What should happen if an order to extend polling arrives after the count? The ticket says that an
-  extension works whether or not polls have closed, and doesn't mention the count. Extending then
-  would break rules 7 and 10, so it gets 409 `counted`, and the office has to call another election.
+None.
 
 ## Rules that must always hold
 1. Every district gets exactly its seats, and every party exactly those that it's entitled to under
@@ -22,7 +20,8 @@
 7. A published result never changes, and nor does the election or a return that it came from.
 8. Where the election promises it, every sole leader has a seat in its district in any published
    table.
-9. Only the office can move a closing time, and it only ever moves later.
+9. Only the office can move a closing time, and it only ever moves later. One extension moves it at
+   most 168 hours past the later of now and the present closing time.
 10. Once an extension is acknowledged, the election isn't counted before the new time.
 11. Once a new office account is added, no earlier one can ever act again.
 12. A return that was submitted before an extension is always marked, and a later one never is. That
@@ -32,14 +31,15 @@
 - The server also refuses to start if an unused `OFFICE_NAME` can't be added, as when
   `OFFICE_PASSWORD` is missing or too short. The earlier office then hasn't been shut out.
 - An empty `OFFICE_NAME` is the same as none, and the name's case doesn't matter.
-- A replaced office's login gets 403 `shut_out` with the right password. Its name stays taken, and it
-  can't be an officer.
+- A replaced office's login gets 403 `shut_out` with the right password. Its name stays taken, and
+  it can't be an officer.
 
 ## Extending polling
-- Until the count, the office may move `closes_at` to any later time in the future, as often as it
+- Until the count, the office may move `closes_at` to a later time in the future, as often as it
   likes, even if polls have closed. `extended_from` is always the time that it was called with.
-- The time is judged first: 400 `already_closed`, then 400 `earlier_closing`, then 200 with no
-  change if it's the present closing time. Only a time that would move it gets 409 `counted`.
+- The time is judged first: 400 `already_closed`, then 400 `earlier_closing`, then 400 `too_far`,
+  then 200 with no change if it's the present closing time. Only a time that would move it gets 409
+  `counted`.
 - Officers, returns and tries stay as they are. So a confirmed return still stands, and the office
   has to discard it if that district has more votes to report.
 - An extension that's saved while a count is running stops that count from being published. The
@@ -59,9 +59,9 @@ An election may use any of `vote_per_seat`, `district_threshold_percent` and `le
 - A party also qualifies, everywhere, if in any one district it has a vote and at least
   `district_threshold_percent` of all the votes. A party with no voters never qualifies, though its
   `reached_in` still lists such districts.
-- With `leader_gets_seat`, a district's leaders are the qualifying parties with the most votes there,
-  if any has a vote. A sole leader is promised one seat there. A shared lead promises nothing, and
-  isn't a tie.
+- With `leader_gets_seat`, a district's leaders are the qualifying parties with the most votes
+  there, if any has a vote. A sole leader is promised one seat there. A shared lead promises
+  nothing, and isn't a tie.
 - A promised entry is never less than 1, and a party's entitlement is never less than the seats
   promised to it. The assembly doesn't grow, so such a party may have more seats than a larger one.
   An exact half is a tie only if rounding it down would keep that minimum.

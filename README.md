@@ -52,22 +52,6 @@ this table, in which Red's seat in South is 900 ÷ (1900 × 0.9) = 0.53, rounded
 | Seats | 3 | 4 | 7 | |
 | Divisor | 0.9 | 1.1 | | |
 
-## Replacing the office
-
-If the office's password is lost or stolen, stop the server, and start it under a name that no
-account has:
-
-    OFFICE_NAME=office2 OFFICE_PASSWORD='another long password' tmp/main
-
-That account becomes the only office. Before any request is served, every earlier one is shut out for
-good: its tokens get 401, and it can't log in. What it did stands, so look over each district's
-officers and who signed its return.
-
-Starting with no `OFFICE_NAME`, or with a working office's, changes no account or password. So if an
-earlier release left several office accounts, they all work until you start under a new name. With
-any other existing name, including a replaced office's, the server refuses to start and changes no
-account.
-
 ## Optional terms
 
 `POST /elections` also takes these, in any combination. `false` is the same as leaving one out. The
@@ -83,23 +67,49 @@ outcome. The result's `explanation` says how to check it under them. NOTES.md ha
 ## Extending polling
 
 If a storm or a court order keeps polls open, the office moves the closing time, even if the old one
-has passed:
+has passed. The election above has been counted, so this calls another in the same shell, and gives
+it two more hours:
 
-    as $office POST $election/extension '{"closes_at": "2099-03-01T21:30:00+01:00"}'
+```sh
+by_election=/elections/$(as $office POST /elections '{
+  "name": "By-election", "closes_at": "'$(date -u -d '+1 hour' +%FT%TZ)'", "threshold_percent": 5,
+  "districts": [{"name": "North", "seats": 1}], "parties": ["Red", "Blue"]}' | field id)
+as $office POST $by_election/extension '{"closes_at": "'$(date -u -d '+3 hours' +%FT%TZ)'"}'
+```
 
 That answers with the election, which from then on also shows `extended_from`, the closing time that
 it was called with. The count waits for the new time. Officers, returns and tries stay as they were.
 
-**Look at `GET E/districts` before you count.** A district has `"before_extension": true` just if its
-present return was submitted before the latest extension that moved the closing time. If that district
-stayed open, discard its return, so that it can send in all of its votes. Confirming or counting doesn't
-clear the mark, and it doesn't stop a count, since only the office knows which districts stayed open.
-An extension that was made under an earlier release marks nothing.
+**Look at `GET E/districts` before you count.** A district has `"before_extension": true` just if
+its present return was submitted before the latest extension that moved the closing time. If that
+district stayed open, discard its return, so that it can send in all of its votes. Confirming or
+counting doesn't clear the mark, and it doesn't stop a count, since only the office knows which
+districts stayed open. An extension that was made under an earlier release marks nothing.
 
 A time that isn't in the future gets 400 `already_closed`, one before the present closing time gets
-400 `earlier_closing`, and one that equals it changes nothing. A result is final, so after the count
-a later time gets 409 `counted`. A count that's still running when an extension is saved gets 409
-`polls_open`, or `closing_changed` if the new time has passed too, and has to be asked for again.
+400 `earlier_closing`, and one that equals it changes nothing. An extension can't be taken back, so
+a time that's more than 168 hours after both now and the present closing time gets 400 `too_far`.
+For longer, extend again. Calling an election has no such limit.
+
+A result is final, so after the count any other later time gets 409 `counted`. A count that's still
+running when an extension is saved gets 409 `polls_open`, or `closing_changed` if the new time has
+passed too, and has to be asked for again.
+
+## Replacing the office
+
+If the office's password is lost or stolen, stop the server, and start it under a name that no
+account has:
+
+    OFFICE_NAME=office2 OFFICE_PASSWORD='another long password' tmp/main
+
+That account becomes the only office. Before any request is served, every earlier one is shut out
+for good: its tokens get 401, and it can't log in. What it did stands, so look over each district's
+officers and who signed its return.
+
+Starting with no `OFFICE_NAME`, or with a working office's, changes no account or password. So if an
+earlier release left several office accounts, they all work until you start under a new name. With
+any other existing name, including a replaced office's, the server refuses to start and changes no
+account.
 
 ## Routes
 
@@ -122,11 +132,11 @@ the election's list. A refusal is `{"error": CODE, "message": …}`.
 | Office | `GET D/tries` | Shows how many `tries` each officer has made at confirming, and how many were `misses` |
 | Office | `POST E/count` | Opens the returns and publishes the result, once polls have closed and all are confirmed |
 
-A write may have an `idempotency-key` header, so that it's done once even if it's sent again within a
-day. Once a submission or a try has been saved under a key, any well-formed figures under it get 409
-`already_done`, the same ones or not. That changes nothing and spends no try, so use a new key for
-new figures, and see `GET E/districts` for how the first request went. A request that was refused
-before anything was saved leaves its key free.
+A write may have an `idempotency-key` header, so that it's done once even if it's sent again within
+a day. Once a submission or a try has been saved under a key, any well-formed figures under it get
+409 `already_done`, the same ones or not. That changes nothing and spends no try, so use a new key
+for new figures, and see `GET E/districts` for how the first request went. A request that was
+refused before anything was saved leaves its key free.
 
 In a result:
 - Divisors are exact, and are text. One is a fraction such as `"200/3"` only in a result with ties.
@@ -192,8 +202,9 @@ nothing.
   recorded for good, under the officer who made it.
 - A result is saved only once the closing time, as last extended, has come. Its votes are exactly
   the confirmed returns of all the districts, and its outcome keeps the audit's rules.
-- All that can change in an election is its closing time, and only to a later one in the future.
-  Just an extended election has `extended_from`, which is the time that it was called with.
+- All that can change in an election is its closing time, and only to a later one in the future, at
+  most 168 hours after now or the time that it replaces. Just an extended election has
+  `extended_from`, which is the time that it was called with.
 - Moving the closing time marks each of that election's returns as `before_extension`. A new
   submission is unmarked, and nothing else changes a return's mark.
 - A saved result never changes, and nor do its election and its returns.
@@ -201,8 +212,9 @@ nothing.
 **Proved** of the functions behind the routes (src/elections.stet, src/returns.stet,
 src/access.stet,
 src/secrecy.stet):
-- An extension succeeds just if its time is in the future and no earlier than the present closing
-  time, except that a counted election's time can't move. The election then closes at that time, and
+- An extension succeeds just if its time is in the future, no earlier than the present closing time,
+  and at most 168 hours after the later of now and that time, except that a counted election's time
+  can't move. The election then closes at that time, and
   the reply shows it as saved. No officer, return, try or other election changes.
 - An officer's submission is taken if it names just the election's parties, unless the return is
   confirmed or counted. Each party gets the figure that was entered under its name.
@@ -232,8 +244,8 @@ src/secrecy.stet):
   terms. The proofs start from the saved election.
 - That appointing or dismissing an officer takes effect, for just that person and district, and that
   the office can't be one. The proofs start from the saved list of officers.
-- What's shown of a return: its status and mark, who signed it, and each officer's numbers of tries and
-  misses.
+- What's shown of a return: its status and mark, who signed it, and each officer's numbers of tries
+  and misses.
 - That unused terms are left out of the JSON's text, and the words of the `explanation`. Those words
   aren't saved with a result, so a later release could change them.
 - Which refusal an extension gets, or a count that it overtakes, and where `extended_from` is shown.

@@ -83,6 +83,7 @@ pub fn extend_polling(edit state: State, id: Str, now: Moment, closes_at: Moment
   claim succeeds
     == ((old state).elections.row(id) is some(was)
       and now < closes_at
+      and (closes_at - now <= 168h or closes_at - was.closes_at <= 168h)
       and (was.closes_at == closes_at
         or (was.closes_at < closes_at and (old state).counts.row(id) is none)))
   claim if succeeds {
@@ -107,6 +108,11 @@ pub fn extend_polling(edit state: State, id: Str, now: Moment, closes_at: Moment
     election.closes_at <= closes_at,
     "closes_at is earlier than the present closing time",
     code: "earlier_closing",
+  )
+  error.check(
+    closes_at - max(now, election.closes_at) <= 168h,
+    "closes_at is more than 168 hours after both now and the present closing time",
+    code: "too_far",
   )
 
   if closes_at != election.closes_at {

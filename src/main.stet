@@ -16,8 +16,9 @@
 //   `sensitive`, so a repeated idempotency key doesn't compare them, which is only tested.
 // - One officer's word gets counted, or a result or a counted election changes. `State.rules`
 //   refuses those, whichever route tries.
-// - An election changes in any way but the office moving its closing time later, or is counted
-//   before that time. `State.rules` refuses those too, even for a count that had already begun.
+// - An election changes in any way but the office moving its closing time later, by a week at most,
+//   or is counted before that time. `State.rules` refuses those too, even for a count that had
+//   already begun.
 // - A return from before an extension passes for a later one. `State.rules` proves that moving the
 //   closing time marks it, and that only a new submission clears the mark.
 // - An office account acts after it has been replaced. `accounts.set_up_office` disables it in the

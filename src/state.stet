@@ -154,7 +154,8 @@ pub State is saved_state.Stored {
       later.closes_at - earlier.closes_at <= 168h or later.closes_at - tx.now <= 168h
     })
 
-    kept_within_a_week = tx.keeps_rule("an extension adds at most a week to the wait", within_a_week)
+    kept_within_a_week =
+      tx.keeps_rule("an extension adds at most a week to the wait", within_a_week)
     proved require kept_within_a_week
 
     appointed_by_office = officers.all_changes(before.officers, (_, _, _) => tx.role >= office_role)

@@ -69,7 +69,8 @@ test "an election changes only to close later, and in the future" {
 
 test "an extension adds at most a week to the wait" {
   for (now, most) in [(closing - 1h, 168h), (closing, 168h), (closing + 1h, 169h)] {
-    expect refusal(called(), "office", state => state.elections.put("e", extended(most)), now) is none
+    expect refusal(called(), "office", state => state.elections.put("e", extended(most)), now)
+      is none
     expect refusal(called(), "office", state => state.elections.put("e", extended(most + 1ms)), now)
       == "an extension adds at most a week to the wait"
   }
