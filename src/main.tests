@@ -676,6 +676,35 @@ fn Staffed.extend_to(self, time: Str) -> Reply {
 
 fn Staffed.shown(self) -> Text { anonymous().get(@election).body }
 
+test "a return shows that its submitter was dismissed, unless it's confirmed or locked"
+    with scenarios {
+  with_server(() => {
+    Staffed { office, ann, bo, election } = staffed(two_parties())
+    (north, south) = ("{election}/districts/1", "{election}/districts/2")
+    (right, wrong) = (red_and_blue(42, 7), red_and_blue(41, 7))
+    for district in [north, south] { expect ann.put("{district}/return", right).status() == 204 }
+    expect office.delete("{north}/officers/ann").status() == 204
+    expect status_of(election, 1) == "submitter_dismissed" and status_of(election, 2) == "submitted"
+    refused = bo.post("{north}/confirmation", right)
+    expect refused.status() == 409 and refused.text_at("error") == "submitter_dismissed"
+    expect office.get("{north}/tries").json_at("officers") == "[]"
+
+    expect office.put("{north}/officers/ann", "").status() == 204
+    expect status_of(election, 1) == "submitted"
+    expect answer_to(bo.post("{north}/confirmation", right)) == "confirmed"
+    for _ in 0..3 {
+      expect answer_to(bo.post("{south}/confirmation", wrong)) == "figures_differ"
+    }
+
+    for district in [north, south] {
+      expect office.delete("{district}/officers/ann").status() == 204
+    }
+
+    expect status_of(election, 1) == "confirmed" and status_of(election, 2) == "locked"
+    expect answer_to(bo.post("{south}/confirmation", right)) == "submitter_dismissed"
+  })
+}
+
 test "an extension moves the closing time, and shows the one that was first called" with scenarios {
   with_server(() => {
     staff = staffed(two_parties("2099-03-01T18:00:00Z"))
