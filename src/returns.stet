@@ -35,6 +35,13 @@ pub DistrictStatus is Json { omits_defaults = true }
 pub data Progress is Json { districts: List<DistrictStatus> }
 
 fn status_of(state: State, key: DistrictKey) -> Status {
+  // The office waits for a `submitted` return, so any other officer has to be able to confirm it.
+  claim every user: Text {
+    if state.returns.row(key)?.submitted_by != user {
+      (result is :submitted) == may_try(state, user, key.0, key.1 + 1)
+    }
+  }
+
   sent = state.returns.get(key) else return :missing
   if sent.is_confirmed() {
     :confirmed
