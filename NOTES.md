@@ -99,8 +99,9 @@ An election may use any of `vote_per_seat`, `district_threshold_percent` and `le
 - An officer's keys are shared by all districts and elections, and by submissions and tries. A wrong
   try uses up its key too, so corrected figures need a new one.
 - A person may be an officer of several districts. The office's account can't be an officer.
-- A dismissed officer's return can't be confirmed, though its status is still `submitted`. One that
-  was already confirmed stands.
+- A return can't be confirmed while its submitter isn't an officer of that district. One that was
+  already confirmed stands. One that's also `locked` keeps that status, but a try at it gets 409
+  `submitter_dismissed`.
 - An impossible outcome is published with the votes, and is as final as any other.
 - Anyone may sign up under any free name, so the office should ask each officer for theirs before it
   appoints them. That goes for an email address too, since nothing checks whose it is. Accounts

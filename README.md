@@ -120,7 +120,7 @@ the election's list. A refusal is `{"error": CODE, "message": …}`.
 |-|-|-|
 | Anyone | `POST /join`, `POST /login` | Takes `name` and `password`, and gives a bearer `token` |
 | Anyone | `GET /elections`, `GET E` | Lists elections (`?limit=`, and `?from=` the last page's `next`), or shows one |
-| Anyone | `GET E/districts` | Says whether each return is `missing`, `submitted`, `locked` or `confirmed`, and marks one that's `before_extension` |
+| Anyone | `GET E/districts` | Says whether each return is `missing`, `submitted`, `submitter_dismissed`, `locked` or `confirmed`, and marks one that's `before_extension` |
 | Anyone | `GET E/result` | Gives the votes, seats, divisors and ties, or 409 `sealed` before the count |
 | Signed in | `POST /logout`, `POST /password` | The second takes `old_password` and `password` |
 | Office | `POST /elections` | Calls an election |
@@ -131,6 +131,10 @@ the election's list. A refusal is `{"error": CODE, "message": …}`.
 | Office | `GET` or `DELETE D/return` | Shows who submitted and confirmed it, or discards it unseen |
 | Office | `GET D/tries` | Shows how many `tries` each officer has made at confirming, and how many were `misses` |
 | Office | `POST E/count` | Opens the returns and publishes the result, once polls have closed and all are confirmed |
+
+A return is `submitter_dismissed` while whoever submitted it isn't an officer of that district,
+unless it's `confirmed` or `locked`. Nobody can confirm it, so appoint them again, or have another
+officer submit it.
 
 A write may have an `idempotency-key` header, so that it's done once even if it's sent again within
 a day. Once a submission or a try has been saved under a key, any well-formed figures under it get
@@ -210,8 +214,7 @@ nothing.
 - A saved result never changes, and nor do its election and its returns.
 
 **Proved** of the functions behind the routes (src/elections.stet, src/returns.stet,
-src/access.stet,
-src/secrecy.stet):
+src/access.stet, src/secrecy.stet):
 - An extension succeeds just if its time is in the future, no earlier than the present closing time,
   and at most 168 hours after the later of now and that time, except that a counted election's time
   can't move. The election then closes at that time, and
@@ -220,6 +223,8 @@ src/secrecy.stet):
   confirmed or counted. Each party gets the figure that was entered under its name.
 - A second officer's figures confirm a return just if they're the same, a try is left, and whoever
   submitted it is still an officer there. Each comparison spends a try, whether or not they match.
+- A return's status is `submitted` just if it's unconfirmed, a try is left, and whoever submitted it
+  is still an officer there.
 - No reply or refusal depends on a sealed vote, before or after polls close, however many requests
   are made. The two exceptions are whether a try matches, and a count that opens the returns.
 - Only the count can open the returns, and it does so just when polls have closed and every
@@ -244,8 +249,8 @@ src/secrecy.stet):
   terms. The proofs start from the saved election.
 - That appointing or dismissing an officer takes effect, for just that person and district, and that
   the office can't be one. The proofs start from the saved list of officers.
-- What's shown of a return: its status and mark, who signed it, and each officer's numbers of tries
-  and misses.
+- What's shown of a return: which of the other statuses it has, that the list gives each district
+  its own status and mark, who signed it, and each officer's numbers of tries and misses.
 - That unused terms are left out of the JSON's text, and the words of the `explanation`. Those words
   aren't saved with a result, so a later release could change them.
 - Which refusal an extension gets, or a count that it overtakes, and where `extended_from` is shown.

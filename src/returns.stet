@@ -29,7 +29,7 @@ fn used_key_as_done(take refusal: error.Error) -> error.Error {
   error.new_with_cause(409, "this key was already used", :key_conflict, code: "already_done")
 }
 
-pub type Status = missing | submitted | locked | confirmed
+pub type Status = missing | submitted | submitter_dismissed | locked | confirmed
 pub data DistrictStatus { number: Int, name: Text, status: Status, before_extension: Bool = false }
 pub DistrictStatus is Json { omits_defaults = true }
 pub data Progress is Json { districts: List<DistrictStatus> }
@@ -47,6 +47,8 @@ fn status_of(state: State, key: DistrictKey) -> Status {
     :confirmed
   } else if sent.tries == max_tries {
     :locked
+  } else if not state.is_officer(key, sent.submitted_by) {
+    :submitter_dismissed
   } else {
     :submitted
   }
