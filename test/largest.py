@@ -249,7 +249,9 @@ def hold_election(office, ann, bo, shape, terms={}, seats=[SEATS // DISTRICTS] *
 
     if is_extended:
         closes = extend(office, path)
-    assert all(it["status"] == "confirmed" for it in call("GET", f"{path}/districts")["districts"])
+    for district in call("GET", f"{path}/districts")["districts"]:
+        assert district["status"] == "confirmed"
+        assert district.get("before_extension") == (True if is_extended else None)
     time.sleep(max(0, (closes - datetime.now(timezone.utc)).total_seconds()))
     began = time.monotonic()
     call("POST", f"{path}/count", token=office)
