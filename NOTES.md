@@ -97,7 +97,8 @@ An election may use any of `vote_per_seat`, `district_threshold_percent` and `le
 - A return's three tries are shared by all of its district's officers. A request that's refused
   before its figures are compared takes none.
 - An officer's keys are shared by all districts and elections, and by submissions and tries. A wrong
-  try uses up its key too, so corrected figures need a new one.
+  try uses up its key too, so corrected figures need a new one. After a day a key is free again, and
+  figures under it are then a new submission or a new try.
 - A person may be an officer of several districts. The office's account can't be an officer.
 - A return can't be confirmed while its submitter isn't an officer of that district. One that was
   already confirmed stands. One that's also `locked` keeps that status, but a try at it gets 409

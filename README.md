@@ -136,11 +136,11 @@ A return is `submitter_dismissed` while whoever submitted it isn't an officer of
 unless it's `confirmed` or `locked`. Nobody can confirm it, so appoint them again, or have another
 officer submit it.
 
-A write may have an `idempotency-key` header, so that it's done once even if it's sent again within
-a day. Once a submission or a try has been saved under a key, any well-formed figures under it get
-409 `already_done`, the same ones or not. That changes nothing and spends no try, so use a new key
-for new figures, and see `GET E/districts` for how the first request went. A request that was
-refused before anything was saved leaves its key free.
+A write to an election may have an `idempotency-key` header, so that it's done once even if it's
+sent again within a day. Once a submission or a try has been saved under a key, any well-formed
+figures under it get 409 `already_done`, the same ones or not. That changes nothing and spends no
+try, so use a new key for new figures, and see `GET E/districts` for how the first request went. A
+request that was refused before anything was saved leaves its key free.
 
 In a result:
 - Divisors are exact, and are text. One is a fraction such as `"200/3"` only in a result with ties.

@@ -21,7 +21,7 @@
 //   already begun.
 // - A return from before an extension passes for a later one. `State.rules` proves that moving the
 //   closing time marks it, and that only a new submission clears the mark.
-// - A return shows as `submitted` when no second officer could try it. `returns.status_of` has a
+// - A return shows as `submitted` though a try at it would be refused. `returns.status_of` has a
 //   claim.
 // - An office account acts after it has been replaced. `accounts.set_up_office` disables it in the
 //   change that adds the new one, and nothing enables an account, by a claim below.
