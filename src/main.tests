@@ -25,17 +25,32 @@ fn log_in(name: Str) -> TestClient {
     .with_login(anonymous().post("/login", "name={name}&password={name}+password", :form))
 }
 
-const terms = """
-  \{"name": "Assembly", "closes_at": "2027-03-01T18:00:00Z", "threshold_percent": 5,
-  "districts": [\{"name": "North", "seats": 4}, \{"name": "South", "seats": 3}],
-  "parties": ["Red", "Blue", "Tiny"]}
-  """
+// The body that calls the sample election, in which a test can change any part. `more` has the name
+// and the JSON of each further field.
+fn sample(
+  closes_at: Str = "2027-03-01T18:00:00Z",
+  threshold_percent: Str = "5",
+  districts: [(Str, Int)] = [("North", 4), ("South", 3)],
+  parties: [Str] = ["Red", "Blue"],
+  more: [(Str, Str)] = [],
+) -> Text {
+  var body = json.object()
+    .put("name", "Assembly")
+    .put("closes_at", closes_at)
+    .raw("threshold_percent", threshold_percent)
+    .raw_list("districts", districts.map(((name, seats)) => {
+      json.object().put("name", name).put("seats", seats).finish()
+    }))
+    .raw_list("parties", parties.map(party => json.quote(party)))
+  for (field, value) in more { body = body.raw(field, value) }
+  body.finish()
+}
 
 test "only the office calls an election" with scenarios {
   with_server(() => {
-    expect anonymous().post("/elections", terms).status() == 401
-    expect sign_up("ann").post("/elections", terms).status() == 403
-    created = log_in("office").post("/elections", terms)
+    expect anonymous().post("/elections", sample()).status() == 401
+    expect sign_up("ann").post("/elections", sample()).status() == 403
+    created = log_in("office").post("/elections", sample())
     expect created.status() == 201 and created.text_at("districts.1.name") == "South"
   })
 }
@@ -43,12 +58,12 @@ test "only the office calls an election" with scenarios {
 test "anyone can list the elections and read their terms" with scenarios {
   with_server(() => {
     office = log_in("office")
-    ids = List.filled_by(3, _ => office.post("/elections", terms).text_at("id"))
+    ids = List.filled_by(3, _ => office.post("/elections", sample()).text_at("id"))
     first = anonymous().get("/elections?limit=2")
     expect first.int_at("elections.size") == 2 and first.text_at("elections.0.id") == ids[0]
     rest = anonymous().get("/elections?from={first.text_at("next")}")
     expect rest.int_at("elections.size") == 1 and rest.json_at("next") == "null"
-    expect anonymous().get("/elections/{ids[1]}").text_at("parties.2") == "Tiny"
+    expect anonymous().get("/elections/{ids[1]}").text_at("parties.1") == "Blue"
     expect anonymous().get("/elections/unknown").status() == 404
   })
 }
@@ -56,28 +71,30 @@ test "anyone can list the elections and read their terms" with scenarios {
 test "terms that make no sense are refused" with scenarios {
   with_server(() => {
     office = log_in("office")
-    for (good, bad) in [
-      ("T18:00", "T08:00"),
-      (`"threshold_percent": 5`, `"threshold_percent": 100.01`),
-      (`"threshold_percent": 5`, `"threshold_percent": -1`),
-      (`"seats": 4`, `"seats": 0`),
-      (`"seats": 4`, `"seats": 2998`),
-      (`"South"`, `"north"`),
-      (`"Blue"`, `"RED"`),
-      (`"Blue"`, `""`),
-      (`"Blue"`, `"Blue "`),
-      (`"Blue"`, `"Bl\nue"`),
-      (`"Red", "Blue", "Tiny"`, ""),
-      (`{"name": "North", "seats": 4}, {"name": "South", "seats": 3}`, ""),
+    for bad in [
+      sample(closes_at: "2027-03-01T08:00:00Z"),
+      sample(threshold_percent: "100.01"),
+      sample(threshold_percent: "-1"),
+      sample(districts: [("North", 0), ("South", 3)]),
+      sample(districts: [("North", 2_998), ("South", 3)]),
+      sample(districts: [("North", 4), ("north", 3)]),
+      sample(districts: []),
+      sample(parties: ["Red", "RED"]),
+      sample(parties: ["Red", ""]),
+      sample(parties: ["Red", "Blue "]),
+      sample(parties: ["Red", "Bl\nue"]),
+      sample(parties: []),
     ] {
-      expect office.post("/elections", terms.replace(good, bad)).status() == 400
+      expect office.post("/elections", bad).status() == 400
     }
   })
 }
 
-fn terms_with(members: Str) -> Text {
-  terms.replace(`"districts"`, `MORE, "districts"`.replace("MORE", members))
-}
+const every_optional_term: [(Str, Str)] = [
+  ("district_threshold_percent", "30"),
+  ("vote_per_seat", "true"),
+  ("leader_gets_seat", "true"),
+]
 
 test "an optional term is shown just if it's in use" with scenarios {
   with_server(() => {
@@ -89,12 +106,12 @@ test "an optional term is shown just if it's in use" with scenarios {
       ("district_threshold_percent", "0", "0.00"),
       ("district_threshold_percent", `"100"`, "100.00"),
     ] {
-      created = office.post("/elections", terms_with("\"{field}\": {sent}"))
+      created = office.post("/elections", sample(more: [(field, sent)]))
       expect created.status() == 201 and created.json_at(field) == shown
       expect anonymous().get("/elections/{created.text_at("id")}").body == created.body
 
-      off = office.post("/elections", terms_with("\"{field}\": false"))
-      plain = office.post("/elections", terms)
+      off = office.post("/elections", sample(more: [(field, "false")]))
+      plain = office.post("/elections", sample())
       expect off.body.replace(off.text_at("id"), plain.text_at("id")) == plain.body
       expect not plain.contains(field)
     }
@@ -110,7 +127,7 @@ test "a bad value for an optional term is refused by its name" with scenarios {
       ("district_threshold_percent", ["100.01", "4.999", "-1", "true", "null"]),
     ] {
       for value in values {
-        refused = office.post("/elections", terms_with("\"{field}\": {value}"))
+        refused = office.post("/elections", sample(more: [(field, value)]))
         expect refused.status() == 400 and refused.text_at("field") == field
       }
     }
@@ -118,8 +135,8 @@ test "a bad value for an optional term is refused by its name" with scenarios {
 }
 
 // Calls an election, and returns its path.
-fn call_election(office: TestClient, sent: Str = terms) -> Text {
-  "/elections/{office.post("/elections", sent).text_at("id")}"
+fn call_election(office: TestClient, terms: Str = sample()) -> Text {
+  "/elections/{office.post("/elections", terms).text_at("id")}"
 }
 
 test "the office appoints and dismisses a district's officers" with scenarios {
@@ -149,9 +166,9 @@ test "an officer whose name is an email address can be appointed and dismissed" 
     north = "{call_election(office)}/districts/1"
     expect office.put("{north}/officers/ann@example.org", "").status() == 204
     expect office.get("{north}/officers").json_at("officers") == `["ann@example.org"]`
-    expect ann.put("{north}/return", figures(5, 4, 0)).status() == 204
+    expect ann.put("{north}/return", figures(5, 4)).status() == 204
     expect office.delete("{north}/officers/ann@example.org").status() == 204
-    expect ann.put("{north}/return", figures(5, 4, 0)).status() == 403
+    expect ann.put("{north}/return", figures(5, 4)).status() == 403
   })
 }
 
@@ -160,8 +177,8 @@ test "a new password ends the old sessions" with scenarios {
     office = log_in("office")
     changed =
       office.post("/password", `{"old_password":"office password","password":"a better one"}`)
-    expect office.post("/elections", terms).status() == 401
-    expect as_user("office").with_login(changed).post("/elections", terms).status() == 201
+    expect office.post("/elections", sample()).status() == 401
+    expect as_user("office").with_login(changed).post("/elections", sample()).status() == 201
   })
 }
 
@@ -191,8 +208,8 @@ test "a new name for the office shuts out the old account, and what that did sta
     thief = as_user("thief").with_login(office.post("/password", theft))
     for name in ["office2", "office2", ""] {
       start_as(name)
-      expect ann.put("{north}/return", figures(5, 4, 0)).status() == 204
-      expect thief.post("/elections", terms).status() == 401
+      expect ann.put("{north}/return", figures(5, 4)).status() == 204
+      expect thief.post("/elections", sample()).status() == 401
       expect thief.delete("{north}/return").status() == 401
       expect thief.post("/password", `{"old_password":"the thief's own","password":"yet another"}`)
           .status()
@@ -201,7 +218,7 @@ test "a new name for the office shuts out the old account, and what that did sta
       expect login_with("office", "the thief's own").text_at("error") == "shut_out"
 
       successor = log_in("office2")
-      expect successor.post("/elections", terms).status() == 201
+      expect successor.post("/elections", sample()).status() == 201
       expect successor.delete("{north}/officers/bo").status() == 204
       expect successor.put("{north}/officers/bo", "").status() == 204
     }
@@ -216,8 +233,8 @@ test "the server doesn't start under the name of a replaced office, or of anyone
     for name in ["office", "ann"] { expect_no_start_as(name) }
 
     start(["OFFICE_NAME=office2", "OFFICE_PASSWORD=another password"])
-    expect log_in("office2").post("/elections", terms).status() == 201
-    expect [ann, log_in("ann"), office].map(it => it.post("/elections", terms).status())
+    expect log_in("office2").post("/elections", sample()).status() == 201
+    expect [ann, log_in("ann"), office].map(it => it.post("/elections", sample()).status())
       == [403, 403, 401]
     for name in ["office", "office2", "ann"] {
       expect login_with(name, "another password").status() == 401
@@ -231,11 +248,11 @@ test "whatever fails as the office is replaced, just one account is the office" 
     simulate(() => start_as("office2"))
     start_as("")
     was_added = login_with("office2", "office2 password").status() == 200
-    expect office.post("/elections", terms).status() == if was_added { 401 } else { 201 }
+    expect office.post("/elections", sample()).status() == if was_added { 401 } else { 201 }
 
     start_as("office2")
-    expect office.post("/elections", terms).status() == 401
-    expect log_in("office2").post("/elections", terms).status() == 201
+    expect office.post("/elections", sample()).status() == 401
+    expect log_in("office2").post("/elections", sample()).status() == 201
   })
 }
 
@@ -307,7 +324,7 @@ fn play_accounts(steps: [AccountStep]) {
 
       if not program_is_running() { start_as("") }
       for person, account in accounts {
-        acted = account.client.post("/elections", terms).status()
+        acted = account.client.post("/elections", sample()).status()
         logged_in = login_with(person.name, "{person.name} password").status()
         expect (acted, logged_in) == match account.standing {
           :in_office => (201, 200)
@@ -334,13 +351,13 @@ test "a third name shuts out both of the office accounts that an earlier release
 // Ann and Bo are the officers of both districts.
 data Staffed { office: TestClient, ann: TestClient, bo: TestClient, election: Text }
 
-fn staffed(sent: Str = terms) -> Staffed {
+fn staffed(terms: Str = sample()) -> Staffed {
   (office, ann, bo) = (log_in("office"), sign_up("ann"), sign_up("bo"))
-  Staffed { office, ann, bo, election: staffed_election(office, sent) }
+  Staffed { office, ann, bo, election: staffed_election(office, terms) }
 }
 
-fn staffed_election(office: TestClient, sent: Str = terms) -> Text {
-  election = call_election(office, sent)
+fn staffed_election(office: TestClient, terms: Str = sample()) -> Text {
+  election = call_election(office, terms)
   for path in ["1/officers/ann", "1/officers/bo", "2/officers/ann", "2/officers/bo"] {
     expect office.put("{election}/districts/{path}", "").status() == 204
   }
@@ -348,8 +365,14 @@ fn staffed_election(office: TestClient, sent: Str = terms) -> Text {
   election
 }
 
-fn figures(red: Int, blue: Int, tiny: Int) -> Text {
-  "\{\"votes\": \{\"Tiny\": {tiny}, \"Red\": {red}, \"Blue\": {blue}}}"
+const with_tiny: [Str] = ["Red", "Blue", "Tiny"]
+
+// The body of a submission or a confirmation. The parties aren't in the election's order, since
+// their votes have to go by name.
+fn figures(red: Int, blue: Int, third: (Str, Int)? = none) -> Text {
+  var votes = json.object()
+  if third is some((party, count)) { votes = votes.put(party, count) }
+  json.object().object("votes", votes.put("Blue", blue).put("Red", red)).finish()
 }
 
 fn status_of(election: Str, district: Int) -> Text {
@@ -360,19 +383,19 @@ test "a second officer confirms a return by entering the same figures" with scen
   with_server(() => {
     Staffed { office, ann, bo, election } = staffed()
     (sheet, confirmation) = ("{election}/districts/1/return", "{election}/districts/1/confirmation")
-    expect bo.post(confirmation, figures(5, 4, 0)).text_at("error") == "not_submitted"
-    expect ann.put(sheet, figures(4, 5, 0)).status() == 204
-    expect ann.put(sheet, figures(5, 4, 0)).status() == 204
+    expect bo.post(confirmation, figures(5, 4)).text_at("error") == "not_submitted"
+    expect ann.put(sheet, figures(4, 5)).status() == 204
+    expect ann.put(sheet, figures(5, 4)).status() == 204
     expect status_of(election, 1) == "submitted" and status_of(election, 2) == "missing"
 
-    expect ann.post(confirmation, figures(5, 4, 0)).text_at("error") == "own_return"
-    expect bo.post(confirmation, figures(4, 5, 0)).text_at("error") == "figures_differ"
-    expect bo.post(confirmation, figures(5, 4, 0)).status() == 204
+    expect ann.post(confirmation, figures(5, 4)).text_at("error") == "own_return"
+    expect bo.post(confirmation, figures(4, 5)).text_at("error") == "figures_differ"
+    expect bo.post(confirmation, figures(5, 4)).status() == 204
     expect status_of(election, 1) == "confirmed"
     expect office.get(sheet).body == `{"submitted_by":"ann","confirmed_by":"bo"}`
 
-    expect ann.put(sheet, figures(9, 4, 0)).text_at("error") == "already_confirmed"
-    expect bo.post(confirmation, figures(9, 4, 0)).text_at("error") == "already_confirmed"
+    expect ann.put(sheet, figures(9, 4)).text_at("error") == "already_confirmed"
+    expect bo.post(confirmation, figures(9, 4)).text_at("error") == "already_confirmed"
     expect ann.delete(sheet).status() == 403
     expect office.delete(sheet).status() == 204 and status_of(election, 1) == "missing"
   })
@@ -382,15 +405,14 @@ test "only a district's present officers can act for it" with scenarios {
   with_server(() => {
     Staffed { office, ann, bo, election } = staffed()
     north = "{election}/districts/1"
-    expect ann.put("{north}/return", figures(5, 4, 0)).status() == 204
+    expect ann.put("{north}/return", figures(5, 4)).status() == 204
     expect office.delete("{north}/officers/ann").status() == 204
     for outsider in [ann, office, sign_up("cy")] {
-      expect outsider.put("{north}/return", figures(5, 4, 0)).status() == 403
-      expect outsider.post("{north}/confirmation", figures(5, 4, 0)).status() == 403
+      expect outsider.put("{north}/return", figures(5, 4)).status() == 403
+      expect outsider.post("{north}/confirmation", figures(5, 4)).status() == 403
     }
 
-    expect bo.post("{north}/confirmation", figures(5, 4, 0)).text_at("error")
-      == "submitter_dismissed"
+    expect bo.post("{north}/confirmation", figures(5, 4)).text_at("error") == "submitter_dismissed"
   })
 }
 
@@ -404,10 +426,10 @@ test "three wrong tries lock a return, until it's submitted again" with scenario
     Staffed { office, ann, bo, election } = staffed()
     (north, cy) = ("{election}/districts/1", sign_up("cy"))
     expect office.put("{north}/officers/cy", "").status() == 204
-    expect ann.put("{north}/return", figures(5_100, 3_900, 0)).status() == 204
+    expect ann.put("{north}/return", figures(5_100, 3_900)).status() == 204
     for red, guesser in [bo, cy, bo] {
       expect status_of(election, 1) == "submitted"
-      guess = figures(red, 3_900, 0)
+      guess = figures(red, 3_900)
       expect answer_to(guesser.post("{north}/confirmation", guess)) == "figures_differ"
     }
 
@@ -418,12 +440,12 @@ test "three wrong tries lock a return, until it's submitted again" with scenario
     expect office.put("{north}/officers/bo", "").status() == 204
     expect status_of(election, 1) == "locked"
     for red in [3, 5_100] {
-      expect answer_to(bo.post("{north}/confirmation", figures(red, 3_900, 0))) == "locked"
+      expect answer_to(bo.post("{north}/confirmation", figures(red, 3_900))) == "locked"
     }
 
-    expect ann.put("{north}/return", figures(5_100, 3_900, 0)).status() == 204
+    expect ann.put("{north}/return", figures(5_100, 3_900)).status() == 204
     answers =
-      [0, 1, 5_100].map(red => answer_to(bo.post("{north}/confirmation", figures(red, 3_900, 0))))
+      [0, 1, 5_100].map(red => answer_to(bo.post("{north}/confirmation", figures(red, 3_900))))
     expect answers == ["figures_differ", "figures_differ", "confirmed"]
     expect status_of(election, 1) == "confirmed"
   })
@@ -435,12 +457,12 @@ test "the office sees each officer's tries, even once the return and the officer
     staff = staffed()
     Staffed { office, ann, bo, election } = staff
     north = "{election}/districts/1"
-    expect ann.put("{north}/return", figures(9, 0, 0)).status() == 204
+    expect ann.put("{north}/return", figures(9, 0)).status() == 204
     for red in 0..5 {
-      expect bo.post("{north}/confirmation", figures(red, 0, 0)).status() == 409
+      expect bo.post("{north}/confirmation", figures(red, 0)).status() == 409
     }
 
-    staff.send_in(1, figures(9, 0, 0))
+    staff.send_in(1, figures(9, 0))
     expect office.delete("{north}/return").status() == 204
     expect office.delete("{north}/officers/bo").status() == 204
 
@@ -454,9 +476,9 @@ test "guesses that are sent at once get three answers between them" with scenari
   with_server(() => {
     Staffed { ann, bo, election, .. } = staffed()
     north = "{election}/districts/1"
-    expect ann.put("{north}/return", figures(9, 0, 0)).status() == 204
+    expect ann.put("{north}/return", figures(9, 0)).status() == 204
     answers = simulate(only: [], () => tasks.map([1, 2, 3, 4, 5], red => {
-      answer_to(bo.post("{north}/confirmation", figures(red, 0, 0)))
+      answer_to(bo.post("{north}/confirmation", figures(red, 0)))
     }))
 
     expect answers.sorted()
@@ -469,17 +491,17 @@ test "a try that can't be saved gets no answer, and one that's repeated is spent
   with_server(() => {
     Staffed { ann, bo, election, .. } = staffed()
     confirmation = "{election}/districts/1/confirmation"
-    expect ann.put("{election}/districts/1/return", figures(9, 0, 0)).status() == 204
+    expect ann.put("{election}/districts/1/return", figures(9, 0)).status() == 204
     set_disk_fault(:full)
     for red in [1, 9] {
-      expect bo.post(confirmation, figures(red, 0, 0)).status() == 507
+      expect bo.post(confirmation, figures(red, 0)).status() == 507
     }
 
     set_disk_fault(:ok)
 
     for (red, answer) in [(1, "figures_differ"), (9, "confirmed")] {
       retrying = bo.with_header("idempotency-key", "try-{red}")
-      answers = List.filled_by(4, _ => answer_to(retrying.post(confirmation, figures(red, 0, 0))))
+      answers = List.filled_by(4, _ => answer_to(retrying.post(confirmation, figures(red, 0))))
       expect answers == [answer, "already_done", "already_done", "already_done"]
     }
   })
@@ -487,15 +509,15 @@ test "a try that can't be saved gets no answer, and one that's repeated is spent
 
 test "figures have to name each party once, with a possible number of votes" with scenarios {
   with_server(() => {
-    Staffed { ann, election, .. } = staffed()
+    Staffed { ann, election, .. } = staffed(sample(parties: with_tiny))
     for body in [
       `{"votes": {"Red": 1, "Blue": 1}}`,
       `{"votes": {"Red": 1, "Blue": 1, "Green": 1}}`,
       `{"votes": {"Red": 1, "Blue": 1, "Tiny": 1, "Green": 1}}`,
       `{"votes": {"Red": 1, "Blue": 1, "Tiny": 1, "Red": 2}}`,
       `{"votes": {"Red": 1, "Blue": 1, "Tiny": 1.5}}`,
-      figures(-1, 1, 1),
-      figures(1_000_000_001, 1, 1),
+      figures(-1, 1, ("Tiny", 1)),
+      figures(1_000_000_001, 1, ("Tiny", 1)),
     ] {
       expect ann.put("{election}/districts/1/return", body).status() == 400
     }
@@ -509,9 +531,9 @@ fn Staffed.send_in(self, district: Int, votes: Str) {
 
 // Both returns are confirmed, and polls have closed.
 fn ready_to_count() -> Staffed {
-  staff = staffed()
-  staff.send_in(1, figures(5_100, 3_900, 200))
-  staff.send_in(2, figures(1_300, 4_400, 100))
+  staff = staffed(sample(parties: with_tiny))
+  staff.send_in(1, figures(5_100, 3_900, ("Tiny", 200)))
+  staff.send_in(2, figures(1_300, 4_400, ("Tiny", 100)))
   move_clock(9h)
   staff
 }
@@ -520,17 +542,17 @@ test "the count waits for polls to close, and for every district to confirm" wit
   with_server(() => {
     staff = staffed()
     (count, south) = ("{staff.election}/count", "{staff.election}/districts/2")
-    staff.send_in(1, figures(5, 4, 0))
-    staff.send_in(2, figures(5, 4, 0))
+    staff.send_in(1, figures(5, 4))
+    staff.send_in(2, figures(5, 4))
     move_clock(8h + 59m)
     expect staff.office.post(count, "").text_at("error") == "polls_open"
 
     move_clock(1m)
     expect staff.office.delete("{south}/return").status() == 204
     expect staff.office.post(count, "").text_at("error") == "unconfirmed_returns"
-    expect staff.bo.put("{south}/return", figures(4, 5, 0)).status() == 204
+    expect staff.bo.put("{south}/return", figures(4, 5)).status() == 204
     expect staff.office.post(count, "").text_at("error") == "unconfirmed_returns"
-    expect staff.ann.post("{south}/confirmation", figures(4, 5, 0)).status() == 204
+    expect staff.ann.post("{south}/confirmation", figures(4, 5)).status() == 204
     expect anonymous().get("{staff.election}/result").text_at("error") == "sealed"
 
     expect staff.ann.post(count, "").status() == 403
@@ -554,7 +576,7 @@ test "a result is public and final, even through a power failure" with scenarios
     move_clock(-2h)
     sheet = "{election}/districts/1/return"
     expect office.delete(sheet).text_at("error") == "counted"
-    expect ann.put(sheet, figures(1, 1, 1)).text_at("error") == "counted"
+    expect ann.put(sheet, figures(1, 1, ("Tiny", 1))).text_at("error") == "counted"
     expect office.post("{election}/count", "").status() == 204
     expect anonymous().get("{election}/result").body == published.body
   })
@@ -591,19 +613,17 @@ test "a result's JSON keeps its form" with scenarios {
   })
 }
 
-const all_terms = """
-  \{"name": "Assembly", "closes_at": "2027-03-01T18:00:00Z", "threshold_percent": 15,
-  "district_threshold_percent": 30, "vote_per_seat": true, "leader_gets_seat": true,
-  "districts": [\{"name": "City", "seats": 6}, \{"name": "Vale", "seats": 2},
-    \{"name": "Peak", "seats": 1}],
-  "parties": ["Red", "Blue", "Green"]}
-  """
-
 test "all three terms outlast a restart before the count, and their result one after it"
     with scenarios {
   with_server(() => {
     office = log_in("office")
-    created = office.post("/elections", all_terms)
+    terms = sample(
+      threshold_percent: "15",
+      districts: [("City", 6), ("Vale", 2), ("Peak", 1)],
+      parties: ["Red", "Blue", "Green"],
+      more: every_optional_term,
+    )
+    created = office.post("/elections", terms)
     election = "/elections/{created.text_at("id")}"
     staff = Staffed { office, ann: sign_up("ann"), bo: sign_up("bo"), election }
     for at, (red, blue, green) in [(3_603, 2_400, 0), (600, 800, 0), (100, 150, 300)] {
@@ -611,7 +631,7 @@ test "all three terms outlast a restart before the count, and their result one a
         expect office.put("{election}/districts/{at + 1}/officers/{name}", "").status() == 204
       }
 
-      staff.send_in(at + 1, figures(red, blue, green).replace("Tiny", "Green"))
+      staff.send_in(at + 1, figures(red, blue, ("Green", green)))
     }
 
     power_loss()
@@ -650,9 +670,9 @@ test "all three terms outlast a restart before the count, and their result one a
 
 test "an impossible case is published with its reason" with scenarios {
   with_server(() => {
-    staff = staffed()
-    staff.send_in(1, figures(900, 100, 0))
-    staff.send_in(2, figures(0, 0, 10))
+    staff = staffed(sample(parties: with_tiny))
+    staff.send_in(1, figures(900, 100, ("Tiny", 0)))
+    staff.send_in(2, figures(0, 0, ("Tiny", 10)))
     move_clock(9h)
     expect staff.office.post("{staff.election}/count", "").status() == 204
     published = anonymous().get("{staff.election}/result")
@@ -661,12 +681,6 @@ test "an impossible case is published with its reason" with scenarios {
       == `{"districts":["South"],"seats_to_fill":3,"parties":["Tiny"],"seats_available":0}`
   })
 }
-
-fn two_parties(closes_at: Str = "2027-03-01T18:00:00Z") -> Text {
-  terms.replace(`, "Tiny"`, "").replace("2027-03-01T18:00:00Z", closes_at)
-}
-
-fn red_and_blue(red: Int, blue: Int) -> Text { "\{\"votes\": \{\"Red\": {red}, \"Blue\": {blue}}}" }
 
 fn closing(time: Str) -> Text { json.object().put("closes_at", time).finish() }
 
@@ -679,9 +693,9 @@ fn Staffed.shown(self) -> Text { anonymous().get(@election).body }
 test "a return shows that its submitter was dismissed, unless it's confirmed or locked"
     with scenarios {
   with_server(() => {
-    Staffed { office, ann, bo, election } = staffed(two_parties())
+    Staffed { office, ann, bo, election } = staffed()
     (north, south) = ("{election}/districts/1", "{election}/districts/2")
-    (right, wrong) = (red_and_blue(42, 7), red_and_blue(41, 7))
+    (right, wrong) = (figures(42, 7), figures(41, 7))
     for district in [north, south] { expect ann.put("{district}/return", right).status() == 204 }
     expect office.delete("{north}/officers/ann").status() == 204
     expect status_of(election, 1) == "submitter_dismissed" and status_of(election, 2) == "submitted"
@@ -707,7 +721,7 @@ test "a return shows that its submitter was dismissed, unless it's confirmed or 
 
 test "an extension moves the closing time, and shows the one that was first called" with scenarios {
   with_server(() => {
-    staff = staffed(two_parties("2099-03-01T18:00:00Z"))
+    staff = staffed(sample(closes_at: "2099-03-01T18:00:00Z"))
     called = staff.shown()
     expect not called.contains("extended_from")
     same = staff.extend_to("2099-03-01T19:00:00+01:00")
@@ -736,7 +750,7 @@ test "an extension moves the closing time, and shows the one that was first call
 
 test "an extension that's refused changes nothing" with scenarios {
   with_server(() => {
-    staff = staffed(two_parties("2099-03-01T18:00:00Z"))
+    staff = staffed(sample(closes_at: "2099-03-01T18:00:00Z"))
     Staffed { office, ann, election, .. } = staff
     extended = staff.extend_to("2099-03-02T18:00:00Z")
     for (time, code) in [
@@ -753,7 +767,7 @@ test "an extension that's refused changes nothing" with scenarios {
       (extension, `{"closes_at": null}`, "closes_at"),
       (extension, closing("2099-03-03T18:00:00"), "closes_at"),
       (extension, good.replace("}", `, "threshold_percent": 3}`), "threshold_percent"),
-      ("/elections", terms_with(`"extended_from": "2027-03-01T17:00:00Z"`), "extended_from"),
+      ("/elections", sample(more: [("extended_from", `"2027-03-01T17:00:00Z"`)]), "extended_from"),
     ] {
       refused = office.post(path, body)
       expect refused.status() == 400 and refused.text_at("field") == field
@@ -772,8 +786,8 @@ fn is_too_far(reply: Reply) -> Bool {
 
 test "an extension goes at most a week past the closing time, and can be repeated" with scenarios {
   with_server(() => {
-    staff = staffed(two_parties("2099-03-01T18:00:00Z"))
-    expect staff.ann.put("{staff.election}/districts/1/return", red_and_blue(5, 4)).status() == 204
+    staff = staffed(sample(closes_at: "2099-03-01T18:00:00Z"))
+    expect staff.ann.put("{staff.election}/districts/1/return", figures(5, 4)).status() == 204
     as_called = staff.sights()
     for time in ["2172-03-01T18:00:00Z", "2099-03-08T18:00:01Z"] {
       expect is_too_far(staff.extend_to(time)) and staff.sights() == as_called
@@ -809,10 +823,10 @@ test "once polls have closed, the week starts now, and is judged before the coun
 test "an extension after polls have closed puts off the count, and keeps the returns"
     with scenarios {
   with_server(() => {
-    staff = staffed(two_parties())
+    staff = staffed()
     Staffed { office, election, .. } = staff
-    staff.send_in(1, red_and_blue(5_100, 3_900))
-    staff.send_in(2, red_and_blue(900, 4_800))
+    staff.send_in(1, figures(5_100, 3_900))
+    staff.send_in(2, figures(900, 4_800))
     move_clock(9h)
     expect staff.extend_to("2027-03-01T18:00:00Z").text_at("error") == "already_closed"
     expect staff.extend_to("2027-03-01T18:00:30Z").status() == 200
@@ -847,25 +861,25 @@ fn Staffed.marked(self) -> List<Text> {
 
 test "a return that was submitted before the latest extension is marked" with scenarios {
   with_server(() => {
-    staff = staffed(two_parties())
+    staff = staffed()
     Staffed { office, ann, bo, election } = staff
     (north, south) = ("{election}/districts/1", "{election}/districts/2")
-    staff.send_in(1, red_and_blue(5_100, 3_900))
+    staff.send_in(1, figures(5_100, 3_900))
     expect staff.extend_to("2027-03-01T18:00:00Z").status() == 200 and staff.marked() == []
     expect staff.extend_to("2027-03-01T19:00:00Z").status() == 200 and staff.marked() == ["North"]
-    expect ann.put("{south}/return", red_and_blue(900, 4_800)).status() == 204
+    expect ann.put("{south}/return", figures(900, 4_800)).status() == 204
     expect staff.marked() == ["North"]
 
     expect staff.extend_to("2027-03-01T20:00:00Z").status() == 200
     expect staff.marked() == ["North", "South"]
-    expect bo.post("{south}/confirmation", red_and_blue(900, 4_800)).status() == 204
+    expect bo.post("{south}/confirmation", figures(900, 4_800)).status() == 204
     expect staff.marked() == ["North", "South"]
     start([])
     expect staff.marked() == ["North", "South"]
 
     expect office.delete("{north}/return").status() == 204
     expect status_of(election, 1) == "missing" and staff.marked() == ["South"]
-    staff.send_in(1, red_and_blue(5_100, 3_900))
+    staff.send_in(1, figures(5_100, 3_900))
     expect staff.marked() == ["South"]
 
     move_clock(11h)
@@ -893,22 +907,21 @@ type MarkSteps = List<MarkStep> where it.size <= 16
 test "whatever happens, just the returns from before an extension are marked" (steps: MarkSteps)
     with scenarios {
   with_server(() => {
-    staff = staffed(two_parties())
+    staff = staffed()
     another = Staffed { ..staff, election: call_election(staff.office) }
-    staff.send_in(2, red_and_blue(42, 7))
+    staff.send_in(2, figures(42, 7))
     var closes_at = Moment.from_seconds(1_803_924_000)  // 18:00
     var is_marked: List<Bool?> = [none, false]          // none while there's no return
     for at, step in steps {
       match step {
-        :submit(place) => if staff.ann.put("{staff.path(place)}/return", red_and_blue(42, 7))
-              .status()
+        :submit(place) => if staff.ann.put("{staff.path(place)}/return", figures(42, 7)).status()
             == 204 {
           is_marked[Int(place)] = false
         }
         :confirm(place, is_right) => {
           _ = staff.bo.post(
             "{staff.path(place)}/confirmation",
-            red_and_blue(if is_right { 42 } else { 41 }, 7),
+            figures(if is_right { 42 } else { 41 }, 7),
           )
         }
         :discard(place) => {
@@ -942,10 +955,10 @@ fn Staffed.path(self, place: Place) -> Text { "{@election}/districts/{Int(place)
 
 test "an extension renews no tries" with scenarios {
   with_server(() => {
-    staff = staffed(two_parties())
+    staff = staffed()
     Staffed { office, ann, bo, election } = staff
     (north, south) = ("{election}/districts/1", "{election}/districts/2")
-    (right, wrong) = (red_and_blue(5, 4), red_and_blue(4, 5))
+    (right, wrong) = (figures(5, 4), figures(4, 5))
     for (district, misses) in [(north, 3), (south, 2)] {
       expect ann.put("{district}/return", right).status() == 204
       for _ in 0..misses {
@@ -969,8 +982,7 @@ test "an extension renews no tries" with scenarios {
 
 test "an extension keeps the optional terms" with scenarios {
   with_server(() => {
-    optional = `"district_threshold_percent": 30, "vote_per_seat": true, "leader_gets_seat": true`
-    staff = staffed(terms_with(optional).replace(`, "Tiny"`, ""))
+    staff = staffed(sample(more: every_optional_term))
     extended = staff.extend_to("2027-03-01T20:00:00Z")
     expect extended.json_at("district_threshold_percent") == "30.00"
     expect extended.json_at("vote_per_seat") == "true"
@@ -1001,16 +1013,16 @@ fn under(key: Str, client: TestClient) -> TestClient { client.with_header("idemp
 
 // The right figures are 42 and 7. `send` has to answer them just as it answers a wrong guess.
 fn expect_already_done(send: fn(Str) -> Reply) {
-  (right, wrong) = (send(red_and_blue(42, 7)), send(red_and_blue(41, 7)))
+  (right, wrong) = (send(figures(42, 7)), send(figures(41, 7)))
   expect right.status() == 409 and right.text_at("error") == "already_done"
   expect wrong.status() == 409 and wrong.body == right.body
 }
 
 test "a submission's key doesn't tell whether a guess matches it" with scenarios {
   with_server(() => {
-    Staffed { office, ann, bo, election } = staffed(two_parties())
+    Staffed { office, ann, bo, election } = staffed()
     north = "{election}/districts/1"
-    expect under("k1", ann).put("{north}/return", red_and_blue(42, 7)).status() == 204
+    expect under("k1", ann).put("{north}/return", figures(42, 7)).status() == 204
     expect_already_done(guess => under("k1", ann).put("{north}/return", guess))
 
     start([])
@@ -1020,22 +1032,22 @@ test "a submission's key doesn't tell whether a guess matches it" with scenarios
 
     expect office.get("{north}/tries").json_at("officers") == "[]"
     expect office.put("{north}/officers/ann", "").status() == 204
-    expect bo.post("{north}/confirmation", red_and_blue(42, 7)).status() == 204
+    expect bo.post("{north}/confirmation", figures(42, 7)).status() == 204
   })
 }
 
 test "nor does a try's key, which stays free until a try is saved" with scenarios {
   with_server(() => {
-    Staffed { office, ann, bo, election } = staffed(two_parties())
+    Staffed { office, ann, bo, election } = staffed()
     (south, confirmation) = ("{election}/districts/2", "{election}/districts/2/confirmation")
-    expect answer_to(under("k2", bo).post(confirmation, red_and_blue(42, 7))) == "not_submitted"
-    expect ann.put("{south}/return", red_and_blue(42, 7)).status() == 204
+    expect answer_to(under("k2", bo).post(confirmation, figures(42, 7))) == "not_submitted"
+    expect ann.put("{south}/return", figures(42, 7)).status() == 204
 
-    expect answer_to(under("k2", bo).post(confirmation, red_and_blue(41, 7))) == "figures_differ"
+    expect answer_to(under("k2", bo).post(confirmation, figures(41, 7))) == "figures_differ"
     expect_already_done(guess => under("k2", bo).post(confirmation, guess))
-    expect answer_to(under("k3", bo).post(confirmation, red_and_blue(42, 7))) == "confirmed"
+    expect answer_to(under("k3", bo).post(confirmation, figures(42, 7))) == "confirmed"
     expect_already_done(guess => under("k3", bo).post(confirmation, guess))
-    expect answer_to(under("k3", bo).post(confirmation, red_and_blue(40, 7))) == "already_done"
+    expect answer_to(under("k3", bo).post(confirmation, figures(40, 7))) == "already_done"
     expect office.get("{south}/tries").json_at("officers") == `[{"name":"bo","tries":2,"misses":1}]`
   })
 }
@@ -1072,13 +1084,13 @@ test "nor does a key that an earlier release saved" with scenarios {
     settings: office_settings,
     other_programs: release_that_hashed_figures,
     () => {
-      Staffed { ann, bo, election, .. } = staffed(two_parties())
+      Staffed { ann, bo, election, .. } = staffed()
       north = "{election}/districts/1"
       send_sigterm()
       earlier = start_command("", program: "earlier")
       wait(1s)
-      expect under("k1", ann).put("{north}/return", red_and_blue(42, 7)).status() == 204
-      expect under("k2", bo).post("{north}/confirmation", red_and_blue(42, 7)).status() == 204
+      expect under("k1", ann).put("{north}/return", figures(42, 7)).status() == 204
+      expect under("k2", bo).post("{north}/confirmation", figures(42, 7)).status() == 204
       earlier.signal(:kill)
 
       start([])
@@ -1090,11 +1102,11 @@ test "nor does a key that an earlier release saved" with scenarios {
 
 test "of guesses that are sent at once under one key, just one is compared" with scenarios {
   with_server(() => {
-    Staffed { office, ann, bo, election } = staffed(two_parties())
+    Staffed { office, ann, bo, election } = staffed()
     north = "{election}/districts/1"
-    expect ann.put("{north}/return", red_and_blue(42, 7)).status() == 204
+    expect ann.put("{north}/return", figures(42, 7)).status() == 204
     answers = simulate(only: [], () => tasks.map([40, 41, 42], red => {
-      answer_to(under("k1", bo).post("{north}/confirmation", red_and_blue(red, 7)))
+      answer_to(under("k1", bo).post("{north}/confirmation", figures(red, 7)))
     }))
 
     expect answers.count(answer => answer == "already_done") == 2
@@ -1105,8 +1117,9 @@ test "of guesses that are sent at once under one key, just one is compared" with
 test "on the other routes, a repeat gets the first answer" with scenarios {
   with_server(() => {
     office = under("k1", log_in("office"))
-    expect office.post("/elections", terms).body == office.post("/elections", terms).body
-    expect office.post("/elections", two_parties()).text_at("error") == "key_reused"
+    expect office.post("/elections", sample()).body == office.post("/elections", sample()).body
+    expect office.post("/elections", sample(threshold_percent: "6")).text_at("error")
+      == "key_reused"
   })
 }
 
@@ -1125,7 +1138,7 @@ fn Staffed.enter(self, entry: Entry, red: Int) -> Reply {
     client = under("{entry.is_try}-{@election.trim_prefix("/elections/")}", client)
   }
 
-  (north, votes) = ("{@election}/districts/1", red_and_blue(red, 7))
+  (north, votes) = ("{@election}/districts/1", figures(red, 7))
   if entry.is_try {
     client.post("{north}/confirmation", votes)
   } else {
@@ -1144,8 +1157,8 @@ type SealStep =
 // Red has 42 votes in one election and 41 in the other, and each guess is 42 in both.
 fn play_guesses(steps: [SealStep]) {
   with_server(() => {
-    first = staffed(two_parties())
-    second = Staffed { ..first, election: staffed_election(first.office, two_parties()) }
+    first = staffed()
+    second = Staffed { ..first, election: staffed_election(first.office) }
     both = [(first, 42), (second, 41)]
     for (staff, red) in both {
       expect staff.enter(Entry { by: :ann, is_try: false, has_key: true }, red).status() == 204
@@ -1206,8 +1219,8 @@ test "until polls close, nobody can tell one return from another" with scenarios
   set_time_limit(5m)
   two_worlds.run(with_server, worlds => {
     staff = staffed()
-    (north, one, other) = ("{staff.election}/districts/1", figures(5, 4, 0), figures(4, 5, 0))
-    staff.send_in(2, figures(1, 1, 0))
+    (north, one, other) = ("{staff.election}/districts/1", figures(5, 4), figures(4, 5))
+    staff.send_in(2, figures(1, 1))
     outsiders = [staff.office, staff.ann, staff.bo, sign_up("cy"), anonymous()]
     bystander = sign_up("di")
     _ = worlds.secretly_either(
@@ -1235,10 +1248,13 @@ test "nor can they once polls have closed, while a return awaits its confirmatio
   two_worlds.run(
     with_server,
     worlds => {
-      staff = staffed()
-      (north, one, other) =
-        ("{staff.election}/districts/1", figures(0, 0, 0), figures(1_000_000_000, 77, 3))
-      staff.send_in(2, figures(1, 1, 0))
+      staff = staffed(sample(parties: with_tiny))
+      (north, one, other) = (
+        "{staff.election}/districts/1",
+        figures(0, 0, ("Tiny", 0)),
+        figures(1_000_000_000, 77, ("Tiny", 3)),
+      )
+      staff.send_in(2, figures(1, 1, ("Tiny", 0)))
       move_clock(9h)
       ann = staff.ann.with_header("idempotency-key", "north")
       outsiders = [staff.office, staff.ann, staff.bo, anonymous()]
@@ -1251,7 +1267,8 @@ test "nor can they once polls have closed, while a return awaits its confirmatio
       )
 
       _ = ann.put("{north}/return", one)
-      expect answer_to(staff.bo.post("{north}/confirmation", figures(0, 77, 0))) == "figures_differ"
+      expect answer_to(staff.bo.post("{north}/confirmation", figures(0, 77, ("Tiny", 0))))
+        == "figures_differ"
       expect outsiders.map(it => it.post("{staff.election}/count", "").status())
         == [409, 403, 403, 401]
       expect answer_to(staff.office.post("{staff.election}/count", "")) == "unconfirmed_returns"
@@ -1274,7 +1291,7 @@ fn Staffed.sights(self) -> List<Text> {
 
 data Sheet { red: Votes, blue: Votes, tiny: Votes }
 
-fn Sheet.json(self) -> Text { figures(@red, @blue, @tiny) }
+fn Sheet.json(self) -> Text { figures(@red, @blue, ("Tiny", @tiny)) }
 
 test "elections with any two returns look alike at each stage before the count" (
   one: Sheet,
@@ -1283,8 +1300,12 @@ test "elections with any two returns look alike at each stage before the count" 
 ) with scenarios {
   if guess == one or guess == other { return }
   with_server(() => {
-    first = staffed()
-    second = Staffed { ..first, election: staffed_election(first.office) }
+    first = staffed(sample(parties: with_tiny))
+    second = Staffed {
+      ..first,
+      election: staffed_election(first.office, sample(parties: with_tiny)),
+    }
+
     both = [(first, one.json()), (second, other.json())]
     for (staff, votes) in both {
       expect staff.ann.put("{staff.election}/districts/1/return", votes).status() == 204
@@ -1313,13 +1334,13 @@ test "a confirmation that races with a replacement never confirms the replacemen
   with_server(() => {
     staff = staffed()
     north = "{staff.election}/districts/1"
-    staff.send_in(2, figures(1, 1, 0))
-    expect staff.ann.put("{north}/return", figures(5, 4, 0)).status() == 204
+    staff.send_in(2, figures(1, 1))
+    expect staff.ann.put("{north}/return", figures(5, 4)).status() == 204
     (replaced, confirmed) = simulate(
       only: [],
       () => tasks.all(
-        () => staff.ann.put("{north}/return", figures(9, 0, 0)).status(),
-        () => staff.bo.post("{north}/confirmation", figures(5, 4, 0)).status(),
+        () => staff.ann.put("{north}/return", figures(9, 0)).status(),
+        () => staff.bo.post("{north}/confirmation", figures(5, 4)).status(),
       ),
     )
 
@@ -1422,8 +1443,8 @@ test "whatever fails, an extension that was acknowledged holds off the count" wi
 test "whatever fails, what was acknowledged is kept and the count can be finished" with scenarios {
   with_server(() => {
     staff = staffed()
-    (south, votes) = ("{staff.election}/districts/2", figures(1_300, 4_400, 100))
-    staff.send_in(1, figures(5_100, 3_900, 200))
+    (south, votes) = ("{staff.election}/districts/2", figures(1_300, 4_400))
+    staff.send_in(1, figures(5_100, 3_900))
     move_clock(9h)
     (submitted, confirmed, counted) = simulate(
       () => (
@@ -1456,10 +1477,10 @@ fn set_up_customer(name: Str) -> Customer {
   for district in [1, 2] {
     path = "{election}/districts/{district}"
     for officer in [name, "{name}2"] { _ = office.put("{path}/officers/{officer}", "") }
-    _ = first.put("{path}/return", figures(50, 40, 1))
+    _ = first.put("{path}/return", figures(50, 40))
   }
 
-  _ = second.post("{election}/districts/1/confirmation", figures(50, 40, 1))
+  _ = second.post("{election}/districts/1/confirmation", figures(50, 40))
   _ = office.post("{close_another(office, first, second, name)}/count", "")
   _ = close_another(office, first, second, name)
   Customer {
@@ -1479,14 +1500,14 @@ fn set_up_customer(name: Str) -> Customer {
 // Makes another election ready to count, and returns its path.
 fn close_another(office: TestClient, first: TestClient, second: TestClient, name: Str) -> Text {
   soon = Moment.from_ms(checkpoint().at) + 5s
-  id = office.post("/elections", terms.replace("2027-03-01T18:00:00Z", "{soon}")).text_at("id")
+  id = office.post("/elections", sample(closes_at: "{soon}")).text_at("id")
   staff = Staffed { office, ann: first, bo: second, election: "/elections/{id}" }
   for district in [1, 2] {
     for officer in [name, "{name}2"] {
       _ = office.put("{staff.election}/districts/{district}/officers/{officer}", "")
     }
 
-    staff.send_in(district, figures(50, 40, 1))
+    staff.send_in(district, figures(50, 40))
   }
 
   move_clock(5s)
