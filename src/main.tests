@@ -134,26 +134,34 @@ test "a bad value for an optional term is refused by its name" with scenarios {
   })
 }
 
-// Calls an election, and returns its path.
-fn call_election(office: TestClient, terms: Str = sample()) -> Text {
-  "/elections/{office.post("/elections", terms).text_at("id")}"
+// Calls the sample election, and returns its path.
+fn call_election(office: TestClient) -> Text {
+  "/elections/{office.post("/elections", sample()).text_at("id")}"
+}
+
+// In a string this is the district's path, as in "{north}/return".
+data District { election: Text, number: Int }
+
+District is Shown {
+  fn text(self) -> Text { "{@election}/districts/{@number}" }
 }
 
 test "the office appoints and dismisses a district's officers" with scenarios {
   with_server(() => {
     (office, ann) = (log_in("office"), sign_up("ann"))
     election = call_election(office)
-    officers = "{election}/districts/2/officers"
+    (north, south) = (District { election, number: 1 }, District { election, number: 2 })
+    officers = "{south}/officers"
     expect ann.put("{officers}/ann", "").status() == 403
     expect office.put("{officers}/nobody", "").status() == 404
     expect office.put("{officers}/office", "").status() == 409
     for number in [0, 3] {
-      expect office.put("{election}/districts/{number}/officers/ann", "").status() == 404
+      expect office.put("{District { election, number }}/officers/ann", "").status() == 404
     }
 
     for name in ["ann", "ANN"] { expect office.put("{officers}/{name}", "").status() == 204 }
     expect office.get(officers).json_at("officers") == `["ann"]`
-    expect office.get("{election}/districts/1/officers").json_at("officers") == "[]"
+    expect office.get("{north}/officers").json_at("officers") == "[]"
     expect office.delete("{officers}/ann").status() == 204
     expect office.delete("{officers}/ann").status() == 404
     expect office.get(officers).json_at("officers") == "[]"
@@ -163,7 +171,7 @@ test "the office appoints and dismisses a district's officers" with scenarios {
 test "an officer whose name is an email address can be appointed and dismissed" with scenarios {
   with_server(() => {
     (office, ann) = (log_in("office"), sign_up("ann@example.org"))
-    north = "{call_election(office)}/districts/1"
+    north = District { election: call_election(office), number: 1 }
     expect office.put("{north}/officers/ann@example.org", "").status() == 204
     expect office.get("{north}/officers").json_at("officers") == `["ann@example.org"]`
     expect ann.put("{north}/return", figures(5, 4)).status() == 204
@@ -202,8 +210,7 @@ fn login_with(name: Str, password: Str) -> Reply {
 test "a new name for the office shuts out the old account, and what that did stands"
     with scenarios {
   with_server(() => {
-    Staffed { office, ann, election, .. } = staffed()
-    north = "{election}/districts/1"
+    Staffed { office, ann, north, .. } = staffed()
     theft = `{"old_password":"office password","password":"the thief's own"}`
     thief = as_user("thief").with_login(office.post("/password", theft))
     for name in ["office2", "office2", ""] {
@@ -348,21 +355,38 @@ test "a third name shuts out both of the office accounts that an earlier release
   play_accounts([:start_earlier_release(:ann), :start_as(:ann, false), :start_as(:bo, false)])
 }
 
-// Ann and Bo are the officers of both districts.
-data Staffed { office: TestClient, ann: TestClient, bo: TestClient, election: Text }
+// Ann and Bo are the officers of all its districts. `north` and `south` are the first two.
+data Staffed {
+  office: TestClient,
+  ann: TestClient,
+  bo: TestClient,
+  election: Text,
+  north: District,
+  south: District,
+}
+
+// `called` is the reply with which the election was called.
+fn appoint_officers(office: TestClient, ann: TestClient, bo: TestClient, called: Reply) -> Staffed {
+  election = "/elections/{called.text_at("id")}"
+  districts =
+    List.filled_by(called.int_at("districts.size"), at => District { election, number: at + 1 })
+  for district in districts {
+    for officer in [ann, bo] {
+      expect office.put("{district}/officers/{officer.name}", "").status() == 204
+    }
+  }
+
+  Staffed { office, ann, bo, election, north: districts[0], south: districts[1] }
+}
 
 fn staffed(terms: Str = sample()) -> Staffed {
   (office, ann, bo) = (log_in("office"), sign_up("ann"), sign_up("bo"))
-  Staffed { office, ann, bo, election: staffed_election(office, terms) }
+  appoint_officers(office, ann, bo, office.post("/elections", terms))
 }
 
-fn staffed_election(office: TestClient, terms: Str = sample()) -> Text {
-  election = call_election(office, terms)
-  for path in ["1/officers/ann", "1/officers/bo", "2/officers/ann", "2/officers/bo"] {
-    expect office.put("{election}/districts/{path}", "").status() == 204
-  }
-
-  election
+// Another election with the same people.
+fn Staffed.another(self, terms: Str = sample()) -> Staffed {
+  appoint_officers(@office, @ann, @bo, @office.post("/elections", terms))
 }
 
 const with_tiny: [Str] = ["Red", "Blue", "Tiny"]
@@ -375,36 +399,35 @@ fn figures(red: Int, blue: Int, third: (Str, Int)? = none) -> Text {
   json.object().object("votes", votes.put("Blue", blue).put("Red", red)).finish()
 }
 
-fn status_of(election: Str, district: Int) -> Text {
-  anonymous().get("{election}/districts").text_at("districts.{district - 1}.status")
+fn status_of(district: District) -> Text {
+  anonymous().get("{district.election}/districts").text_at("districts.{district.number - 1}.status")
 }
 
 test "a second officer confirms a return by entering the same figures" with scenarios {
   with_server(() => {
-    Staffed { office, ann, bo, election } = staffed()
-    (sheet, confirmation) = ("{election}/districts/1/return", "{election}/districts/1/confirmation")
+    Staffed { office, ann, bo, north, south, .. } = staffed()
+    (sheet, confirmation) = ("{north}/return", "{north}/confirmation")
     expect bo.post(confirmation, figures(5, 4)).text_at("error") == "not_submitted"
     expect ann.put(sheet, figures(4, 5)).status() == 204
     expect ann.put(sheet, figures(5, 4)).status() == 204
-    expect status_of(election, 1) == "submitted" and status_of(election, 2) == "missing"
+    expect status_of(north) == "submitted" and status_of(south) == "missing"
 
     expect ann.post(confirmation, figures(5, 4)).text_at("error") == "own_return"
     expect bo.post(confirmation, figures(4, 5)).text_at("error") == "figures_differ"
     expect bo.post(confirmation, figures(5, 4)).status() == 204
-    expect status_of(election, 1) == "confirmed"
+    expect status_of(north) == "confirmed"
     expect office.get(sheet).body == `{"submitted_by":"ann","confirmed_by":"bo"}`
 
     expect ann.put(sheet, figures(9, 4)).text_at("error") == "already_confirmed"
     expect bo.post(confirmation, figures(9, 4)).text_at("error") == "already_confirmed"
     expect ann.delete(sheet).status() == 403
-    expect office.delete(sheet).status() == 204 and status_of(election, 1) == "missing"
+    expect office.delete(sheet).status() == 204 and status_of(north) == "missing"
   })
 }
 
 test "only a district's present officers can act for it" with scenarios {
   with_server(() => {
-    Staffed { office, ann, bo, election } = staffed()
-    north = "{election}/districts/1"
+    Staffed { office, ann, bo, north, .. } = staffed()
     expect ann.put("{north}/return", figures(5, 4)).status() == 204
     expect office.delete("{north}/officers/ann").status() == 204
     for outsider in [ann, office, sign_up("cy")] {
@@ -423,12 +446,12 @@ fn answer_to(reply: Reply) -> Text {
 
 test "three wrong tries lock a return, until it's submitted again" with scenarios {
   with_server(() => {
-    Staffed { office, ann, bo, election } = staffed()
-    (north, cy) = ("{election}/districts/1", sign_up("cy"))
+    Staffed { office, ann, bo, north, .. } = staffed()
+    cy = sign_up("cy")
     expect office.put("{north}/officers/cy", "").status() == 204
     expect ann.put("{north}/return", figures(5_100, 3_900)).status() == 204
     for red, guesser in [bo, cy, bo] {
-      expect status_of(election, 1) == "submitted"
+      expect status_of(north) == "submitted"
       guess = figures(red, 3_900)
       expect answer_to(guesser.post("{north}/confirmation", guess)) == "figures_differ"
     }
@@ -438,7 +461,7 @@ test "three wrong tries lock a return, until it's submitted again" with scenario
     start([])
     expect office.delete("{north}/officers/bo").status() == 204
     expect office.put("{north}/officers/bo", "").status() == 204
-    expect status_of(election, 1) == "locked"
+    expect status_of(north) == "locked"
     for red in [3, 5_100] {
       expect answer_to(bo.post("{north}/confirmation", figures(red, 3_900))) == "locked"
     }
@@ -447,7 +470,7 @@ test "three wrong tries lock a return, until it's submitted again" with scenario
     answers =
       [0, 1, 5_100].map(red => answer_to(bo.post("{north}/confirmation", figures(red, 3_900))))
     expect answers == ["figures_differ", "figures_differ", "confirmed"]
-    expect status_of(election, 1) == "confirmed"
+    expect status_of(north) == "confirmed"
   })
 }
 
@@ -455,27 +478,25 @@ test "the office sees each officer's tries, even once the return and the officer
     with scenarios {
   with_server(() => {
     staff = staffed()
-    Staffed { office, ann, bo, election } = staff
-    north = "{election}/districts/1"
+    Staffed { office, ann, bo, north, south, .. } = staff
     expect ann.put("{north}/return", figures(9, 0)).status() == 204
     for red in 0..5 {
       expect bo.post("{north}/confirmation", figures(red, 0)).status() == 409
     }
 
-    staff.send_in(1, figures(9, 0))
+    staff.send_in(north, figures(9, 0))
     expect office.delete("{north}/return").status() == 204
     expect office.delete("{north}/officers/bo").status() == 204
 
     expect office.get("{north}/tries").json_at("officers") == `[{"name":"bo","tries":4,"misses":3}]`
-    expect office.get("{election}/districts/2/tries").json_at("officers") == "[]"
+    expect office.get("{south}/tries").json_at("officers") == "[]"
     expect ann.get("{north}/tries").status() == 403
   })
 }
 
 test "guesses that are sent at once get three answers between them" with scenarios {
   with_server(() => {
-    Staffed { ann, bo, election, .. } = staffed()
-    north = "{election}/districts/1"
+    Staffed { ann, bo, north, .. } = staffed()
     expect ann.put("{north}/return", figures(9, 0)).status() == 204
     answers = simulate(only: [], () => tasks.map([1, 2, 3, 4, 5], red => {
       answer_to(bo.post("{north}/confirmation", figures(red, 0)))
@@ -489,9 +510,9 @@ test "guesses that are sent at once get three answers between them" with scenari
 test "a try that can't be saved gets no answer, and one that's repeated is spent once"
     with scenarios {
   with_server(() => {
-    Staffed { ann, bo, election, .. } = staffed()
-    confirmation = "{election}/districts/1/confirmation"
-    expect ann.put("{election}/districts/1/return", figures(9, 0)).status() == 204
+    Staffed { ann, bo, north, .. } = staffed()
+    confirmation = "{north}/confirmation"
+    expect ann.put("{north}/return", figures(9, 0)).status() == 204
     set_disk_fault(:full)
     for red in [1, 9] {
       expect bo.post(confirmation, figures(red, 0)).status() == 507
@@ -500,7 +521,7 @@ test "a try that can't be saved gets no answer, and one that's repeated is spent
     set_disk_fault(:ok)
 
     for (red, answer) in [(1, "figures_differ"), (9, "confirmed")] {
-      retrying = bo.with_header("idempotency-key", "try-{red}")
+      retrying = under("try-{red}", bo)
       answers = List.filled_by(4, _ => answer_to(retrying.post(confirmation, figures(red, 0))))
       expect answers == [answer, "already_done", "already_done", "already_done"]
     }
@@ -509,7 +530,7 @@ test "a try that can't be saved gets no answer, and one that's repeated is spent
 
 test "figures have to name each party once, with a possible number of votes" with scenarios {
   with_server(() => {
-    Staffed { ann, election, .. } = staffed(sample(parties: with_tiny))
+    Staffed { ann, north, .. } = staffed(sample(parties: with_tiny))
     for body in [
       `{"votes": {"Red": 1, "Blue": 1}}`,
       `{"votes": {"Red": 1, "Blue": 1, "Green": 1}}`,
@@ -519,21 +540,22 @@ test "figures have to name each party once, with a possible number of votes" wit
       figures(-1, 1, ("Tiny", 1)),
       figures(1_000_000_001, 1, ("Tiny", 1)),
     ] {
-      expect ann.put("{election}/districts/1/return", body).status() == 400
+      expect ann.put("{north}/return", body).status() == 400
     }
   })
 }
 
-fn Staffed.send_in(self, district: Int, votes: Str) {
-  expect @ann.put("{@election}/districts/{district}/return", votes).status() == 204
-  expect @bo.post("{@election}/districts/{district}/confirmation", votes).status() == 204
+// Ann submits the votes, and Bo confirms them.
+fn Staffed.send_in(self, district: District, votes: Str) {
+  expect @ann.put("{district}/return", votes).status() == 204
+  expect @bo.post("{district}/confirmation", votes).status() == 204
 }
 
 // Both returns are confirmed, and polls have closed.
 fn ready_to_count() -> Staffed {
   staff = staffed(sample(parties: with_tiny))
-  staff.send_in(1, figures(5_100, 3_900, ("Tiny", 200)))
-  staff.send_in(2, figures(1_300, 4_400, ("Tiny", 100)))
+  staff.send_in(staff.north, figures(5_100, 3_900, ("Tiny", 200)))
+  staff.send_in(staff.south, figures(1_300, 4_400, ("Tiny", 100)))
   move_clock(9h)
   staff
 }
@@ -541,18 +563,18 @@ fn ready_to_count() -> Staffed {
 test "the count waits for polls to close, and for every district to confirm" with scenarios {
   with_server(() => {
     staff = staffed()
-    (count, south) = ("{staff.election}/count", "{staff.election}/districts/2")
-    staff.send_in(1, figures(5, 4))
-    staff.send_in(2, figures(5, 4))
+    count = "{staff.election}/count"
+    staff.send_in(staff.north, figures(5, 4))
+    staff.send_in(staff.south, figures(5, 4))
     move_clock(8h + 59m)
     expect staff.office.post(count, "").text_at("error") == "polls_open"
 
     move_clock(1m)
-    expect staff.office.delete("{south}/return").status() == 204
+    expect staff.office.delete("{staff.south}/return").status() == 204
     expect staff.office.post(count, "").text_at("error") == "unconfirmed_returns"
-    expect staff.bo.put("{south}/return", figures(4, 5)).status() == 204
+    expect staff.bo.put("{staff.south}/return", figures(4, 5)).status() == 204
     expect staff.office.post(count, "").text_at("error") == "unconfirmed_returns"
-    expect staff.ann.post("{south}/confirmation", figures(4, 5)).status() == 204
+    expect staff.ann.post("{staff.south}/confirmation", figures(4, 5)).status() == 204
     expect anonymous().get("{staff.election}/result").text_at("error") == "sealed"
 
     expect staff.ann.post(count, "").status() == 403
@@ -563,7 +585,7 @@ test "the count waits for polls to close, and for every district to confirm" wit
 
 test "a result is public and final, even through a power failure" with scenarios {
   with_server(() => {
-    Staffed { office, ann, election, .. } = ready_to_count()
+    Staffed { office, ann, election, north, .. } = ready_to_count()
     expect office.post("{election}/count", "").status() == 204
     published = anonymous().get("{election}/result")
     expect published.text_at("outcome") == "awarded"
@@ -574,7 +596,7 @@ test "a result is public and final, even through a power failure" with scenarios
     power_loss()
     start([])
     move_clock(-2h)
-    sheet = "{election}/districts/1/return"
+    sheet = "{north}/return"
     expect office.delete(sheet).text_at("error") == "counted"
     expect ann.put(sheet, figures(1, 1, ("Tiny", 1))).text_at("error") == "counted"
     expect office.post("{election}/count", "").status() == 204
@@ -624,14 +646,10 @@ test "all three terms outlast a restart before the count, and their result one a
       more: every_optional_term,
     )
     created = office.post("/elections", terms)
-    election = "/elections/{created.text_at("id")}"
-    staff = Staffed { office, ann: sign_up("ann"), bo: sign_up("bo"), election }
+    staff = appoint_officers(office, sign_up("ann"), sign_up("bo"), created)
+    election = staff.election
     for at, (red, blue, green) in [(3_603, 2_400, 0), (600, 800, 0), (100, 150, 300)] {
-      for name in ["ann", "bo"] {
-        expect office.put("{election}/districts/{at + 1}/officers/{name}", "").status() == 204
-      }
-
-      staff.send_in(at + 1, figures(red, blue, ("Green", green)))
+      staff.send_in(District { election, number: at + 1 }, figures(red, blue, ("Green", green)))
     }
 
     power_loss()
@@ -671,8 +689,8 @@ test "all three terms outlast a restart before the count, and their result one a
 test "an impossible case is published with its reason" with scenarios {
   with_server(() => {
     staff = staffed(sample(parties: with_tiny))
-    staff.send_in(1, figures(900, 100, ("Tiny", 0)))
-    staff.send_in(2, figures(0, 0, ("Tiny", 10)))
+    staff.send_in(staff.north, figures(900, 100, ("Tiny", 0)))
+    staff.send_in(staff.south, figures(0, 0, ("Tiny", 10)))
     move_clock(9h)
     expect staff.office.post("{staff.election}/count", "").status() == 204
     published = anonymous().get("{staff.election}/result")
@@ -693,18 +711,17 @@ fn Staffed.shown(self) -> Text { anonymous().get(@election).body }
 test "a return shows that its submitter was dismissed, unless it's confirmed or locked"
     with scenarios {
   with_server(() => {
-    Staffed { office, ann, bo, election } = staffed()
-    (north, south) = ("{election}/districts/1", "{election}/districts/2")
+    Staffed { office, ann, bo, north, south, .. } = staffed()
     (right, wrong) = (figures(42, 7), figures(41, 7))
     for district in [north, south] { expect ann.put("{district}/return", right).status() == 204 }
     expect office.delete("{north}/officers/ann").status() == 204
-    expect status_of(election, 1) == "submitter_dismissed" and status_of(election, 2) == "submitted"
+    expect status_of(north) == "submitter_dismissed" and status_of(south) == "submitted"
     refused = bo.post("{north}/confirmation", right)
     expect refused.status() == 409 and refused.text_at("error") == "submitter_dismissed"
     expect office.get("{north}/tries").json_at("officers") == "[]"
 
     expect office.put("{north}/officers/ann", "").status() == 204
-    expect status_of(election, 1) == "submitted"
+    expect status_of(north) == "submitted"
     expect answer_to(bo.post("{north}/confirmation", right)) == "confirmed"
     for _ in 0..3 {
       expect answer_to(bo.post("{south}/confirmation", wrong)) == "figures_differ"
@@ -714,7 +731,7 @@ test "a return shows that its submitter was dismissed, unless it's confirmed or 
       expect office.delete("{district}/officers/ann").status() == 204
     }
 
-    expect status_of(election, 1) == "confirmed" and status_of(election, 2) == "locked"
+    expect status_of(north) == "confirmed" and status_of(south) == "locked"
     expect answer_to(bo.post("{south}/confirmation", right)) == "submitter_dismissed"
   })
 }
@@ -766,7 +783,11 @@ test "an extension that's refused changes nothing" with scenarios {
       (extension, "\{}", "closes_at"),
       (extension, `{"closes_at": null}`, "closes_at"),
       (extension, closing("2099-03-03T18:00:00"), "closes_at"),
-      (extension, good.replace("}", `, "threshold_percent": 3}`), "threshold_percent"),
+      (
+        extension,
+        `{"closes_at": "2099-03-03T18:00:00Z", "threshold_percent": 3}`,
+        "threshold_percent",
+      ),
       ("/elections", sample(more: [("extended_from", `"2027-03-01T17:00:00Z"`)]), "extended_from"),
     ] {
       refused = office.post(path, body)
@@ -787,7 +808,7 @@ fn is_too_far(reply: Reply) -> Bool {
 test "an extension goes at most a week past the closing time, and can be repeated" with scenarios {
   with_server(() => {
     staff = staffed(sample(closes_at: "2099-03-01T18:00:00Z"))
-    expect staff.ann.put("{staff.election}/districts/1/return", figures(5, 4)).status() == 204
+    expect staff.ann.put("{staff.north}/return", figures(5, 4)).status() == 204
     as_called = staff.sights()
     for time in ["2172-03-01T18:00:00Z", "2099-03-08T18:00:01Z"] {
       expect is_too_far(staff.extend_to(time)) and staff.sights() == as_called
@@ -824,13 +845,13 @@ test "an extension after polls have closed puts off the count, and keeps the ret
     with scenarios {
   with_server(() => {
     staff = staffed()
-    Staffed { office, election, .. } = staff
-    staff.send_in(1, figures(5_100, 3_900))
-    staff.send_in(2, figures(900, 4_800))
+    Staffed { office, election, north, south, .. } = staff
+    staff.send_in(north, figures(5_100, 3_900))
+    staff.send_in(south, figures(900, 4_800))
     move_clock(9h)
     expect staff.extend_to("2027-03-01T18:00:00Z").text_at("error") == "already_closed"
     expect staff.extend_to("2027-03-01T18:00:30Z").status() == 200
-    expect status_of(election, 1) == "confirmed" and status_of(election, 2) == "confirmed"
+    expect status_of(north) == "confirmed" and status_of(south) == "confirmed"
 
     early = office.post("{election}/count", "")
     expect early.status() == 409 and early.text_at("error") == "polls_open"
@@ -862,9 +883,8 @@ fn Staffed.marked(self) -> List<Text> {
 test "a return that was submitted before the latest extension is marked" with scenarios {
   with_server(() => {
     staff = staffed()
-    Staffed { office, ann, bo, election } = staff
-    (north, south) = ("{election}/districts/1", "{election}/districts/2")
-    staff.send_in(1, figures(5_100, 3_900))
+    Staffed { office, ann, bo, election, north, south } = staff
+    staff.send_in(north, figures(5_100, 3_900))
     expect staff.extend_to("2027-03-01T18:00:00Z").status() == 200 and staff.marked() == []
     expect staff.extend_to("2027-03-01T19:00:00Z").status() == 200 and staff.marked() == ["North"]
     expect ann.put("{south}/return", figures(900, 4_800)).status() == 204
@@ -878,8 +898,8 @@ test "a return that was submitted before the latest extension is marked" with sc
     expect staff.marked() == ["North", "South"]
 
     expect office.delete("{north}/return").status() == 204
-    expect status_of(election, 1) == "missing" and staff.marked() == ["South"]
-    staff.send_in(1, figures(5_100, 3_900))
+    expect status_of(north) == "missing" and staff.marked() == ["South"]
+    staff.send_in(north, figures(5_100, 3_900))
     expect staff.marked() == ["South"]
 
     move_clock(11h)
@@ -890,13 +910,13 @@ test "a return that was submitted before the latest extension is marked" with sc
   })
 }
 
-type Place = north | south
+type Position = Int where 0 <= it <= 1  // North or South
 type Shift = earlier | same | later
 
 type MarkStep =
-  | submit(Place)
-  | confirm(Place, is_right: Bool)
-  | discard(Place)
+  | submit(Position)
+  | confirm(Position, is_right: Bool)
+  | discard(Position)
   | extend(Shift)
   | extend_another_election
   | set_clock_back
@@ -908,25 +928,27 @@ test "whatever happens, just the returns from before an extension are marked" (s
     with scenarios {
   with_server(() => {
     staff = staffed()
-    another = Staffed { ..staff, election: call_election(staff.office) }
-    staff.send_in(2, figures(42, 7))
+    another = staff.another()
+    districts = [staff.north, staff.south]
+    staff.send_in(staff.south, figures(42, 7))
     var closes_at = Moment.from_seconds(1_803_924_000)  // 18:00
     var is_marked: List<Bool?> = [none, false]          // none while there's no return
     for at, step in steps {
       match step {
-        :submit(place) => if staff.ann.put("{staff.path(place)}/return", figures(42, 7)).status()
+        :submit(position) => if staff.ann.put("{districts[position]}/return", figures(42, 7))
+              .status()
             == 204 {
-          is_marked[Int(place)] = false
+          is_marked[position] = false
         }
-        :confirm(place, is_right) => {
+        :confirm(position, is_right) => {
           _ = staff.bo.post(
-            "{staff.path(place)}/confirmation",
+            "{districts[position]}/confirmation",
             figures(if is_right { 42 } else { 41 }, 7),
           )
         }
-        :discard(place) => {
-          _ = staff.office.delete("{staff.path(place)}/return")
-          is_marked[Int(place)] = none
+        :discard(position) => {
+          _ = staff.office.delete("{districts[position]}/return")
+          is_marked[position] = none
         }
         :extend(:earlier) => expect staff.extend_to("{closes_at - 1ms}").status() == 400
         :extend(:same) => expect staff.extend_to("{closes_at}").status() == 200
@@ -951,13 +973,10 @@ test "whatever happens, just the returns from before an extension are marked" (s
   })
 }
 
-fn Staffed.path(self, place: Place) -> Text { "{@election}/districts/{Int(place) + 1}" }
-
 test "an extension renews no tries" with scenarios {
   with_server(() => {
     staff = staffed()
-    Staffed { office, ann, bo, election } = staff
-    (north, south) = ("{election}/districts/1", "{election}/districts/2")
+    Staffed { office, ann, bo, north, south, .. } = staff
     (right, wrong) = (figures(5, 4), figures(4, 5))
     for (district, misses) in [(north, 3), (south, 2)] {
       expect ann.put("{district}/return", right).status() == 204
@@ -971,12 +990,12 @@ test "an extension renews no tries" with scenarios {
     as_before = records.map(path => office.get(path).body)
     expect staff.extend_to("2027-03-01T20:00:00Z").status() == 200
     expect records.map(path => office.get(path).body) == as_before
-    expect status_of(election, 1) == "locked" and status_of(election, 2) == "submitted"
+    expect status_of(north) == "locked" and status_of(south) == "submitted"
 
     refused = bo.post("{north}/confirmation", right)
     expect refused.status() == 409 and refused.text_at("error") == "locked"
     expect answer_to(bo.post("{south}/confirmation", wrong)) == "figures_differ"
-    expect status_of(election, 2) == "locked"
+    expect status_of(south) == "locked"
   })
 }
 
@@ -1020,8 +1039,7 @@ fn expect_already_done(send: fn(Str) -> Reply) {
 
 test "a submission's key doesn't tell whether a guess matches it" with scenarios {
   with_server(() => {
-    Staffed { office, ann, bo, election } = staffed()
-    north = "{election}/districts/1"
+    Staffed { office, ann, bo, north, .. } = staffed()
     expect under("k1", ann).put("{north}/return", figures(42, 7)).status() == 204
     expect_already_done(guess => under("k1", ann).put("{north}/return", guess))
 
@@ -1038,8 +1056,8 @@ test "a submission's key doesn't tell whether a guess matches it" with scenarios
 
 test "nor does a try's key, which stays free until a try is saved" with scenarios {
   with_server(() => {
-    Staffed { office, ann, bo, election } = staffed()
-    (south, confirmation) = ("{election}/districts/2", "{election}/districts/2/confirmation")
+    Staffed { office, ann, bo, south, .. } = staffed()
+    confirmation = "{south}/confirmation"
     expect answer_to(under("k2", bo).post(confirmation, figures(42, 7))) == "not_submitted"
     expect ann.put("{south}/return", figures(42, 7)).status() == 204
 
@@ -1084,8 +1102,7 @@ test "nor does a key that an earlier release saved" with scenarios {
     settings: office_settings,
     other_programs: release_that_hashed_figures,
     () => {
-      Staffed { ann, bo, election, .. } = staffed()
-      north = "{election}/districts/1"
+      Staffed { ann, bo, north, .. } = staffed()
       send_sigterm()
       earlier = start_command("", program: "earlier")
       wait(1s)
@@ -1102,8 +1119,7 @@ test "nor does a key that an earlier release saved" with scenarios {
 
 test "of guesses that are sent at once under one key, just one is compared" with scenarios {
   with_server(() => {
-    Staffed { office, ann, bo, election } = staffed()
-    north = "{election}/districts/1"
+    Staffed { office, ann, bo, north, .. } = staffed()
     expect ann.put("{north}/return", figures(42, 7)).status() == 204
     answers = simulate(only: [], () => tasks.map([40, 41, 42], red => {
       answer_to(under("k1", bo).post("{north}/confirmation", figures(red, 7)))
@@ -1138,11 +1154,11 @@ fn Staffed.enter(self, entry: Entry, red: Int) -> Reply {
     client = under("{entry.is_try}-{@election.trim_prefix("/elections/")}", client)
   }
 
-  (north, votes) = ("{@election}/districts/1", figures(red, 7))
+  votes = figures(red, 7)
   if entry.is_try {
-    client.post("{north}/confirmation", votes)
+    client.post("{@north}/confirmation", votes)
   } else {
-    client.put("{north}/return", votes)
+    client.put("{@north}/return", votes)
   }
 }
 
@@ -1158,7 +1174,7 @@ type SealStep =
 fn play_guesses(steps: [SealStep]) {
   with_server(() => {
     first = staffed()
-    second = Staffed { ..first, election: staffed_election(first.office) }
+    second = first.another()
     both = [(first, 42), (second, 41)]
     for (staff, red) in both {
       expect staff.enter(Entry { by: :ann, is_try: false, has_key: true }, red).status() == 204
@@ -1168,17 +1184,16 @@ fn play_guesses(steps: [SealStep]) {
       if step is :restart { start([]) }
       if step is :guess_on_full_disk(_) { set_disk_fault(:full, optional: true) }
       outcomes = both.map(((staff, red)) => {
-        north = "{staff.election}/districts/1"
-        tries = staff.office.get("{north}/tries").body
+        tries = staff.office.get("{staff.north}/tries").body
         reply = match step {
           :enter_true_figures(entry) => staff.enter(entry, red)
           :guess(entry) | :guess_on_full_disk(entry) => staff.enter(entry, 42)
-          :dismiss(officer) => staff.office.delete("{north}/officers/{officer.name}")
-          :appoint(officer) => staff.office.put("{north}/officers/{officer.name}", "")
+          :dismiss(officer) => staff.office.delete("{staff.north}/officers/{officer.name}")
+          :appoint(officer) => staff.office.put("{staff.north}/officers/{officer.name}", "")
           :restart => anonymous().get("{staff.election}/districts")
         }
 
-        ("{reply.status()} {reply.body}", staff.office.get("{north}/tries").body != tries)
+        ("{reply.status()} {reply.body}", staff.office.get("{staff.north}/tries").body != tries)
       })
 
       set_disk_fault(:ok)
@@ -1219,27 +1234,27 @@ test "until polls close, nobody can tell one return from another" with scenarios
   set_time_limit(5m)
   two_worlds.run(with_server, worlds => {
     staff = staffed()
-    (north, one, other) = ("{staff.election}/districts/1", figures(5, 4), figures(4, 5))
-    staff.send_in(2, figures(1, 1))
+    (one, other) = (figures(5, 4), figures(4, 5))
+    staff.send_in(staff.south, figures(1, 1))
     outsiders = [staff.office, staff.ann, staff.bo, sign_up("cy"), anonymous()]
     bystander = sign_up("di")
     _ = worlds.secretly_either(
       owner: bystander,
       outsiders,
-      () => staff.send_in_secretly(north, one),
-      () => log_out_before(bystander, () => staff.send_in_secretly(north, other)),
+      () => staff.send_in_secretly(one),
+      () => log_out_before(bystander, () => staff.send_in_secretly(other)),
     )
 
-    _ = staff.ann.with_header("idempotency-key", "north").put("{north}/return", one)
+    _ = under("north", staff.ann).put("{staff.north}/return", one)
     expect outsiders.map(it => it.post("{staff.election}/count", "").status())
       == [409, 403, 403, 403, 401]
   })
 }
 
-fn Staffed.send_in_secretly(self, district: Str, votes: Str) -> Reply {
-  expect @ann.with_header("idempotency-key", "north").put("{district}/return", votes).status()
-    == 204
-  @bo.post("{district}/confirmation", votes)
+// Sends in North's return under a key, and returns the reply to its confirmation.
+fn Staffed.send_in_secretly(self, votes: Str) -> Reply {
+  expect under("north", @ann).put("{@north}/return", votes).status() == 204
+  @bo.post("{@north}/confirmation", votes)
 }
 
 // Bo's wrong try is compared, but not the tries that are made up afterward, since one may be right.
@@ -1249,25 +1264,21 @@ test "nor can they once polls have closed, while a return awaits its confirmatio
     with_server,
     worlds => {
       staff = staffed(sample(parties: with_tiny))
-      (north, one, other) = (
-        "{staff.election}/districts/1",
-        figures(0, 0, ("Tiny", 0)),
-        figures(1_000_000_000, 77, ("Tiny", 3)),
-      )
-      staff.send_in(2, figures(1, 1, ("Tiny", 0)))
+      (one, other) = (figures(0, 0, ("Tiny", 0)), figures(1_000_000_000, 77, ("Tiny", 3)))
+      staff.send_in(staff.south, figures(1, 1, ("Tiny", 0)))
       move_clock(9h)
-      ann = staff.ann.with_header("idempotency-key", "north")
+      ann = under("north", staff.ann)
       outsiders = [staff.office, staff.ann, staff.bo, anonymous()]
       bystander = sign_up("di")
       _ = worlds.secretly_either(
         owner: bystander,
         outsiders,
-        () => ann.put("{north}/return", one),
-        () => log_out_before(bystander, () => ann.put("{north}/return", other)),
+        () => ann.put("{staff.north}/return", one),
+        () => log_out_before(bystander, () => ann.put("{staff.north}/return", other)),
       )
 
-      _ = ann.put("{north}/return", one)
-      expect answer_to(staff.bo.post("{north}/confirmation", figures(0, 77, ("Tiny", 0))))
+      _ = ann.put("{staff.north}/return", one)
+      expect answer_to(staff.bo.post("{staff.north}/confirmation", figures(0, 77, ("Tiny", 0))))
         == "figures_differ"
       expect outsiders.map(it => it.post("{staff.election}/count", "").status())
         == [409, 403, 403, 401]
@@ -1279,12 +1290,10 @@ test "nor can they once polls have closed, while a return awaits its confirmatio
 
 // Everything that anyone can read about an election, without the election's id.
 fn Staffed.sights(self) -> List<Text> {
-  paths = [
-    "", "/districts", "/result", "/districts/1/return", "/districts/1/tries",
-    "/districts/1/officers",
-  ]
+  paths = ["", "/districts", "/result"].map(end => "{@election}{end}")
+    + ["return", "tries", "officers"].map(end => "{@north}/{end}")
   [@office, @ann, @bo, anonymous()].flat_map(reader => paths.map(path => {
-    reply = reader.get("{@election}{path}")
+    reply = reader.get(path)
     "{reply.status()} {reply.body.replace(@election.trim_prefix("/elections/"), "ID")}"
   }))
 }
@@ -1301,27 +1310,22 @@ test "elections with any two returns look alike at each stage before the count" 
   if guess == one or guess == other { return }
   with_server(() => {
     first = staffed(sample(parties: with_tiny))
-    second = Staffed {
-      ..first,
-      election: staffed_election(first.office, sample(parties: with_tiny)),
-    }
-
+    second = first.another(sample(parties: with_tiny))
     both = [(first, one.json()), (second, other.json())]
     for (staff, votes) in both {
-      expect staff.ann.put("{staff.election}/districts/1/return", votes).status() == 204
+      expect staff.ann.put("{staff.north}/return", votes).status() == 204
     }
 
     expect first.sights() == second.sights()
     for _ in 0..4 {
-      replies = [first, second].map(
-        staff => staff.bo.post("{staff.election}/districts/1/confirmation", guess.json())
-      )
+      replies =
+        [first, second].map(staff => staff.bo.post("{staff.north}/confirmation", guess.json()))
       expect replies[0].status() == 409 and replies[0].body == replies[1].body
     }
 
     expect first.sights() == second.sights()
     for (staff, votes) in both {
-      for district in [1, 2] { staff.send_in(district, votes) }
+      for district in [staff.north, staff.south] { staff.send_in(district, votes) }
     }
 
     expect first.sights() == second.sights()
@@ -1333,31 +1337,30 @@ test "elections with any two returns look alike at each stage before the count" 
 test "a confirmation that races with a replacement never confirms the replacement" with scenarios {
   with_server(() => {
     staff = staffed()
-    north = "{staff.election}/districts/1"
-    staff.send_in(2, figures(1, 1))
-    expect staff.ann.put("{north}/return", figures(5, 4)).status() == 204
+    staff.send_in(staff.south, figures(1, 1))
+    expect staff.ann.put("{staff.north}/return", figures(5, 4)).status() == 204
     (replaced, confirmed) = simulate(
       only: [],
       () => tasks.all(
-        () => staff.ann.put("{north}/return", figures(9, 0)).status(),
-        () => staff.bo.post("{north}/confirmation", figures(5, 4)).status(),
+        () => staff.ann.put("{staff.north}/return", figures(9, 0)).status(),
+        () => staff.bo.post("{staff.north}/confirmation", figures(5, 4)).status(),
       ),
     )
 
     expect (replaced, confirmed) is (204, 409) | (409, 204)
-    expect status_of(staff.election, 1) == if confirmed == 204 { "confirmed" } else { "submitted" }
+    expect status_of(staff.north) == if confirmed == 204 { "confirmed" } else { "submitted" }
   })
 }
 
 test "a return that's sent back during the count is either counted or gone" with scenarios {
   with_server(() => {
-    Staffed { office, election, .. } = ready_to_count()
+    Staffed { office, election, north, .. } = ready_to_count()
     (first, second, sent_back) = simulate(
       only: [],
       () => tasks.all(
         () => office.post("{election}/count", "").status(),
         () => office.post("{election}/count", "").status(),
-        () => office.delete("{election}/districts/1/return").status(),
+        () => office.delete("{north}/return").status(),
       ),
     )
 
@@ -1443,46 +1446,40 @@ test "whatever fails, an extension that was acknowledged holds off the count" wi
 test "whatever fails, what was acknowledged is kept and the count can be finished" with scenarios {
   with_server(() => {
     staff = staffed()
-    (south, votes) = ("{staff.election}/districts/2", figures(1_300, 4_400))
-    staff.send_in(1, figures(5_100, 3_900))
+    votes = figures(1_300, 4_400)
+    staff.send_in(staff.north, figures(5_100, 3_900))
     move_clock(9h)
     (submitted, confirmed, counted) = simulate(
       () => (
-        staff.ann.put("{south}/return", votes),
-        staff.bo.post("{south}/confirmation", votes),
+        staff.ann.put("{staff.south}/return", votes),
+        staff.bo.post("{staff.south}/confirmation", votes),
         staff.office.post("{staff.election}/count", ""),
       )
     )
 
-    status = status_of(staff.election, 2)
+    status = status_of(staff.south)
     if submitted.end is :status(204) { expect status != "missing" }
     if confirmed.end is :status(204) { expect status == "confirmed" }
     if counted.end is :status(204) {
       expect anonymous().get("{staff.election}/result").status() == 200
     }
 
-    if status != "confirmed" { staff.send_in(2, votes) }
+    if status != "confirmed" { staff.send_in(staff.south, votes) }
     expect staff.office.post("{staff.election}/count", "").status() == 204
     expect anonymous().get("{staff.election}/result").int_at("parties.1.votes") == 8_300
   })
 }
 
 fn set_up_customer(name: Str) -> Customer {
-  _ = sign_up(name).post(
-    "/password",
-    `{"old_password":"NAME password","password":"NAME password"}`.replace("NAME", name),
-  )
+  password = "{name} password"
+  change = json.object().put("old_password", password).put("password", password).finish()
+  _ = sign_up(name).post("/password", change)
   (office, first, second) = (log_in("office"), log_in(name), sign_up("{name}2"))
-  election = call_election(office)
-  for district in [1, 2] {
-    path = "{election}/districts/{district}"
-    for officer in [name, "{name}2"] { _ = office.put("{path}/officers/{officer}", "") }
-    _ = first.put("{path}/return", figures(50, 40))
-  }
-
-  _ = second.post("{election}/districts/1/confirmation", figures(50, 40))
-  _ = office.post("{close_another(office, first, second, name)}/count", "")
-  _ = close_another(office, first, second, name)
+  open = appoint_officers(office, first, second, office.post("/elections", sample()))
+  open.send_in(open.north, figures(50, 40))
+  expect first.put("{open.south}/return", figures(50, 40)).status() == 204
+  expect office.post("{close_another(open)}/count", "").status() == 204
+  _ = close_another(open)
   Customer {
     people: [first, second],
     staff: [office],
@@ -1498,18 +1495,10 @@ fn set_up_customer(name: Str) -> Customer {
 }
 
 // Makes another election ready to count, and returns its path.
-fn close_another(office: TestClient, first: TestClient, second: TestClient, name: Str) -> Text {
+fn close_another(people: Staffed) -> Text {
   soon = Moment.from_ms(checkpoint().at) + 5s
-  id = office.post("/elections", sample(closes_at: "{soon}")).text_at("id")
-  staff = Staffed { office, ann: first, bo: second, election: "/elections/{id}" }
-  for district in [1, 2] {
-    for officer in [name, "{name}2"] {
-      _ = office.put("{staff.election}/districts/{district}/officers/{officer}", "")
-    }
-
-    staff.send_in(district, figures(50, 40))
-  }
-
+  staff = people.another(sample(closes_at: "{soon}"))
+  for district in [staff.north, staff.south] { staff.send_in(district, figures(50, 40)) }
   move_clock(5s)
   staff.election
 }
