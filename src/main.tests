@@ -3,7 +3,10 @@
 import json
 import tasks
 import server/access_test { Customer }
+import server/http
+import server/members
 import server/request_search
+import server/saved_state
 import server/scenarios {
   Reply, TestClient, anonymous, as_user, checkpoint, move_clock, power_loss, program_is_running,
   run_command, send_sigterm, set_disk_fault, start, start_command, wait,
@@ -11,39 +14,10 @@ import server/scenarios {
 import server/two_worlds
 import server/verbs { Verbs }
 import ./poll { Votes }
-
-const office_settings: [Str] = ["OFFICE_NAME=office", "OFFICE_PASSWORD=office password"]
-
-fn with_server(scene: fn()) { scenarios.run(main, settings: office_settings, scene) }
-
-fn sign_up(name: Str) -> TestClient {
-  as_user(name).with_login(anonymous().post("/join", "name={name}&password={name}+password", :form))
-}
-
-fn log_in(name: Str) -> TestClient {
-  as_user(name)
-    .with_login(anonymous().post("/login", "name={name}&password={name}+password", :form))
-}
-
-// The body that calls the sample election, in which a test can change any part. `more` has the name
-// and the JSON of each further field.
-fn sample(
-  closes_at: Str = "2027-03-01T18:00:00Z",
-  threshold_percent: Str = "5",
-  districts: [(Str, Int)] = [("North", 4), ("South", 3)],
-  parties: [Str] = ["Red", "Blue"],
-  more: [(Str, Str)] = [],
-) -> Text {
-  var body = json.object()
-    .put("name", "Assembly")
-    .put("closes_at", closes_at)
-    .raw("threshold_percent", threshold_percent)
-    .raw_list("districts", districts.map(((name, seats)) => {
-      json.object().put("name", name).put("seats", seats).finish()
-    }))
-    .raw_list("parties", parties.map(party => json.quote(party)))
-  for (field, value) in more { body = body.raw(field, value) }
-  body.finish()
+import ./scenes/helpers {
+  District, Staffed, answer_to, appoint_officers, call_election, closing, every_optional_term,
+  figures, log_in, office_settings, ready_to_count, sample, sign_up, staffed, status_of, under,
+  with_server, with_tiny,
 }
 
 test "only the office calls an election" with scenarios {
@@ -90,12 +64,6 @@ test "terms that make no sense are refused" with scenarios {
   })
 }
 
-const every_optional_term: [(Str, Str)] = [
-  ("district_threshold_percent", "30"),
-  ("vote_per_seat", "true"),
-  ("leader_gets_seat", "true"),
-]
-
 test "an optional term is shown just if it's in use" with scenarios {
   with_server(() => {
     office = log_in("office")
@@ -132,18 +100,6 @@ test "a bad value for an optional term is refused by its name" with scenarios {
       }
     }
   })
-}
-
-// Calls the sample election, and returns its path.
-fn call_election(office: TestClient) -> Text {
-  "/elections/{office.post("/elections", sample()).text_at("id")}"
-}
-
-// In a string this is the district's path, as in "{north}/return".
-data District { election: Text, number: Int }
-
-District is Shown {
-  fn text(self) -> Text { "{@election}/districts/{@number}" }
 }
 
 test "the office appoints and dismisses a district's officers" with scenarios {
@@ -355,54 +311,6 @@ test "a third name shuts out both of the office accounts that an earlier release
   play_accounts([:start_earlier_release(:ann), :start_as(:ann, false), :start_as(:bo, false)])
 }
 
-// Ann and Bo are the officers of all its districts. `north` and `south` are the first two.
-data Staffed {
-  office: TestClient,
-  ann: TestClient,
-  bo: TestClient,
-  election: Text,
-  north: District,
-  south: District,
-}
-
-// `called` is the reply with which the election was called.
-fn appoint_officers(office: TestClient, ann: TestClient, bo: TestClient, called: Reply) -> Staffed {
-  election = "/elections/{called.text_at("id")}"
-  districts =
-    List.filled_by(called.int_at("districts.size"), at => District { election, number: at + 1 })
-  for district in districts {
-    for officer in [ann, bo] {
-      expect office.put("{district}/officers/{officer.name}", "").status() == 204
-    }
-  }
-
-  Staffed { office, ann, bo, election, north: districts[0], south: districts[1] }
-}
-
-fn staffed(terms: Str = sample()) -> Staffed {
-  (office, ann, bo) = (log_in("office"), sign_up("ann"), sign_up("bo"))
-  appoint_officers(office, ann, bo, office.post("/elections", terms))
-}
-
-// Another election with the same people.
-fn Staffed.another(self, terms: Str = sample()) -> Staffed {
-  appoint_officers(@office, @ann, @bo, @office.post("/elections", terms))
-}
-
-const with_tiny: [Str] = ["Red", "Blue", "Tiny"]
-
-// The body of a submission or a confirmation. The parties aren't in the election's order, since
-// their votes have to go by name.
-fn figures(red: Int, blue: Int, third: (Str, Int)? = none) -> Text {
-  var votes = json.object()
-  if third is some((party, count)) { votes = votes.put(party, count) }
-  json.object().object("votes", votes.put("Blue", blue).put("Red", red)).finish()
-}
-
-fn status_of(district: District) -> Text {
-  anonymous().get("{district.election}/districts").text_at("districts.{district.number - 1}.status")
-}
-
 test "a second officer confirms a return by entering the same figures" with scenarios {
   with_server(() => {
     Staffed { office, ann, bo, north, south, .. } = staffed()
@@ -437,11 +345,6 @@ test "only a district's present officers can act for it" with scenarios {
 
     expect bo.post("{north}/confirmation", figures(5, 4)).text_at("error") == "submitter_dismissed"
   })
-}
-
-// Returns "confirmed", or the code of the refusal.
-fn answer_to(reply: Reply) -> Text {
-  if reply.status() == 204 { "confirmed" } else { reply.text_at("error") }
 }
 
 test "three wrong tries lock a return, until it's submitted again" with scenarios {
@@ -543,21 +446,6 @@ test "figures have to name each party once, with a possible number of votes" wit
       expect ann.put("{north}/return", body).status() == 400
     }
   })
-}
-
-// Ann submits the votes, and Bo confirms them.
-fn Staffed.send_in(self, district: District, votes: Str) {
-  expect @ann.put("{district}/return", votes).status() == 204
-  expect @bo.post("{district}/confirmation", votes).status() == 204
-}
-
-// Both returns are confirmed, and polls have closed.
-fn ready_to_count() -> Staffed {
-  staff = staffed(sample(parties: with_tiny))
-  staff.send_in(staff.north, figures(5_100, 3_900, ("Tiny", 200)))
-  staff.send_in(staff.south, figures(1_300, 4_400, ("Tiny", 100)))
-  move_clock(9h)
-  staff
 }
 
 test "the count waits for polls to close, and for every district to confirm" with scenarios {
@@ -699,14 +587,6 @@ test "an impossible case is published with its reason" with scenarios {
       == `{"districts":["South"],"seats_to_fill":3,"parties":["Tiny"],"seats_available":0}`
   })
 }
-
-fn closing(time: Str) -> Text { json.object().put("closes_at", time).finish() }
-
-fn Staffed.extend_to(self, time: Str) -> Reply {
-  @office.post("{@election}/extension", closing(time))
-}
-
-fn Staffed.shown(self) -> Text { anonymous().get(@election).body }
 
 test "a return shows that its submitter was dismissed, unless it's confirmed or locked"
     with scenarios {
@@ -1028,8 +908,6 @@ test "a counted election can't be extended, even if the clock is set back" with 
   })
 }
 
-fn under(key: Str, client: TestClient) -> TestClient { client.with_header("idempotency-key", key) }
-
 // The right figures are 42 and 7. `send` has to answer them just as it answers a wrong guess.
 fn expect_already_done(send: fn(Str) -> Reply) {
   (right, wrong) = (send(figures(42, 7)), send(figures(41, 7)))
@@ -1286,16 +1164,6 @@ test "nor can they once polls have closed, while a return awaits its confirmatio
     },
     except: ["POST /elections/:id/districts/:district/confirmation"],
   )
-}
-
-// Everything that anyone can read about an election, without the election's id.
-fn Staffed.sights(self) -> List<Text> {
-  paths = ["", "/districts", "/result"].map(end => "{@election}{end}")
-    + ["return", "tries", "officers"].map(end => "{@north}/{end}")
-  [@office, @ann, @bo, anonymous()].flat_map(reader => paths.map(path => {
-    reply = reader.get(path)
-    "{reply.status()} {reply.body.replace(@election.trim_prefix("/elections/"), "ID")}"
-  }))
 }
 
 data Sheet { red: Votes, blue: Votes, tiny: Votes }
