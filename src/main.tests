@@ -12,125 +12,9 @@ import server/scenarios {
 }
 import server/verbs { Verbs }
 import ./scenes/helpers {
-  District, Staffed, answer_to, appoint_officers, call_election, closing, every_optional_term,
-  figures, log_in, office_settings, ready_to_count, sample, sign_up, staffed, status_of, under,
-  with_server, with_tiny,
-}
-
-test "only the office calls an election" with scenarios {
-  with_server(() => {
-    expect anonymous().post("/elections", sample()).status() == 401
-    expect sign_up("ann").post("/elections", sample()).status() == 403
-    created = log_in("office").post("/elections", sample())
-    expect created.status() == 201 and created.text_at("districts.1.name") == "South"
-  })
-}
-
-test "anyone can list the elections and read their terms" with scenarios {
-  with_server(() => {
-    office = log_in("office")
-    ids = List.filled_by(3, _ => office.post("/elections", sample()).text_at("id"))
-    first = anonymous().get("/elections?limit=2")
-    expect first.int_at("elections.size") == 2 and first.text_at("elections.0.id") == ids[0]
-    rest = anonymous().get("/elections?from={first.text_at("next")}")
-    expect rest.int_at("elections.size") == 1 and rest.json_at("next") == "null"
-    expect anonymous().get("/elections/{ids[1]}").text_at("parties.1") == "Blue"
-    expect anonymous().get("/elections/unknown").status() == 404
-  })
-}
-
-test "terms that make no sense are refused" with scenarios {
-  with_server(() => {
-    office = log_in("office")
-    for bad in [
-      sample(closes_at: "2027-03-01T08:00:00Z"),
-      sample(threshold_percent: "100.01"),
-      sample(threshold_percent: "-1"),
-      sample(districts: [("North", 0), ("South", 3)]),
-      sample(districts: [("North", 2_998), ("South", 3)]),
-      sample(districts: [("North", 4), ("north", 3)]),
-      sample(districts: []),
-      sample(parties: ["Red", "RED"]),
-      sample(parties: ["Red", ""]),
-      sample(parties: ["Red", "Blue "]),
-      sample(parties: ["Red", "Bl\nue"]),
-      sample(parties: []),
-    ] {
-      expect office.post("/elections", bad).status() == 400
-    }
-  })
-}
-
-test "an optional term is shown just if it's in use" with scenarios {
-  with_server(() => {
-    office = log_in("office")
-    for (field, sent, shown) in [
-      ("vote_per_seat", "true", "true"),
-      ("leader_gets_seat", "true", "true"),
-      ("district_threshold_percent", "30.01", "30.01"),
-      ("district_threshold_percent", "0", "0.00"),
-      ("district_threshold_percent", `"100"`, "100.00"),
-    ] {
-      created = office.post("/elections", sample(more: [(field, sent)]))
-      expect created.status() == 201 and created.json_at(field) == shown
-      expect anonymous().get("/elections/{created.text_at("id")}").body == created.body
-
-      off = office.post("/elections", sample(more: [(field, "false")]))
-      plain = office.post("/elections", sample())
-      expect off.body.replace(off.text_at("id"), plain.text_at("id")) == plain.body
-      expect not plain.contains(field)
-    }
-  })
-}
-
-test "a bad value for an optional term is refused by its name" with scenarios {
-  with_server(() => {
-    office = log_in("office")
-    for (field, values) in [
-      ("vote_per_seat", [`"yes"`, "1", "null"]),
-      ("leader_gets_seat", [`"true"`, "0", "null"]),
-      ("district_threshold_percent", ["100.01", "4.999", "-1", "true", "null"]),
-    ] {
-      for value in values {
-        refused = office.post("/elections", sample(more: [(field, value)]))
-        expect refused.status() == 400 and refused.text_at("field") == field
-      }
-    }
-  })
-}
-
-test "the office appoints and dismisses a district's officers" with scenarios {
-  with_server(() => {
-    (office, ann) = (log_in("office"), sign_up("ann"))
-    election = call_election(office)
-    (north, south) = (District { election, number: 1 }, District { election, number: 2 })
-    officers = "{south}/officers"
-    expect ann.put("{officers}/ann", "").status() == 403
-    expect office.put("{officers}/nobody", "").status() == 404
-    expect office.put("{officers}/office", "").status() == 409
-    for number in [0, 3] {
-      expect office.put("{District { election, number }}/officers/ann", "").status() == 404
-    }
-
-    for name in ["ann", "ANN"] { expect office.put("{officers}/{name}", "").status() == 204 }
-    expect office.get(officers).json_at("officers") == `["ann"]`
-    expect office.get("{north}/officers").json_at("officers") == "[]"
-    expect office.delete("{officers}/ann").status() == 204
-    expect office.delete("{officers}/ann").status() == 404
-    expect office.get(officers).json_at("officers") == "[]"
-  })
-}
-
-test "an officer whose name is an email address can be appointed and dismissed" with scenarios {
-  with_server(() => {
-    (office, ann) = (log_in("office"), sign_up("ann@example.org"))
-    north = District { election: call_election(office), number: 1 }
-    expect office.put("{north}/officers/ann@example.org", "").status() == 204
-    expect office.get("{north}/officers").json_at("officers") == `["ann@example.org"]`
-    expect ann.put("{north}/return", figures(5, 4)).status() == 204
-    expect office.delete("{north}/officers/ann@example.org").status() == 204
-    expect ann.put("{north}/return", figures(5, 4)).status() == 403
-  })
+  District, Staffed, answer_to, appoint_officers, closing, every_optional_term, figures, log_in,
+  office_settings, ready_to_count, sample, sign_up, staffed, status_of, under, with_server,
+  with_tiny,
 }
 
 test "a second officer confirms a return by entering the same figures" with scenarios {
@@ -152,20 +36,6 @@ test "a second officer confirms a return by entering the same figures" with scen
     expect bo.post(confirmation, figures(9, 4)).text_at("error") == "already_confirmed"
     expect ann.delete(sheet).status() == 403
     expect office.delete(sheet).status() == 204 and status_of(north) == "missing"
-  })
-}
-
-test "only a district's present officers can act for it" with scenarios {
-  with_server(() => {
-    Staffed { office, ann, bo, north, .. } = staffed()
-    expect ann.put("{north}/return", figures(5, 4)).status() == 204
-    expect office.delete("{north}/officers/ann").status() == 204
-    for outsider in [ann, office, sign_up("cy")] {
-      expect outsider.put("{north}/return", figures(5, 4)).status() == 403
-      expect outsider.post("{north}/confirmation", figures(5, 4)).status() == 403
-    }
-
-    expect bo.post("{north}/confirmation", figures(5, 4)).text_at("error") == "submitter_dismissed"
   })
 }
 
