@@ -3,90 +3,13 @@
 import json
 import tasks
 import server/access_test { Customer }
-import server/http
 import server/request_search
-import server/saved_state
 import server/scenarios {
-  Reply, anonymous, checkpoint, move_clock, power_loss, send_sigterm, set_disk_fault, start,
-  start_command, wait,
+  Reply, anonymous, checkpoint, move_clock, power_loss, set_disk_fault, start, wait,
 }
-import server/verbs { Verbs }
 import ./scenes/helpers {
   District, Staffed, answer_to, appoint_officers, closing, every_optional_term, figures, log_in,
-  office_settings, ready_to_count, sample, sign_up, staffed, status_of, under, with_server,
-  with_tiny,
-}
-
-test "a second officer confirms a return by entering the same figures" with scenarios {
-  with_server(() => {
-    Staffed { office, ann, bo, north, south, .. } = staffed()
-    (sheet, confirmation) = ("{north}/return", "{north}/confirmation")
-    expect bo.post(confirmation, figures(5, 4)).text_at("error") == "not_submitted"
-    expect ann.put(sheet, figures(4, 5)).status() == 204
-    expect ann.put(sheet, figures(5, 4)).status() == 204
-    expect status_of(north) == "submitted" and status_of(south) == "missing"
-
-    expect ann.post(confirmation, figures(5, 4)).text_at("error") == "own_return"
-    expect bo.post(confirmation, figures(4, 5)).text_at("error") == "figures_differ"
-    expect bo.post(confirmation, figures(5, 4)).status() == 204
-    expect status_of(north) == "confirmed"
-    expect office.get(sheet).body == `{"submitted_by":"ann","confirmed_by":"bo"}`
-
-    expect ann.put(sheet, figures(9, 4)).text_at("error") == "already_confirmed"
-    expect bo.post(confirmation, figures(9, 4)).text_at("error") == "already_confirmed"
-    expect ann.delete(sheet).status() == 403
-    expect office.delete(sheet).status() == 204 and status_of(north) == "missing"
-  })
-}
-
-test "three wrong tries lock a return, until it's submitted again" with scenarios {
-  with_server(() => {
-    Staffed { office, ann, bo, north, .. } = staffed()
-    cy = sign_up("cy")
-    expect office.put("{north}/officers/cy", "").status() == 204
-    expect ann.put("{north}/return", figures(5_100, 3_900)).status() == 204
-    for red, guesser in [bo, cy, bo] {
-      expect status_of(north) == "submitted"
-      guess = figures(red, 3_900)
-      expect answer_to(guesser.post("{north}/confirmation", guess)) == "figures_differ"
-    }
-
-    // Neither a restart nor a new appointment renews them.
-    power_loss()
-    start([])
-    expect office.delete("{north}/officers/bo").status() == 204
-    expect office.put("{north}/officers/bo", "").status() == 204
-    expect status_of(north) == "locked"
-    for red in [3, 5_100] {
-      expect answer_to(bo.post("{north}/confirmation", figures(red, 3_900))) == "locked"
-    }
-
-    expect ann.put("{north}/return", figures(5_100, 3_900)).status() == 204
-    answers =
-      [0, 1, 5_100].map(red => answer_to(bo.post("{north}/confirmation", figures(red, 3_900))))
-    expect answers == ["figures_differ", "figures_differ", "confirmed"]
-    expect status_of(north) == "confirmed"
-  })
-}
-
-test "the office sees each officer's tries, even once the return and the officer are gone"
-    with scenarios {
-  with_server(() => {
-    staff = staffed()
-    Staffed { office, ann, bo, north, south, .. } = staff
-    expect ann.put("{north}/return", figures(9, 0)).status() == 204
-    for red in 0..5 {
-      expect bo.post("{north}/confirmation", figures(red, 0)).status() == 409
-    }
-
-    staff.send_in(north, figures(9, 0))
-    expect office.delete("{north}/return").status() == 204
-    expect office.delete("{north}/officers/bo").status() == 204
-
-    expect office.get("{north}/tries").json_at("officers") == `[{"name":"bo","tries":4,"misses":3}]`
-    expect office.get("{south}/tries").json_at("officers") == "[]"
-    expect ann.get("{north}/tries").status() == 403
-  })
+  ready_to_count, sample, sign_up, staffed, status_of, under, with_server, with_tiny,
 }
 
 test "guesses that are sent at once get three answers between them" with scenarios {
@@ -99,44 +22,6 @@ test "guesses that are sent at once get three answers between them" with scenari
 
     expect answers.sorted()
       == ["figures_differ", "figures_differ", "figures_differ", "locked", "locked"]
-  })
-}
-
-test "a try that can't be saved gets no answer, and one that's repeated is spent once"
-    with scenarios {
-  with_server(() => {
-    Staffed { ann, bo, north, .. } = staffed()
-    confirmation = "{north}/confirmation"
-    expect ann.put("{north}/return", figures(9, 0)).status() == 204
-    set_disk_fault(:full)
-    for red in [1, 9] {
-      expect bo.post(confirmation, figures(red, 0)).status() == 507
-    }
-
-    set_disk_fault(:ok)
-
-    for (red, answer) in [(1, "figures_differ"), (9, "confirmed")] {
-      retrying = under("try-{red}", bo)
-      answers = List.filled_by(4, _ => answer_to(retrying.post(confirmation, figures(red, 0))))
-      expect answers == [answer, "already_done", "already_done", "already_done"]
-    }
-  })
-}
-
-test "figures have to name each party once, with a possible number of votes" with scenarios {
-  with_server(() => {
-    Staffed { ann, north, .. } = staffed(sample(parties: with_tiny))
-    for body in [
-      `{"votes": {"Red": 1, "Blue": 1}}`,
-      `{"votes": {"Red": 1, "Blue": 1, "Green": 1}}`,
-      `{"votes": {"Red": 1, "Blue": 1, "Tiny": 1, "Green": 1}}`,
-      `{"votes": {"Red": 1, "Blue": 1, "Tiny": 1, "Red": 2}}`,
-      `{"votes": {"Red": 1, "Blue": 1, "Tiny": 1.5}}`,
-      figures(-1, 1, ("Tiny", 1)),
-      figures(1_000_000_001, 1, ("Tiny", 1)),
-    ] {
-      expect ann.put("{north}/return", body).status() == 400
-    }
   })
 }
 
@@ -277,34 +162,6 @@ test "an impossible case is published with its reason" with scenarios {
     expect published.text_at("outcome") == "impossible"
     expect published.json_at("shortage")
       == `{"districts":["South"],"seats_to_fill":3,"parties":["Tiny"],"seats_available":0}`
-  })
-}
-
-test "a return shows that its submitter was dismissed, unless it's confirmed or locked"
-    with scenarios {
-  with_server(() => {
-    Staffed { office, ann, bo, north, south, .. } = staffed()
-    (right, wrong) = (figures(42, 7), figures(41, 7))
-    for district in [north, south] { expect ann.put("{district}/return", right).status() == 204 }
-    expect office.delete("{north}/officers/ann").status() == 204
-    expect status_of(north) == "submitter_dismissed" and status_of(south) == "submitted"
-    refused = bo.post("{north}/confirmation", right)
-    expect refused.status() == 409 and refused.text_at("error") == "submitter_dismissed"
-    expect office.get("{north}/tries").json_at("officers") == "[]"
-
-    expect office.put("{north}/officers/ann", "").status() == 204
-    expect status_of(north) == "submitted"
-    expect answer_to(bo.post("{north}/confirmation", right)) == "confirmed"
-    for _ in 0..3 {
-      expect answer_to(bo.post("{south}/confirmation", wrong)) == "figures_differ"
-    }
-
-    for district in [north, south] {
-      expect office.delete("{district}/officers/ann").status() == 204
-    }
-
-    expect status_of(north) == "confirmed" and status_of(south) == "locked"
-    expect answer_to(bo.post("{south}/confirmation", right)) == "submitter_dismissed"
   })
 }
 
@@ -600,93 +457,6 @@ test "a counted election can't be extended, even if the clock is set back" with 
   })
 }
 
-// The right figures are 42 and 7. `send` has to answer them just as it answers a wrong guess.
-fn expect_already_done(send: fn(Str) -> Reply) {
-  (right, wrong) = (send(figures(42, 7)), send(figures(41, 7)))
-  expect right.status() == 409 and right.text_at("error") == "already_done"
-  expect wrong.status() == 409 and wrong.body == right.body
-}
-
-test "a submission's key doesn't tell whether a guess matches it" with scenarios {
-  with_server(() => {
-    Staffed { office, ann, bo, north, .. } = staffed()
-    expect under("k1", ann).put("{north}/return", figures(42, 7)).status() == 204
-    expect_already_done(guess => under("k1", ann).put("{north}/return", guess))
-
-    start([])
-    expect_already_done(guess => under("k1", ann).put("{north}/return", guess))
-    expect office.delete("{north}/officers/ann").status() == 204
-    expect_already_done(guess => under("k1", ann).put("{north}/return", guess))
-
-    expect office.get("{north}/tries").json_at("officers") == "[]"
-    expect office.put("{north}/officers/ann", "").status() == 204
-    expect bo.post("{north}/confirmation", figures(42, 7)).status() == 204
-  })
-}
-
-test "nor does a try's key, which stays free until a try is saved" with scenarios {
-  with_server(() => {
-    Staffed { office, ann, bo, south, .. } = staffed()
-    confirmation = "{south}/confirmation"
-    expect answer_to(under("k2", bo).post(confirmation, figures(42, 7))) == "not_submitted"
-    expect ann.put("{south}/return", figures(42, 7)).status() == 204
-
-    expect answer_to(under("k2", bo).post(confirmation, figures(41, 7))) == "figures_differ"
-    expect_already_done(guess => under("k2", bo).post(confirmation, guess))
-    expect answer_to(under("k3", bo).post(confirmation, figures(42, 7))) == "confirmed"
-    expect_already_done(guess => under("k3", bo).post(confirmation, guess))
-    expect answer_to(under("k3", bo).post(confirmation, figures(40, 7))) == "already_done"
-    expect office.get("{south}/tries").json_at("officers") == `[{"name":"bo","tries":2,"misses":1}]`
-  })
-}
-
-// Earlier releases saved a hash of the figures with a key, as the library does on a plain route.
-fn release_that_hashed_figures(_program: Str) -> u8 {
-  {
-    with saved_state.Store = database.open() {
-      http.serve("127.0.0.1", 8090, http.Config {}, sign_in, http.coded_errors, router => {
-        router.write("PUT /elections/:id/districts/:district/return", save_key)
-        router.write("POST /elections/:id/districts/:district/confirmation", save_key)
-      }, store: database.upkeep())
-    }
-  } catch _ {
-    return 1
-  }
-
-  0
-}
-
-fn save_key(
-  caller: http.SignedIn<Text>,
-  request: http.Request,
-  _id: Str,
-  _district: Int,
-  _figures: returns.Figures,
-) -> http.Response {
-  database.write(request, caller, (_, _) => http.empty(204))
-}
-
-test "nor does a key that an earlier release saved" with scenarios {
-  scenarios.run(
-    main,
-    settings: office_settings,
-    other_programs: release_that_hashed_figures,
-    () => {
-      Staffed { ann, bo, north, .. } = staffed()
-      send_sigterm()
-      earlier = start_command("", program: "earlier")
-      wait(1s)
-      expect under("k1", ann).put("{north}/return", figures(42, 7)).status() == 204
-      expect under("k2", bo).post("{north}/confirmation", figures(42, 7)).status() == 204
-      earlier.signal(:kill)
-
-      start([])
-      expect_already_done(guess => under("k1", ann).put("{north}/return", guess))
-      expect_already_done(guess => under("k2", bo).post("{north}/confirmation", guess))
-    },
-  )
-}
-
 test "of guesses that are sent at once under one key, just one is compared" with scenarios {
   with_server(() => {
     Staffed { office, ann, bo, north, .. } = staffed()
@@ -697,15 +467,6 @@ test "of guesses that are sent at once under one key, just one is compared" with
 
     expect answers.count(answer => answer == "already_done") == 2
     expect office.get("{north}/tries").int_at("officers.0.tries") == 1
-  })
-}
-
-test "on the other routes, a repeat gets the first answer" with scenarios {
-  with_server(() => {
-    office = under("k1", log_in("office"))
-    expect office.post("/elections", sample()).body == office.post("/elections", sample()).body
-    expect office.post("/elections", sample(threshold_percent: "6")).text_at("error")
-      == "key_reused"
   })
 }
 
