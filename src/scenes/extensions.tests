@@ -195,6 +195,20 @@ test "an extension renews no tries" with scenarios {
   })
 }
 
+test "whatever fails, an extension that was acknowledged holds off the count" with scenarios {
+  with_server(() => {
+    staff = ready_to_count()
+    extended = simulate(() => staff.extend_to("2027-03-01T20:00:00Z"))
+    if extended.end is :status(200) {
+      expect staff.shown() == extended.body
+      expect staff.office.post("{staff.election}/count", "").text_at("error") == "polls_open"
+    }
+
+    retried = staff.extend_to("2027-03-01T20:00:00Z")
+    expect retried.text_at("extended_from") == "2027-03-01T18:00:00.000Z"
+  })
+}
+
 // Returns the names of the districts that have `before_extension`, which is never shown as false.
 fn Staffed.marked(self) -> List<Text> {
   districts = anonymous().get("{@election}/districts")
