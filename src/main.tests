@@ -1,5 +1,5 @@
-// These tests run the real server on a simulated network, disk and clock, which starts just after
-// 09:00 on 2027-03-01.
+// The scenes that cover the server as a whole: what survives a crash, who may use each route, and
+// whether any requests can break a rule. Those on one subject are in scenes/.
 import json
 import server/access_test { Customer }
 import server/request_search
@@ -8,7 +8,9 @@ import ./scenes/helpers {
   Staffed, appoint_officers, figures, log_in, sample, sign_up, staffed, status_of, with_server,
 }
 
-// This runs many times, each with a different crash, power loss or disk fault.
+// This runs many times, each with a different crash, power loss or disk fault. It doesn't find
+// routes by itself. If a new one saves something that the count depends on, send it inside
+// `simulate`, and expect that what it acknowledged is kept.
 test "whatever fails, what was acknowledged is kept and the count can be finished" with scenarios {
   with_server(() => {
     staff = staffed()
@@ -36,6 +38,10 @@ test "whatever fails, what was acknowledged is kept and the count can be finishe
   })
 }
 
+// The last two tests start from this, and find each route by themselves. A new route needs a line:
+// - in `staff_only`, if it's only for the office
+// - in `public_routes`, if anyone may use it on any election
+// - among these requests, if a test reports that it couldn't make the route work
 fn set_up_customer(name: Str) -> Customer {
   password = "{name} password"
   change = json.object().put("old_password", password).put("password", password).finish()
