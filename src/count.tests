@@ -156,7 +156,7 @@ test "the count matches a search of every table" (seed: u64) {
   expect_as_model(small_poll(edit rng))
 }
 
-test "and does so under the optional terms" (seed: u64) {
+test "the count matches a search of every table under the optional terms" (seed: u64) {
   set_time_limit(2m)
   var rng = random.new(seed)
   poll = small_poll(edit rng)
@@ -170,7 +170,7 @@ test "and does so under the optional terms" (seed: u64) {
   expect_as_model(Poll { ..poll, election })
 }
 
-test "and does so for every small election of two districts and three parties" {
+test "the count matches a search for every small election of two districts and three parties" {
   choices: List<Votes> = [0, 1, 3]
   votes = List.filled_by(2, _ => List.filled_by(3, _ => choices[each(0..3)]))
   expect_as_model(poll_of([each(1, 2), 2], votes, leader_gets_seat: each(false, true)))

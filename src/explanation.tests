@@ -19,7 +19,7 @@ test "with none of the optional terms, the words are those that have always been
     == "No seat table exists, because no party qualifies."
 }
 
-test "with a vote for each seat, they say where voters take the place of votes" {
+test "with a vote for each seat, the words say where voters take the place of votes" {
   votes = each(placeable, short, empty)
   words = published(poll_of([1, 3], votes, vote_per_seat: true)).explanation
   expect words.contains("its voters are at least threshold_percent of total_voters")
@@ -28,13 +28,13 @@ test "with a vote for each seat, they say where voters take the place of votes" 
   expect words.starts_with("No seat table exists") == (votes != placeable)
 }
 
-test "with a district threshold, they give both ways to qualify" {
+test "with a district threshold, the words give both ways to qualify" {
   words = published(poll_of([1, 3], each(placeable, short, empty), 5, 30)).explanation
   expect words.contains("its votes are at least threshold_percent of total_votes")
   expect words.contains("at least district_threshold_percent") and not words.contains("voters")
 }
 
-test "with a seat for each leader, they give the minimums, and what a shortage leaves out" {
+test "with a seat for each leader, the words give the minimums, and what a shortage leaves out" {
   votes = each(placeable, short, empty)
   words = published(poll_of([1, 3], votes, leader_gets_seat: true)).explanation
   expect words.contains("A sole leader is promised one seat there")

@@ -42,7 +42,7 @@ test "with a vote for each seat, voters divide the seats, and votes place them" 
 
 const green_in_vale: List<List<Votes>> = [[3_600, 2_400, 0], [600, 800, 600]]
 
-test "the threshold is then a share of the voters" {
+test "with a vote for each seat, the threshold is a share of the voters" {
   found = published(poll_of([6, 2], green_in_vale, 15, vote_per_seat: true))
   expect found.party_voters() == [900, 800, 300] and found.qualifying() == [true, true, true]
   expect found.party_seats() == [4, 3, 1] and found.entries() == [[4, 2, 0], [0, 1, 1]]
@@ -100,7 +100,7 @@ test "a party is entitled to at least its promised seats, and the assembly doesn
   expect found.entries() == [[3, 1, 0], [0, 0, 1]] and not found.has_ties
 }
 
-test "so it may have more seats than a larger party, and even all of them" {
+test "promised seats may give a party more than a larger one, and even the whole assembly" {
   found = published(poll_of([1, 1], [[10, 9, 0], [0, 9, 10]], leader_gets_seat: true))
   expect found.party_seats() == [1, 0, 1] and not found.has_ties
 }

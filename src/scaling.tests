@@ -19,7 +19,7 @@ test "a party that's second everywhere gets its seat where it came closest" {
   expect fitted([[60, 40], [55, 45], [70, 30]], [1, 1, 1], [2, 1]) == [[1, 0], [0, 1], [1, 0]]
 }
 
-test "or where it came next closest, if that seat is promised" {
+test "a party gets its seat where it came next closest, if the closest is promised to another" {
   promised = [Promise { district: 1, party: 0 }]
   expect fitted([[60, 40], [55, 45], [70, 30]], [1, 1, 1], [2, 1], promised)
     == [[0, 1], [1, 0], [1, 0]]

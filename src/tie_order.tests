@@ -150,7 +150,7 @@ test "ties go by the order of the lists, with up to 14 districts and 10 parties"
 
 // Each party's quotient is 29.5, so 50 of them get a 30th seat. The even ones stand only in the
 // first 150 districts, which have room for just ten of those.
-test "and they do so among the parties of the largest election" {
+test "ties go by the order of the list among the parties of the largest election" {
   votes = List.filled_by(300, district => List.filled_by(100, party => {
     Votes(if party % 2 == 1 { 1 } else if district < 150 { 2 } else { 0 })
   }))

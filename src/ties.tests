@@ -36,7 +36,7 @@ test "equal votes everywhere fill the table in the order of the lists" {
   expect scaling.grid.seats == [[1, 0, 0], [0, 1, 1], [0, 1, 0]]
 }
 
-test "it's no tie if the other table would break a promise" {
+test "an exact half is no tie if the other table would break a promise" {
   promised = [Promise { district: 0, party: 1 }]
   scaling = finished([[100, 100], [100, 100]], [1, 1, 1, 1], promised)
   expect scaling.grid.seats == [[0, 1], [1, 0]] and tie_count(scaling) == 0

@@ -100,7 +100,8 @@ test "an extension goes at most a week past the closing time, and can be repeate
   })
 }
 
-test "once polls have closed, the week starts now, and is judged before the count" with scenarios {
+test "once polls have closed, an extension over a week from now is too far, counted or not"
+    with scenarios {
   with_server(() => {
     ready = ready_to_count()
     is_counted = each(false, true)

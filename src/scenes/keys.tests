@@ -36,7 +36,8 @@ test "a submission's key doesn't tell whether a guess matches it" with scenarios
   })
 }
 
-test "nor does a try's key, which stays free until a try is saved" with scenarios {
+test "a try's key doesn't tell whether a guess matches it, and is free until a try is saved"
+    with scenarios {
   with_server(() => {
     Staffed { office, ann, bo, south, .. } = staffed()
     confirmation = "{south}/confirmation"
@@ -82,7 +83,7 @@ fn save_key(
   database.write(request, caller, (_, _) => http.empty(204))
 }
 
-test "nor does a key that an earlier release saved" with scenarios {
+test "a key that an earlier release saved doesn't tell whether a guess matches it" with scenarios {
   scenarios.run(
     main.main,
     settings: office_settings,
@@ -103,7 +104,7 @@ test "nor does a key that an earlier release saved" with scenarios {
   )
 }
 
-test "on the other routes, a repeat gets the first answer" with scenarios {
+test "on a route that takes no figures, a repeat gets the first answer" with scenarios {
   with_server(() => {
     office = under("k1", log_in("office"))
     expect office.post("/elections", sample()).body == office.post("/elections", sample()).body

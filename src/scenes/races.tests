@@ -49,10 +49,10 @@ test "a confirmation that races with a replacement never confirms the replacemen
   })
 }
 
-test "a return that's sent back during the count is either counted or gone" with scenarios {
+test "a return that's discarded during the count is either counted or gone" with scenarios {
   with_server(() => {
     Staffed { office, election, north, .. } = ready_to_count()
-    (first, second, sent_back) = simulate(
+    (first, second, discarded) = simulate(
       only: [],
       () => tasks.all(
         () => office.post("{election}/count", "").status(),
@@ -62,7 +62,7 @@ test "a return that's sent back during the count is either counted or gone" with
     )
 
     result = anonymous().get("{election}/result").status()
-    expect (first, second, sent_back, result) is (204, 204, 409, 200) | (409, 409, 204, 409)
+    expect (first, second, discarded, result) is (204, 204, 409, 200) | (409, 409, 204, 409)
   })
 }
 

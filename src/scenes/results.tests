@@ -80,7 +80,7 @@ test "a result's JSON keeps its form" with scenarios {
   })
 }
 
-test "all three terms outlast a restart before the count, and their result one after it"
+test "the optional terms outlast a restart before the count, and their result one after it"
     with scenarios {
   with_server(() => {
     office = log_in("office")

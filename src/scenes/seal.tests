@@ -78,7 +78,7 @@ test "until polls close, nobody can tell one return from another" with scenarios
 }
 
 // Bo's wrong try is compared, but not the tries that are made up afterward, since one may be right.
-test "nor can they once polls have closed, while a return awaits its confirmation" with scenarios {
+test "once polls have closed, nobody can tell one unconfirmed return from another" with scenarios {
   set_time_limit(5m)
   two_worlds.run(
     with_server,
@@ -182,7 +182,7 @@ test "even to an officer, only a recorded try tells two returns apart" (steps: S
   play_guesses(steps)
 }
 
-test "that holds for every kind of guess, before and after a try" with scenarios {
+test "no kind of unrecorded guess tells two returns apart, before or after a try" with scenarios {
   by = each(Officer.all)
   guess = Entry { by, is_try: each(false, true), has_key: each(false, true) }
   steps: List<SealStep> = [:guess_on_full_disk(guess), :guess(guess)]
