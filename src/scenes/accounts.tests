@@ -9,7 +9,7 @@ import server/scenarios {
 import ../main
 import ../state { database, office_role }
 import ./helpers {
-  Staffed, figures, log_in, office_settings, sample, sign_up, staffed, with_server,
+  Staffed, figures, is_refusal, log_in, office_settings, sample, sign_up, staffed, with_server,
 }
 
 test "a new password ends the old sessions" with scenarios {
@@ -61,6 +61,16 @@ test "a new name for the office shuts out the old account, and what that did sta
       expect successor.delete("{north}/officers/bo").status() == 204
       expect successor.put("{north}/officers/bo", "").status() == 204
     }
+  })
+}
+
+test "a replaced office's name stays taken, and it can't be an officer" with scenarios {
+  with_server(() => {
+    north = staffed().north
+    start_as("office2")
+    joined = anonymous().post("/join", "name=office&password=another+password", :form)
+    expect is_refusal(joined, 409, "taken")
+    expect is_refusal(log_in("office2").put("{north}/officers/office", ""), 409, "is_office")
   })
 }
 

@@ -24,6 +24,20 @@ test "anyone can list the elections and read their terms" with scenarios {
   })
 }
 
+test "a page lists 50 elections, unless it's given a limit from 1 to 200" with scenarios {
+  with_server(() => {
+    office = log_in("office")
+    ids = List.filled_by(51, _ => office.post("/elections", sample()).text_at("id"))
+    first = anonymous().get("/elections")
+    expect first.int_at("elections.size") == 50
+    rest = anonymous().get("/elections?from={first.text_at("next")}")
+    expect rest.int_at("elections.size") == 1 and rest.text_at("elections.0.id") == ids[50]
+    expect rest.json_at("next") == "null"
+    expect [0, 1, 200, 201].map(limit => anonymous().get("/elections?limit={limit}").status())
+      == [400, 200, 200, 400]
+  })
+}
+
 test "terms that make no sense are refused" with scenarios {
   with_server(() => {
     office = log_in("office")

@@ -1,8 +1,8 @@
 // Extending polling, and the mark that it leaves on earlier returns.
 import server/scenarios { Reply, anonymous, move_clock, power_loss, start }
 import ./helpers {
-  Staffed, answer_to, closing, every_optional_term, figures, log_in, ready_to_count, sample,
-  staffed, status_of, with_server,
+  Staffed, answer_to, closing, every_optional_term, figures, is_refusal, log_in, ready_to_count,
+  sample, staffed, status_of, with_server,
 }
 
 test "an extension moves the closing time, and shows the one that was first called" with scenarios {
@@ -81,9 +81,7 @@ test "an extension that's refused changes nothing" with scenarios {
   })
 }
 
-fn is_too_far(reply: Reply) -> Bool {
-  reply.status() == 400 and reply.text_at("error") == "too_far"
-}
+fn is_too_far(reply: Reply) -> Bool { is_refusal(reply, 400, "too_far") }
 
 test "an extension goes at most a week past the closing time, and can be repeated" with scenarios {
   with_server(() => {

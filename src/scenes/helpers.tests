@@ -26,6 +26,10 @@ pub fn answer_to(reply: Reply) -> Text {
   if reply.status() == 204 { "confirmed" } else { reply.text_at("error") }
 }
 
+pub fn is_refusal(reply: Reply, status: Int, code: Str) -> Bool {
+  reply.status() == status and reply.text_at("error") == code
+}
+
 // The body that calls the sample election, in which a test can change any part. `more` has the name
 // and the JSON of each further field.
 pub fn sample(

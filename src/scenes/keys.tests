@@ -9,7 +9,8 @@ import ../main
 import ../returns
 import ../state { database }
 import ./helpers {
-  Staffed, answer_to, figures, log_in, office_settings, sample, staffed, under, with_server,
+  Staffed, answer_to, figures, is_refusal, log_in, office_settings, sample, staffed, status_of,
+  under, with_server,
 }
 
 // The right figures are 42 and 7. `send` has to answer them just as it answers a wrong guess.
@@ -50,6 +51,21 @@ test "a try's key doesn't tell whether a guess matches it, and is free until a t
     expect_already_done(guess => under("k3", bo).post(confirmation, guess))
     expect answer_to(under("k3", bo).post(confirmation, figures(40, 7))) == "already_done"
     expect office.get("{south}/tries").json_at("officers") == `[{"name":"bo","tries":2,"misses":1}]`
+  })
+}
+
+test "an officer's key is used up in every district and on both routes, but only for that officer"
+    with scenarios {
+  with_server(() => {
+    Staffed { office, ann, bo, north, south, .. } = staffed()
+    votes = figures(42, 7)
+    expect under("k1", ann).put("{north}/return", votes).status() == 204
+    expect is_refusal(under("k1", ann).put("{south}/return", votes), 409, "already_done")
+    expect status_of(south) == "missing"
+
+    expect under("k1", bo).put("{south}/return", votes).status() == 204
+    expect is_refusal(under("k1", ann).post("{south}/confirmation", votes), 409, "already_done")
+    expect office.get("{south}/tries").json_at("officers") == "[]"
   })
 }
 
@@ -110,5 +126,19 @@ test "on a route that takes no figures, a repeat gets the first answer" with sce
     expect office.post("/elections", sample()).body == office.post("/elections", sample()).body
     expect office.post("/elections", sample(threshold_percent: "6")).text_at("error")
       == "key_reused"
+  })
+}
+
+test "a discard that's repeated under its key spares the corrected return" with scenarios {
+  with_server(() => {
+    Staffed { office, ann, north, .. } = staffed()
+    sheet = "{north}/return"
+    expect ann.put(sheet, figures(42, 7)).status() == 204
+    expect under("k2", office).delete(sheet).status() == 204
+    expect ann.put(sheet, figures(41, 7)).status() == 204
+    expect under("k2", office).delete(sheet).status() == 204 and status_of(north) == "submitted"
+
+    expect office.delete(sheet).status() == 204
+    expect is_refusal(office.delete(sheet), 404, "not_found")
   })
 }

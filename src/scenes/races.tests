@@ -2,7 +2,7 @@
 import tasks
 import server/scenarios { anonymous, move_clock, set_disk_fault, wait }
 import ./helpers {
-  Staffed, answer_to, figures, ready_to_count, staffed, status_of, under, with_server,
+  Staffed, answer_to, figures, is_refusal, ready_to_count, staffed, status_of, under, with_server,
 }
 
 test "guesses that are sent at once get three answers between them" with scenarios {
@@ -63,6 +63,34 @@ test "a return that's discarded during the count is either counted or gone" with
 
     result = anonymous().get("{election}/result").status()
     expect (first, second, discarded, result) is (204, 204, 409, 200) | (409, 409, 204, 409)
+  })
+}
+
+// The slow disk lets the count open the returns before it can see the three writes.
+test "a count that has begun is stopped by a corrected return" with scenarios {
+  with_server(() => {
+    Staffed { office, ann, bo, election, north, .. } = ready_to_count()
+    corrected = figures(3_900, 5_100, ("Tiny", 200))
+    set_disk_fault(:slow(2s))
+    replies = tasks.map_index(4, step => {
+      wait(100ms * step)
+      match step {
+        0 => office.delete("{north}/return")
+        1 => ann.put("{north}/return", corrected)
+        2 => bo.post("{north}/confirmation", corrected)
+        else => office.post("{election}/count", "")
+      }
+    })
+
+    set_disk_fault(:ok)
+    expect replies[..3].all(reply => reply.status() == 204)
+    expect is_refusal(replies[3], 409, "returns_changed")
+    expect is_refusal(anonymous().get("{election}/result"), 409, "sealed")
+
+    expect office.post("{election}/count", "").status() == 204
+    published = anonymous().get("{election}/result")
+    expect [0, 1].map(party => published.int_at("districts.0.entries.{party}.votes"))
+      == [3_900, 5_100]
   })
 }
 

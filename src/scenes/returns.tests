@@ -1,7 +1,8 @@
 // Submitting, confirming and discarding a return, and what is shown of it.
 import server/scenarios { power_loss, set_disk_fault, start }
 import ./helpers {
-  Staffed, answer_to, figures, sample, sign_up, staffed, status_of, under, with_server, with_tiny,
+  Staffed, answer_to, figures, is_refusal, sample, sign_up, staffed, status_of, under, with_server,
+  with_tiny,
 }
 
 test "a second officer confirms a return by entering the same figures" with scenarios {
@@ -23,6 +24,47 @@ test "a second officer confirms a return by entering the same figures" with scen
     expect bo.post(confirmation, figures(9, 4)).text_at("error") == "already_confirmed"
     expect ann.delete(sheet).status() == 403
     expect office.delete(sheet).status() == 204 and status_of(north) == "missing"
+  })
+}
+
+// Ann submits North's return, Bo replaces it, and Ann confirms his at her second try.
+fn Staffed.confirm_a_replacement(self) {
+  (sheet, confirmation) = ("{@north}/return", "{@north}/confirmation")
+  expect @ann.put(sheet, figures(42, 7)).status() == 204
+  expect @bo.put(sheet, figures(41, 7)).status() == 204
+  expect is_refusal(@bo.post(confirmation, figures(41, 7)), 403, "own_return")
+  expect is_refusal(@ann.post(confirmation, figures(42, 7)), 409, "figures_differ")
+  expect @ann.post(confirmation, figures(41, 7)).status() == 204
+}
+
+test "an officer who replaces a colleague's return becomes its submitter" with scenarios {
+  with_server(() => {
+    staff = staffed()
+    staff.confirm_a_replacement()
+    Staffed { office, north, .. } = staff
+    expect office.get("{north}/return").body == `{"submitted_by":"bo","confirmed_by":"ann"}`
+    expect office.get("{north}/tries").json_at("officers")
+      == `[{"name":"ann","tries":2,"misses":1}]`
+  })
+}
+
+test "the caller is judged before the parties, and the parties before the return" with scenarios {
+  with_server(() => {
+    staff = staffed()
+    staff.confirm_a_replacement()
+    Staffed { office, ann, north, south, .. } = staff
+    expect status_of(north) == "confirmed" and status_of(south) == "missing"
+
+    (cy, only_red) = (sign_up("cy"), `{"votes": {"Red": 41}}`)
+    for district in [north, south] {
+      tries = office.get("{district}/tries").body
+      for (caller, status, code) in [(ann, 400, "wrong_parties"), (cy, 403, "not_an_officer")] {
+        expect is_refusal(caller.put("{district}/return", only_red), status, code)
+        expect is_refusal(caller.post("{district}/confirmation", only_red), status, code)
+      }
+
+      expect office.get("{district}/tries").body == tries
+    }
   })
 }
 
