@@ -198,7 +198,7 @@ nothing.
   voters, who qualifies, the leaders and the minimums. Its divisors, as written, give each party's
   seats, each entry and each tie. If it has a table, the totals add up.
 
-**Proved** of every route (`State.rules` in src/state.stet):
+**Proved** of every route (src/state_rules.stet):
 - Only the office calls or extends an election, appoints or dismisses officers, discards a return or
   counts.
 - A return is submitted by one of its district's officers, and confirmed unchanged by another.

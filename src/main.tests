@@ -87,8 +87,8 @@ test "each route refuses those that it isn't for" with scenarios {
   access_test.run(with_server, set_up_customer, public_routes)
 }
 
-// This sends thousands of generated requests, and fails if one breaks a rule in state.stet, causes
-// a panic or gets a 500.
+// This sends thousands of generated requests, and fails if one breaks a rule in state_rules.stet,
+// causes a panic or gets a 500.
 test "no sequence of requests breaks a rule" (seed: request_search.Seed) with scenarios {
   request_search.run(with_server, seed, set_up_customer)
 }

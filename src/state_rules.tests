@@ -1,6 +1,9 @@
-// These tests break each rule in `State.rules` on purpose. The routes never do, so nothing else
-// would notice if a rule were weakened or removed.
+// These tests break each rule on purpose. The routes never do, so nothing else would notice if
+// a rule were weakened or removed.
+import server/saved_state
 import ./election { District }
+import ./poll { Poll, Votes }
+import ./state { Appointment, Count, Tally, Tries, max_tries, seal }
 
 const closing = Moment.from_seconds(1_000)
 
@@ -127,6 +130,13 @@ test "a second officer confirms a return as it was submitted" {
   expect refusal(submitted(), "bo", state => file_return(edit state, 8, "ann", "bo")) == rule
 }
 
+test "a confirmed return stands, and only the office discards one" {
+  rule = "a confirmed return stands, and only the office discards one"
+  expect refusal(confirmed(), "office", state => state.returns.remove(("e", 0))) is none
+  expect refusal(confirmed(), "ann", state => state.returns.remove(("e", 0))) == rule
+  expect refusal(confirmed(), "ann", state => file_return(edit state, 8, "ann")) == rule
+}
+
 fn set_tries(edit state: State, tries: Tries) {
   expect state.returns.update(("e", 0), sent => { sent.tries = tries })
 }
@@ -181,13 +191,6 @@ test "a return records the extensions before its submission" {
     file_return(edit state, 7, "ann", "bo")
     set_extensions_before(edit state, extensions)
   }) == if extensions == 0 { none } else { rule }
-}
-
-test "a confirmed return stands, and only the office discards one" {
-  rule = "a confirmed return stands, and only the office discards one"
-  expect refusal(confirmed(), "office", state => state.returns.remove(("e", 0))) is none
-  expect refusal(confirmed(), "ann", state => state.returns.remove(("e", 0))) == rule
-  expect refusal(confirmed(), "ann", state => file_return(edit state, 8, "ann")) == rule
 }
 
 fn add_count(edit state: State, votes: Votes, take election: Election = assembly()) {
