@@ -213,8 +213,8 @@ nothing.
   submission is unmarked, and nothing else changes a return's mark.
 - A saved result never changes, and nor do its election and its returns.
 
-**Proved** of the functions behind the routes (src/elections.stet, src/returns.stet,
-src/access.stet, src/secrecy.stet):
+**Proved** of the functions behind the routes (src/elections.stet, src/figures.stet,
+src/returns.stet, src/progress.stet, src/access.stet, src/secrecy.stet):
 - An extension succeeds just if its time is in the future, no earlier than the present closing time,
   and at most 168 hours after the later of now and that time, except that a counted election's time
   can't move. The election then closes at that time, and

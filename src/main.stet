@@ -21,7 +21,7 @@
 //   already begun.
 // - A return from before an extension passes for a later one. `State.rules` proves that moving the
 //   closing time marks it, and that only a new submission clears the mark.
-// - A return shows as `submitted` though a try at it would be refused. `returns.status_of` has a
+// - A return shows as `submitted` though a try at it would be refused. `progress.status_of` has a
 //   claim.
 // - An office account acts after it has been replaced. `accounts.set_up_office` disables it in the
 //   change that adds the new one, and nothing enables an account, by a claim below.
@@ -39,6 +39,8 @@ import ./access
 import ./accounts
 import ./elections
 import ./officers
+import ./progress
+import ./reports
 import ./results
 import ./returns
 import ./secrecy
@@ -57,6 +59,8 @@ fn add_routes(edit router: http.Router<Text>) {
   accounts.add_routes(edit router)
   elections.add_routes(edit router)
   officers.add_routes(edit router)
+  progress.add_routes(edit router)
+  reports.add_routes(edit router)
   returns.add_routes(edit router)
   results.add_routes(edit router)
   router.health("/healthz", () => true)

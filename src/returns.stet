@@ -1,18 +1,13 @@
-// The routes by which a district's votes come in. No reply here shows a vote.
+// The three writes to a district's return: submitting, confirming and discarding it. No reply here
+// shows a vote.
 import error
-import json { Json }
-import server/http { Anyone, Request, Response, SignedIn, Staff }
+import server/http { Request, Response, SignedIn, Staff }
 import server/verbs { Verbs }
 import ./access
-import ./election { Election }
-import ./officers { name_of }
-import ./poll { Votes }
-import ./state { DistrictKey, Return, State, Tally, database, max_tries, seal }
+import ./figures { Figures }
+import ./state { Return, State, database, max_tries, seal }
 
 pub fn add_routes(edit router: http.Router<Text>) {
-  router.read("GET /elections/:id/districts", progress)
-  router.read("GET /elections/:id/districts/:district/return", signatures)
-  router.read("GET /elections/:id/districts/:district/tries", tries)
   router.write("DELETE /elections/:id/districts/:district/return", send_back)
 
   // The library would otherwise tell whether a request under a used key has the same figures.
@@ -27,106 +22,6 @@ pub fn add_routes(edit router: http.Router<Text>) {
 fn used_key_as_done(take refusal: error.Error) -> error.Error {
   if refusal.server_kind() is not :key_reused { return refusal }
   error.new_with_cause(409, "this key was already used", :key_conflict, code: "already_done")
-}
-
-pub type Status = missing | submitted | submitter_dismissed | locked | confirmed
-pub data DistrictStatus { number: Int, name: Text, status: Status, before_extension: Bool = false }
-pub DistrictStatus is Json { omits_defaults = true }
-pub data Progress is Json { districts: List<DistrictStatus> }
-
-fn status_of(state: State, key: DistrictKey) -> Status {
-  // The office waits for a `submitted` return, so any other officer has to be able to confirm it.
-  claim every user: Text {
-    if state.returns.row(key)?.submitted_by != user {
-      (result is :submitted) == may_try(state, user, key.0, key.1 + 1)
-    }
-  }
-
-  sent = state.returns.get(key) else return :missing
-  if sent.is_confirmed() {
-    :confirmed
-  } else if sent.tries == max_tries {
-    :locked
-  } else if not state.is_officer(key, sent.submitted_by) {
-    :submitter_dismissed
-  } else {
-    :submitted
-  }
-}
-
-fn progress(_: Anyone, request: Request, id: Str) -> Progress {
-  database.read(request, state => progress_of(state, id))
-}
-
-pub fn progress_of(state: State, id: Str) -> Progress {
-  districts = error.found(state.elections.get(id)).districts
-  Progress {
-    districts: List.filled_by(districts.size, at => {
-      DistrictStatus {
-        number: at + 1,
-        name: districts[at].name,
-        status: status_of(state, (id, at)),
-        before_extension: state.is_before_extension((id, at)),
-      }
-    }),
-  }
-}
-
-data Signatures is Json { submitted_by: Text, confirmed_by: Text? }
-
-fn signatures(_: Staff<Text>, request: Request, id: Str, district: Int) -> Signatures {
-  (submitter, confirmer) = database.read(request, state => signers(state, id, district))
-  Signatures {
-    submitted_by: name_of(submitter),
-    confirmed_by: confirmer.map(member_id => name_of(member_id)),
-  }
-}
-
-pub fn signers(state: State, id: Str, district: Int) -> (Text, Text?) {
-  sent = error.found(state.returns.get(state.district_key(id, district)))
-  (sent.submitted_by, sent.confirmed_by)
-}
-
-data OfficersTries { name: Text, tries: Int, misses: Int }
-data TriesReply is Json { officers: List<OfficersTries> }
-
-fn tries(_: Staff<Text>, request: Request, id: Str, district: Int) -> TriesReply {
-  tallies = database.read(request, state => tallies_of(state, id, district))
-  TriesReply {
-    officers: tallies.map((((_, _, member_id), tally)) => {
-      OfficersTries { name: name_of(member_id), tries: tally.tries, misses: tally.misses }
-    }),
-  }
-}
-
-pub fn tallies_of(state: State, id: Str, district: Int) -> List<((Text, Int, Text), Tally)> {
-  state.tallies.all().under(state.district_key(id, district)).to_list()
-}
-
-pub data Figures is Json { votes: Map<Text, Votes> }
-
-// An election's parties have distinct names, so this leaves no room for any others.
-spec fn Figures.fits(self, election: Election) -> Bool {
-  @votes.size == election.parties.size and every party in election.parties { @votes.has(party) }
-}
-
-// Each party has the figure that was entered under its own name.
-spec fn Figures.are(self, votes: [Votes], election: Election) -> Bool {
-  votes.size == election.parties.size
-    and every at, party in election.parties { @votes.get(party) == votes[at] }
-}
-
-// A party can't be left out, since an oversight would then pass for no votes.
-fn Figures.in_party_order(self, election: Election) -> List<Votes> {
-  claim succeeds == @fits(election)
-  claim if succeeds { @are(result, election) }
-
-  error.check(
-    @votes.size == election.parties.size and election.parties.all(party => @votes.has(party)),
-    "votes must name each of the election's parties, and no others",
-    code: "wrong_parties",
-  )
-  election.parties.map(party => @votes[party])
 }
 
 fn already_confirmed() -> error.Error {
@@ -179,7 +74,7 @@ pub fn save_return(edit state: State, user: Str, id: Str, district: Int, figures
   key = access.officers_district(state, user, id, district)
   election = error.found(state.elections.get(id))
   votes = figures.in_party_order(election)
-  if status_of(state, key) is :confirmed { fail already_confirmed() }
+  if state.returns.get(key) is some(sent) and sent.is_confirmed() { fail already_confirmed() }
   state.returns.put(key, Return {
     votes: seal(id, votes),
     submitted_by: user,
@@ -213,7 +108,7 @@ fn confirm(
 }
 
 // Another of the district's present officers has submitted a return, which has a try left.
-spec fn may_try(state: State, user: Str, id: Str, district: Int) -> Bool {
+pub spec fn may_try(state: State, user: Str, id: Str, district: Int) -> Bool {
   state.returns.row((id, district - 1)) is some(sent)
     and sent.confirmed_by is none
     and sent.submitted_by != user

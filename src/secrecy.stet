@@ -7,9 +7,12 @@ import error
 import server/members { Member }
 import ./election { Election }
 import ./elections { Wanted }
+import ./figures { Figures }
 import ./officers
+import ./progress
+import ./reports
 import ./results
-import ./returns { Figures }
+import ./returns
 import ./state { DistrictKey, Return, State }
 
 // Give a new route a case of `Call` too, unless it's like the first five, and reads no table.
@@ -117,9 +120,9 @@ pub fn sealed_votes_change_no_reply(
       edit other,
       state => officers.remove_officer(edit state, id, district, member),
     )
-    :progress => agree(edit one, edit other, state => returns.progress_of(state, id))
-    :signatures => agree(edit one, edit other, state => returns.signers(state, id, district))
-    :tries => agree(edit one, edit other, state => returns.tallies_of(state, id, district))
+    :progress => agree(edit one, edit other, state => progress.progress_of(state, id))
+    :signatures => agree(edit one, edit other, state => reports.signers(state, id, district))
+    :tries => agree(edit one, edit other, state => reports.tallies_of(state, id, district))
     :submit(figures) => agree(
       edit one,
       edit other,

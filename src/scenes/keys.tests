@@ -5,8 +5,8 @@ import server/members
 import server/saved_state
 import server/scenarios { Reply, send_sigterm, start, start_command, wait }
 import server/verbs { Verbs }
+import ../figures as entered
 import ../main
-import ../returns
 import ../state { database }
 import ./helpers {
   Staffed, answer_to, figures, is_refusal, log_in, office_settings, sample, staffed, status_of,
@@ -94,7 +94,7 @@ fn save_key(
   request: http.Request,
   _id: Str,
   _district: Int,
-  _figures: returns.Figures,
+  _figures: entered.Figures,
 ) -> http.Response {
   database.write(request, caller, (_, _) => http.empty(204))
 }
