@@ -23,6 +23,9 @@ fn status_of(state: State, key: DistrictKey) -> Status {
     }
   }
 
+  // A lock comes before a dismissal on purpose, unlike in `returns.try_to_confirm`. The office
+  // would answer `submitter_dismissed` by appointing the submitter again, which can't help a locked
+  // return.
   sent = state.returns.get(key) else return :missing
   if sent.is_confirmed() {
     :confirmed

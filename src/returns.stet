@@ -8,7 +8,7 @@ import ./figures { Figures }
 import ./state { Return, State, database, max_tries, seal }
 
 pub fn add_routes(edit router: http.Router<Text>) {
-  router.write("DELETE /elections/:id/districts/:district/return", send_back)
+  router.write("DELETE /elections/:id/districts/:district/return", discard)
 
   // The library would otherwise tell whether a request under a used key has the same figures.
   router.with(http.Options { sensitive: true }, group => {
@@ -17,11 +17,18 @@ pub fn add_routes(edit router: http.Router<Text>) {
   })
 }
 
-// A key that an earlier release saved matches no sensitive request, not even an exact repeat, so
-// the library takes it for another request's.
-fn used_key_as_done(take refusal: error.Error) -> error.Error {
-  if refusal.server_kind() is not :key_reused { return refusal }
-  error.new_with_cause(409, "this key was already used", :key_conflict, code: "already_done")
+// Makes the write of a request that has figures. Any figures under a used key get `already_done`.
+fn write_figures(
+  request: Request,
+  caller: SignedIn<Text>,
+  change: pure fn(edit State, Str) -> Response fails error.Error,
+) -> Response {
+  database.write(request, caller, (state, tx) => change(edit state, tx.user_id)) catch refusal {
+    // A key that an earlier release saved matches no sensitive request, not even an exact repeat,
+    // so the library takes it for another request's.
+    if refusal.server_kind() is not :key_reused { fail refusal }
+    fail error.new_with_cause(409, "this key was already used", :key_conflict, code: "already_done")
+  }
 }
 
 fn already_confirmed() -> error.Error {
@@ -35,12 +42,10 @@ fn submit(
   district: Int,
   figures: Figures,
 ) -> Response {
-  database.write(request, caller, (state, tx) => {
-    save_return(edit state, tx.user_id, id, district, figures)
+  write_figures(request, caller, (state, user) => {
+    save_return(edit state, user, id, district, figures)
     http.empty(204)
-  }) catch refusal {
-    fail used_key_as_done(refusal)
-  }
+  })
 }
 
 // The user is an officer of the district, and has entered a figure for each party in time.
@@ -93,12 +98,10 @@ fn confirm(
   district: Int,
   figures: Figures,
 ) -> Response {
-  saved = database.write(request, caller, (state, tx) => {
-    matches = try_to_confirm(edit state, tx.user_id, id, district, figures)
+  saved = write_figures(request, caller, (state, user) => {
+    matches = try_to_confirm(edit state, user, id, district, figures)
     http.empty(if matches { 204 } else { saved_as_wrong })
-  }) catch refusal {
-    fail used_key_as_done(refusal)
-  }
+  })
 
   if saved.status == saved_as_wrong {
     fail error.conflict("these figures differ from the submitted ones", code: "figures_differ")
@@ -146,6 +149,8 @@ pub fn try_to_confirm(
     fail error.forbidden("a second officer has to confirm it", code: "own_return")
   }
 
+  // This comes before the lock on purpose, though `progress.status_of` has them the other way
+  // round. The status of such a return is `locked`, and a try at it gets `submitter_dismissed`.
   if not state.is_officer(key, sent.submitted_by) {
     fail error.conflict(
       "the officer who submitted it has been dismissed",
@@ -171,15 +176,15 @@ pub fn try_to_confirm(
   matches
 }
 
-fn send_back(office: Staff<Text>, request: Request, id: Str, district: Int) -> Response {
+fn discard(office: Staff<Text>, request: Request, id: Str, district: Int) -> Response {
   database.write(request, office, (state, _) => {
-    discard(edit state, id, district)
+    discard_return(edit state, id, district)
     http.empty(204)
   })
 }
 
 // The office discards a return unseen, so that the district can correct it.
-pub fn discard(edit state: State, id: Str, district: Int) {
+pub fn discard_return(edit state: State, id: Str, district: Int) {
   key = state.district_key(id, district)
   access.require_uncounted(state, id)
   if not state.returns.has(key) { fail error.not_found() }

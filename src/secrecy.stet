@@ -54,7 +54,7 @@ pub type Call =
   | tries
   | submit(Figures)
   | confirm(Figures)
-  | send_back
+  | discard
   | show_result
   | count
 
@@ -128,7 +128,8 @@ pub fn sealed_votes_change_no_reply(
       edit other,
       state => returns.save_return(edit state, user, id, district, figures),
     )
-    :send_back => agree(edit one, edit other, state => returns.discard(edit state, id, district))
+    :discard =>
+      agree(edit one, edit other, state => returns.discard_return(edit state, id, district))
     :show_result => agree(edit one, edit other, state => results.result_json(state, id))
 
     // Opening the returns ends the secret, so this covers whether they open, and each refusal.
