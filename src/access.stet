@@ -2,10 +2,10 @@
 import error
 import server/private_rows
 import ./poll { Poll, Votes }
-import ./state { DistrictKey, State }
+import ./state { DistrictKey, DistrictNumber, State }
 
 // Returns the district's key if the user is one of its officers, and isn't too late.
-pub fn officers_district(state: State, user: Str, id: Str, number: Int) -> DistrictKey {
+pub fn officers_district(state: State, user: Str, id: Str, number: DistrictNumber) -> DistrictKey {
   key = state.district_key(id, number)
   if not state.is_officer(key, user) {
     fail error.forbidden("you aren't an officer of this district", code: "not_an_officer")

@@ -5,7 +5,7 @@ import server/http { Request, Response, Staff }
 import server/members { Member }
 import server/saved_state { Tx }
 import server/verbs { Verbs }
-import ./state { Appointment, State, database, office_role }
+import ./state { Appointment, DistrictNumber, State, database, office_role }
 
 pub fn add_routes(edit router: http.Router<Text>) {
   router.read("GET /elections/:id/districts/:district/officers", list)
@@ -15,13 +15,13 @@ pub fn add_routes(edit router: http.Router<Text>) {
 
 data Officers is Json { officers: List<Text> }
 
-fn list(_: Staff<Text>, request: Request, id: Str, district: Int) -> Officers {
+fn list(_: Staff<Text>, request: Request, id: Str, district: DistrictNumber) -> Officers {
   keys = database.read(request, state => appointments(state, id, district))
   Officers { officers: keys.map(((_, _, member_id)) => name_of(member_id)) }
 }
 
-pub fn appointments(state: State, id: Str, district: Int) -> List<(Text, Int, Text)> {
-  state.officers.all().under(state.district_key(id, district)).keys()
+pub fn appointments(state: State, id: Str, number: DistrictNumber) -> List<(Text, Int, Text)> {
+  state.officers.all().under(state.district_key(id, number)).keys()
 }
 
 pub fn name_of(member_id: Str) -> Text {
@@ -32,34 +32,52 @@ pub fn name_of(member_id: Str) -> Text {
 // name here shows whose it is, so the office asks each officer for theirs.
 fn member_named(tx: Tx, name: Str) -> Member? { tx.members.any_by_name(name) }
 
-fn appoint(office: Staff<Text>, request: Request, id: Str, district: Int, name: Str) -> Response {
+fn appoint(
+  office: Staff<Text>,
+  request: Request,
+  id: Str,
+  district: DistrictNumber,
+  name: Str,
+) -> Response {
   database.write(request, office, (state, tx) => {
     add_officer(edit state, id, district, member_named(tx, name), tx.now)
     http.empty(204)
   })
 }
 
-pub fn add_officer(edit state: State, id: Str, district: Int, named: Member?, now: Moment) {
-  (_, position) = state.district_key(id, district)
+pub fn add_officer(
+  edit state: State,
+  id: Str,
+  number: DistrictNumber,
+  named: Member?,
+  now: Moment,
+) {
+  (_, district) = state.district_key(id, number)
   member = error.found(named)
   if member.role >= office_role {
     fail error.conflict("the office can't be a district's officer", code: "is_office")
   }
 
-  key = (id, position, member.id)
+  key = (id, district, member.id)
   if not state.officers.has(key) { state.officers.insert(key, Appointment { at: now }) }
 }
 
-fn dismiss(office: Staff<Text>, request: Request, id: Str, district: Int, name: Str) -> Response {
+fn dismiss(
+  office: Staff<Text>,
+  request: Request,
+  id: Str,
+  district: DistrictNumber,
+  name: Str,
+) -> Response {
   database.write(request, office, (state, tx) => {
     remove_officer(edit state, id, district, member_named(tx, name))
     http.empty(204)
   })
 }
 
-pub fn remove_officer(edit state: State, id: Str, district: Int, named: Member?) {
-  (_, position) = state.district_key(id, district)
-  key = (id, position, error.found(named).id)
+pub fn remove_officer(edit state: State, id: Str, number: DistrictNumber, named: Member?) {
+  (_, district) = state.district_key(id, number)
+  key = (id, district, error.found(named).id)
   if not state.officers.has(key) { fail error.not_found() }
   state.officers.remove(key)
 }

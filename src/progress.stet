@@ -4,14 +4,21 @@ import json { Json }
 import server/http { Anyone, Request }
 import server/verbs { Verbs }
 import ./returns { may_try }
-import ./state { DistrictKey, State, database, max_tries }
+import ./state { DistrictKey, DistrictNumber, State, database, max_tries }
 
 pub fn add_routes(edit router: http.Router<Text>) {
   router.read("GET /elections/:id/districts", show)
 }
 
 pub type Status = missing | submitted | submitter_dismissed | locked | confirmed
-pub data DistrictStatus { number: Int, name: Text, status: Status, before_extension: Bool = false }
+
+pub data DistrictStatus {
+  number: DistrictNumber,
+  name: Text,
+  status: Status,
+  before_extension: Bool = false,
+}
+
 pub DistrictStatus is Json { omits_defaults = true }
 pub data Progress is Json { districts: List<DistrictStatus> }
 
@@ -19,7 +26,7 @@ fn status_of(state: State, key: DistrictKey) -> Status {
   // The office waits for a `submitted` return, so any other officer has to be able to confirm it.
   claim every user: Text {
     if state.returns.row(key)?.submitted_by != user {
-      (result is :submitted) == may_try(state, user, key.0, key.1 + 1)
+      (result is :submitted) == may_try(state, user, key)
     }
   }
 
@@ -45,12 +52,12 @@ fn show(_: Anyone, request: Request, id: Str) -> Progress {
 pub fn progress_of(state: State, id: Str) -> Progress {
   districts = error.found(state.elections.get(id)).districts
   Progress {
-    districts: List.filled_by(districts.size, at => {
+    districts: List.filled_by(districts.size, district => {
       DistrictStatus {
-        number: at + 1,
-        name: districts[at].name,
-        status: status_of(state, (id, at)),
-        before_extension: state.is_before_extension((id, at)),
+        number: district + 1,
+        name: districts[district].name,
+        status: status_of(state, (id, district)),
+        before_extension: state.is_before_extension((id, district)),
       }
     }),
   }

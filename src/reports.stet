@@ -5,7 +5,7 @@ import json { Json }
 import server/http { Request, Staff }
 import server/verbs { Verbs }
 import ./officers { name_of }
-import ./state { State, Tally, database }
+import ./state { DistrictNumber, State, Tally, database }
 
 pub fn add_routes(edit router: http.Router<Text>) {
   router.read("GET /elections/:id/districts/:district/return", signatures)
@@ -14,7 +14,7 @@ pub fn add_routes(edit router: http.Router<Text>) {
 
 data Signatures is Json { submitted_by: Text, confirmed_by: Text? }
 
-fn signatures(_: Staff<Text>, request: Request, id: Str, district: Int) -> Signatures {
+fn signatures(_: Staff<Text>, request: Request, id: Str, district: DistrictNumber) -> Signatures {
   (submitter, confirmer) = database.read(request, state => signers(state, id, district))
   Signatures {
     submitted_by: name_of(submitter),
@@ -22,15 +22,15 @@ fn signatures(_: Staff<Text>, request: Request, id: Str, district: Int) -> Signa
   }
 }
 
-pub fn signers(state: State, id: Str, district: Int) -> (Text, Text?) {
-  sent = error.found(state.returns.get(state.district_key(id, district)))
+pub fn signers(state: State, id: Str, number: DistrictNumber) -> (Text, Text?) {
+  sent = error.found(state.returns.get(state.district_key(id, number)))
   (sent.submitted_by, sent.confirmed_by)
 }
 
 data OfficersTries { name: Text, tries: Int, misses: Int }
 data TriesReply is Json { officers: List<OfficersTries> }
 
-fn tries(_: Staff<Text>, request: Request, id: Str, district: Int) -> TriesReply {
+fn tries(_: Staff<Text>, request: Request, id: Str, district: DistrictNumber) -> TriesReply {
   tallies = database.read(request, state => tallies_of(state, id, district))
   TriesReply {
     officers: tallies.map((((_, _, member_id), tally)) => {
@@ -39,6 +39,10 @@ fn tries(_: Staff<Text>, request: Request, id: Str, district: Int) -> TriesReply
   }
 }
 
-pub fn tallies_of(state: State, id: Str, district: Int) -> List<((Text, Int, Text), Tally)> {
-  state.tallies.all().under(state.district_key(id, district)).to_list()
+pub fn tallies_of(
+  state: State,
+  id: Str,
+  number: DistrictNumber,
+) -> List<((Text, Int, Text), Tally)> {
+  state.tallies.all().under(state.district_key(id, number)).to_list()
 }

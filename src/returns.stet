@@ -5,7 +5,7 @@ import server/http { Request, Response, SignedIn, Staff }
 import server/verbs { Verbs }
 import ./access
 import ./figures { Figures }
-import ./state { Return, State, database, max_tries, seal }
+import ./state { DistrictKey, DistrictNumber, Return, State, database, key_of, max_tries, seal }
 
 pub fn add_routes(edit router: http.Router<Text>) {
   router.write("DELETE /elections/:id/districts/:district/return", discard)
@@ -39,7 +39,7 @@ fn submit(
   caller: SignedIn<Text>,
   request: Request,
   id: Str,
-  district: Int,
+  district: DistrictNumber,
   figures: Figures,
 ) -> Response {
   write_figures(request, caller, (state, user) => {
@@ -49,34 +49,43 @@ fn submit(
 }
 
 // The user is an officer of the district, and has entered a figure for each party in time.
-spec fn may_enter(state: State, user: Str, id: Str, district: Int, figures: Figures) -> Bool {
+spec fn may_enter(state: State, user: Str, key: DistrictKey, figures: Figures) -> Bool {
+  (id, district) = key
   state.elections.row(id) is some(election)
-    and 1 <= district <= election.districts.size
-    and state.officers.row((id, district - 1, user)) is not none
+    and 0 <= district < election.districts.size
+    and state.officers.row((id, district, user)) is not none
     and state.counts.row(id) is none
     and figures.fits(election)
 }
 
-spec fn holds(state: State, id: Str, district: Int, figures: Figures) -> Bool {
+spec fn holds(state: State, key: DistrictKey, figures: Figures) -> Bool {
+  (id, _) = key
   state.elections.row(id) is some(election)
-    and state.returns.row((id, district - 1)) is some(sent)
+    and state.returns.row(key) is some(sent)
     and figures.in_party_order(election) returns votes
     and sent.votes == seal(id, votes)
 }
 
 // This replaces a return that hasn't been confirmed.
-pub fn save_return(edit state: State, user: Str, id: Str, district: Int, figures: Figures) {
+pub fn save_return(
+  edit state: State,
+  user: Str,
+  id: Str,
+  number: DistrictNumber,
+  figures: Figures,
+) {
+  spec asked = key_of(id, number)
   claim succeeds
-    == (may_enter(old state, user, id, district, figures)
-      and (old state).returns.row((id, district - 1))?.confirmed_by is none)
+    == (may_enter(old state, user, asked, figures)
+      and (old state).returns.row(asked)?.confirmed_by is none)
   claim if succeeds {
-    state.returns.differs_only_at(old state.returns, (id, district - 1))
-      and holds(state, id, district, figures)
-      and state.returns.row((id, district - 1))?.tries == 0
-      and not state.is_before_extension((id, district - 1))
+    state.returns.differs_only_at(old state.returns, asked)
+      and holds(state, asked, figures)
+      and state.returns.row(asked)?.tries == 0
+      and not state.is_before_extension(asked)
   }
 
-  key = access.officers_district(state, user, id, district)
+  key = access.officers_district(state, user, id, number)
   election = error.found(state.elections.get(id))
   votes = figures.in_party_order(election)
   if state.returns.get(key) is some(sent) and sent.is_confirmed() { fail already_confirmed() }
@@ -95,7 +104,7 @@ fn confirm(
   caller: SignedIn<Text>,
   request: Request,
   id: Str,
-  district: Int,
+  district: DistrictNumber,
   figures: Figures,
 ) -> Response {
   saved = write_figures(request, caller, (state, user) => {
@@ -111,11 +120,11 @@ fn confirm(
 }
 
 // Another of the district's present officers has submitted a return, which has a try left.
-pub spec fn may_try(state: State, user: Str, id: Str, district: Int) -> Bool {
-  state.returns.row((id, district - 1)) is some(sent)
+pub spec fn may_try(state: State, user: Str, key: DistrictKey) -> Bool {
+  state.returns.row(key) is some(sent)
     and sent.confirmed_by is none
     and sent.submitted_by != user
-    and state.officers.row((id, district - 1, sent.submitted_by)) is not none
+    and state.officers.row((key.0, key.1, sent.submitted_by)) is not none
     and sent.tries < 3
 }
 
@@ -126,21 +135,20 @@ pub fn try_to_confirm(
   edit state: State,
   user: Str,
   id: Str,
-  district: Int,
+  number: DistrictNumber,
   figures: Figures,
 ) -> Bool {
-  claim succeeds
-    == (may_enter(old state, user, id, district, figures)
-      and may_try(old state, user, id, district))
+  spec asked = key_of(id, number)
+  claim succeeds == (may_enter(old state, user, asked, figures) and may_try(old state, user, asked))
   claim if succeeds {
-    result == holds(old state, id, district, figures)
-      and state.returns.differs_only_at(old state.returns, (id, district - 1))
-      and state.returns.row((id, district - 1)) is some(sent)
+    result == holds(old state, asked, figures)
+      and state.returns.differs_only_at(old state.returns, asked)
+      and state.returns.row(asked) is some(sent)
       and sent.is_confirmed() == result
-      and (old state).returns.row((id, district - 1))?.tries == sent.tries - 1
+      and (old state).returns.row(asked)?.tries == sent.tries - 1
   }
 
-  key = access.officers_district(state, user, id, district)
+  key = access.officers_district(state, user, id, number)
   votes = figures.in_party_order(error.found(state.elections.get(id)))
   sent = state.returns.get(key)
     else fail error.conflict("no return has been submitted", code: "not_submitted")
@@ -176,7 +184,7 @@ pub fn try_to_confirm(
   matches
 }
 
-fn discard(office: Staff<Text>, request: Request, id: Str, district: Int) -> Response {
+fn discard(office: Staff<Text>, request: Request, id: Str, district: DistrictNumber) -> Response {
   database.write(request, office, (state, _) => {
     discard_return(edit state, id, district)
     http.empty(204)
@@ -184,8 +192,8 @@ fn discard(office: Staff<Text>, request: Request, id: Str, district: Int) -> Res
 }
 
 // The office discards a return unseen, so that the district can correct it.
-pub fn discard_return(edit state: State, id: Str, district: Int) {
-  key = state.district_key(id, district)
+pub fn discard_return(edit state: State, id: Str, number: DistrictNumber) {
+  key = state.district_key(id, number)
   access.require_uncounted(state, id)
   if not state.returns.has(key) { fail error.not_found() }
   state.returns.remove(key)

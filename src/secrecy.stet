@@ -13,7 +13,7 @@ import ./progress
 import ./reports
 import ./results
 import ./returns
-import ./state { DistrictKey, Return, State }
+import ./state { DistrictKey, DistrictNumber, Return, State }
 
 // Give a new route a case of `Call` too, unless it's like the first five, and reads no table.
 const routes: List<Text> = [
@@ -95,7 +95,7 @@ pub fn sealed_votes_change_no_reply(
   user: Str,
   now: Moment,
   id: Str,
-  district: Int,
+  number: DistrictNumber,
 ) -> ProofOnly<Bool> fails nothing {
   proved require differ_only_in_seals(one, other)
   claim result
@@ -108,28 +108,23 @@ pub fn sealed_votes_change_no_reply(
       agree(edit one, edit other, state => elections.add_election(edit state, id, now, terms))
     :extend(closes_at) =>
       agree(edit one, edit other, state => elections.extend_polling(edit state, id, now, closes_at))
-    :list_officers =>
-      agree(edit one, edit other, state => officers.appointments(state, id, district))
+    :list_officers => agree(edit one, edit other, state => officers.appointments(state, id, number))
     :appoint(member) => agree(
       edit one,
       edit other,
-      state => officers.add_officer(edit state, id, district, member, now),
+      state => officers.add_officer(edit state, id, number, member, now),
     )
-    :dismiss(member) => agree(
-      edit one,
-      edit other,
-      state => officers.remove_officer(edit state, id, district, member),
-    )
+    :dismiss(member) =>
+      agree(edit one, edit other, state => officers.remove_officer(edit state, id, number, member))
     :progress => agree(edit one, edit other, state => progress.progress_of(state, id))
-    :signatures => agree(edit one, edit other, state => reports.signers(state, id, district))
-    :tries => agree(edit one, edit other, state => reports.tallies_of(state, id, district))
+    :signatures => agree(edit one, edit other, state => reports.signers(state, id, number))
+    :tries => agree(edit one, edit other, state => reports.tallies_of(state, id, number))
     :submit(figures) => agree(
       edit one,
       edit other,
-      state => returns.save_return(edit state, user, id, district, figures),
+      state => returns.save_return(edit state, user, id, number, figures),
     )
-    :discard =>
-      agree(edit one, edit other, state => returns.discard_return(edit state, id, district))
+    :discard => agree(edit one, edit other, state => returns.discard_return(edit state, id, number))
     :show_result => agree(edit one, edit other, state => results.result_json(state, id))
 
     // Opening the returns ends the secret, so this covers whether they open, and each refusal.
@@ -138,9 +133,9 @@ pub fn sealed_votes_change_no_reply(
     // The one exception is a try that's answered, and so spent, and that matches in just one state.
     :confirm(figures) => {
       first =
-        answer(edit one, state => returns.try_to_confirm(edit state, user, id, district, figures))
+        answer(edit one, state => returns.try_to_confirm(edit state, user, id, number, figures))
       second =
-        answer(edit other, state => returns.try_to_confirm(edit state, user, id, district, figures))
+        answer(edit other, state => returns.try_to_confirm(edit state, user, id, number, figures))
       proof_only(
         (first, second) is (:replied(true), :replied(false)) | (:replied(false), :replied(true))
           or (identical(first, second) and differ_only_in_seals(one, other))

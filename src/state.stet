@@ -11,8 +11,16 @@ import ./state_rules
 // The role of the election office's accounts. Everyone else has role 0.
 pub const office_role = 1
 
+// Paths and replies give a district a `number`, which counts from 1. Everywhere else, `district` is
+// its position in the election's list, from 0. Only a handler's parameter is `district` and has
+// this type, since it's named after the path's `:district`, which refusals show.
+pub type DistrictNumber = Int
+
 // An election's id, and a district's position in its list.
 pub type DistrictKey = (Text, Int)
+
+// The key that `State.district_key` finds, for claims.
+pub spec fn key_of(id: Str, number: DistrictNumber) -> DistrictKey { (id, number - 1) }
 
 pub data Appointment { at: Moment }
 
@@ -59,8 +67,8 @@ pub type State {
 
 pub State is store.Tables
 
-// Paths number an election's districts from 1. Fails with 404 if there's no such district.
-pub fn State.district_key(self, id: Str, number: Int) -> DistrictKey {
+// Fails with 404 if there's no such district.
+pub fn State.district_key(self, id: Str, number: DistrictNumber) -> DistrictKey {
   election = error.found(@elections.get(id))
   if not (1 <= number <= election.districts.size) { fail error.not_found() }
   (id, number - 1)
