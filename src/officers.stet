@@ -5,7 +5,7 @@ import server/http { Request, Response, Staff }
 import server/members { Member }
 import server/saved_state { Tx }
 import server/verbs { Verbs }
-import ./state { Appointment, DistrictNumber, State, database, office_role }
+import ./state { Appointment, DistrictNumber, State, database, office_role, officer_key }
 
 pub fn add_routes(edit router: http.Router<Text>) {
   router.read("GET /elections/:id/districts/:district/officers", list)
@@ -16,12 +16,12 @@ pub fn add_routes(edit router: http.Router<Text>) {
 data Officers is Json { officers: List<Text> }
 
 fn list(_: Staff<Text>, request: Request, id: Str, district: DistrictNumber) -> Officers {
-  keys = database.read(request, state => appointments(state, id, district))
-  Officers { officers: keys.map(((_, _, member_id)) => name_of(member_id)) }
+  member_ids = database.read(request, state => officers_of(state, id, district))
+  Officers { officers: member_ids.map(member_id => name_of(member_id)) }
 }
 
-pub fn appointments(state: State, id: Str, number: DistrictNumber) -> List<(Text, Int, Text)> {
-  state.officers.all().under(state.district_key(id, number)).keys()
+pub fn officers_of(state: State, id: Str, number: DistrictNumber) -> List<Text> {
+  state.officer_ids(state.district_key(id, number))
 }
 
 pub fn name_of(member_id: Str) -> Text {
@@ -52,13 +52,13 @@ pub fn add_officer(
   named: Member?,
   now: Moment,
 ) {
-  (_, district) = state.district_key(id, number)
+  district_key = state.district_key(id, number)
   member = error.found(named)
   if member.role >= office_role {
     fail error.conflict("the office can't be a district's officer", code: "is_office")
   }
 
-  key = (id, district, member.id)
+  key = officer_key(district_key, member.id)
   if not state.officers.has(key) { state.officers.insert(key, Appointment { at: now }) }
 }
 
@@ -76,8 +76,8 @@ fn dismiss(
 }
 
 pub fn remove_officer(edit state: State, id: Str, number: DistrictNumber, named: Member?) {
-  (_, district) = state.district_key(id, number)
-  key = (id, district, error.found(named).id)
+  district_key = state.district_key(id, number)
+  key = officer_key(district_key, error.found(named).id)
   if not state.officers.has(key) { fail error.not_found() }
   state.officers.remove(key)
 }

@@ -33,16 +33,12 @@ data TriesReply is Json { officers: List<OfficersTries> }
 fn tries(_: Staff<Text>, request: Request, id: Str, district: DistrictNumber) -> TriesReply {
   tallies = database.read(request, state => tallies_of(state, id, district))
   TriesReply {
-    officers: tallies.map((((_, _, member_id), tally)) => {
+    officers: tallies.map(((member_id, tally)) => {
       OfficersTries { name: name_of(member_id), tries: tally.tries, misses: tally.misses }
     }),
   }
 }
 
-pub fn tallies_of(
-  state: State,
-  id: Str,
-  number: DistrictNumber,
-) -> List<((Text, Int, Text), Tally)> {
-  state.tallies.all().under(state.district_key(id, number)).to_list()
+pub fn tallies_of(state: State, id: Str, number: DistrictNumber) -> List<(Text, Tally)> {
+  state.tallies_in(state.district_key(id, number))
 }

@@ -5,7 +5,9 @@ import server/http { Request, Response, SignedIn, Staff }
 import server/verbs { Verbs }
 import ./access
 import ./figures { Figures }
-import ./state { DistrictKey, DistrictNumber, Return, State, database, key_of, max_tries, seal }
+import ./state {
+  DistrictKey, DistrictNumber, Return, State, database, key_of, max_tries, officer_key, seal,
+}
 
 pub fn add_routes(edit router: http.Router<Text>) {
   router.write("DELETE /elections/:id/districts/:district/return", discard)
@@ -53,7 +55,7 @@ spec fn may_enter(state: State, user: Str, key: DistrictKey, figures: Figures) -
   (id, district) = key
   state.elections.row(id) is some(election)
     and 0 <= district < election.districts.size
-    and state.officers.row((id, district, user)) is not none
+    and state.officers.row(officer_key(key, user)) is not none
     and state.counts.row(id) is none
     and figures.fits(election)
 }
@@ -124,7 +126,7 @@ pub spec fn may_try(state: State, user: Str, key: DistrictKey) -> Bool {
   state.returns.row(key) is some(sent)
     and sent.confirmed_by is none
     and sent.submitted_by != user
-    and state.officers.row((key.0, key.1, sent.submitted_by)) is not none
+    and state.officers.row(officer_key(key, sent.submitted_by)) is not none
     and sent.tries < 3
 }
 
@@ -180,7 +182,7 @@ pub fn try_to_confirm(
   var tally = state.tally(key, user)
   tally.tries += 1
   if not matches { tally.misses += 1 }
-  state.tallies.put((key.0, key.1, user), tally)
+  state.tallies.put(officer_key(key, user), tally)
   matches
 }
 

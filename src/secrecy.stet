@@ -108,7 +108,7 @@ pub fn sealed_votes_change_no_reply(
       agree(edit one, edit other, state => elections.add_election(edit state, id, now, terms))
     :extend(closes_at) =>
       agree(edit one, edit other, state => elections.extend_polling(edit state, id, now, closes_at))
-    :list_officers => agree(edit one, edit other, state => officers.appointments(state, id, number))
+    :list_officers => agree(edit one, edit other, state => officers.officers_of(state, id, number))
     :appoint(member) => agree(
       edit one,
       edit other,

@@ -22,6 +22,23 @@ pub type DistrictKey = (Text, Int)
 // The key that `State.district_key` finds, for claims.
 pub spec fn key_of(id: Str, number: DistrictNumber) -> DistrictKey { (id, number - 1) }
 
+// The key of an appointment or a tally: a DistrictKey's two parts, and then a member's id. It's a
+// tuple so that `under` finds a district's rows. Only this module makes one or takes one apart.
+pub type OfficerKey = (Text, Int, Text)
+
+pub fn officer_key(key: DistrictKey, member_id: Str) -> OfficerKey {
+  // The claims on who may act for a district find its officers through this.
+  claim result.0 == key.0 and result.1 == key.1 and result.2 == member_id
+
+  (id, district) = key
+  (id, district, member_id)
+}
+
+fn member_of(key: OfficerKey) -> Text {
+  (_, _, member_id) = key
+  member_id
+}
+
 pub data Appointment { at: Moment }
 
 // Any module can compare sealed votes with a guess, but only access.stet can open them.
@@ -57,11 +74,9 @@ pub data Count { at: Moment, poll: Poll, outcome: Outcome }
 
 pub type State {
   pub elections: store.Table<Text, Election> = store.Table(),
-  // by election, district and member
-  pub officers: store.Table<(Text, Int, Text), Appointment> = store.Table(),
+  pub officers: store.Table<OfficerKey, Appointment> = store.Table(),
   pub returns: store.Table<DistrictKey, Return> = store.Table(),
-  // by election, district and member
-  pub tallies: store.Table<(Text, Int, Text), Tally> = store.Table(),
+  pub tallies: store.Table<OfficerKey, Tally> = store.Table(),
   pub counts: store.Table<Text, Count> = store.Table(),
 }
 
@@ -75,11 +90,20 @@ pub fn State.district_key(self, id: Str, number: DistrictNumber) -> DistrictKey 
 }
 
 pub fn State.is_officer(self, key: DistrictKey, member_id: Str) -> Bool {
-  @officers.has((key.0, key.1, member_id))
+  @officers.has(officer_key(key, member_id))
+}
+
+pub fn State.officer_ids(self, key: DistrictKey) -> List<Text> {
+  @officers.all().under(key).keys().map(officer => member_of(officer))
 }
 
 pub fn State.tally(self, key: DistrictKey, member_id: Str) -> Tally {
-  @tallies.get((key.0, key.1, member_id)) else Tally {}
+  @tallies.get(officer_key(key, member_id)) else Tally {}
+}
+
+// Each of the district's tallies, after the id of its officer.
+pub fn State.tallies_in(self, key: DistrictKey) -> List<(Text, Tally)> {
+  @tallies.all().under(key).to_list().map(((officer, tally)) => (member_of(officer), tally))
 }
 
 pub fn State.confirmed_return(self, key: DistrictKey) -> Return? {

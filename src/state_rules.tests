@@ -3,9 +3,10 @@
 import server/saved_state
 import ./election { District }
 import ./poll { Poll, Votes }
-import ./state { Appointment, Count, Tally, Tries, max_tries, seal }
+import ./state { Appointment, Count, Tally, Tries, max_tries, officer_key, seal }
 
 const closing = Moment.from_seconds(1_000)
+const north: DistrictKey = ("e", 0)
 
 // Returns the rule that refuses this edit, if any does.
 fn refusal(before: State, who: Str, make_edit: fn(edit State), now: Moment = closing) -> Text? {
@@ -80,7 +81,7 @@ test "an extension adds at most a week to the wait" {
 }
 
 fn appoint(edit state: State, name: Str) {
-  state.officers.put(("e", 0, name), Appointment { at: Moment.epoch() })
+  state.officers.put(officer_key(north, name), Appointment { at: Moment.epoch() })
 }
 
 test "only the office appoints and dismisses officers" {
@@ -90,14 +91,12 @@ test "only the office appoints and dismisses officers" {
 }
 
 fn file_return(edit state: State, votes: Votes, submitted_by: Str, confirmed_by: Str? = none) {
-  if confirmed_by is some(name) { state.tallies.put(("e", 0, name), Tally { tries: 1 }) }
+  if confirmed_by is some(name) {
+    state.tallies.put(officer_key(north, name), Tally { tries: 1 })
+  }
+
   tries = if confirmed_by is none { 0 } else { 1 }
-  state.returns.put(("e", 0), Return {
-    votes: seal("e", [votes]),
-    submitted_by,
-    confirmed_by,
-    tries,
-  })
+  state.returns.put(north, Return { votes: seal("e", [votes]), submitted_by, confirmed_by, tries })
 }
 
 // Ann has submitted 7 votes, and Bo is the other officer.
@@ -132,18 +131,18 @@ test "a second officer confirms a return as it was submitted" {
 
 test "a confirmed return stands, and only the office discards one" {
   rule = "a confirmed return stands, and only the office discards one"
-  expect refusal(confirmed(), "office", state => state.returns.remove(("e", 0))) is none
-  expect refusal(confirmed(), "ann", state => state.returns.remove(("e", 0))) == rule
+  expect refusal(confirmed(), "office", state => state.returns.remove(north)) is none
+  expect refusal(confirmed(), "ann", state => state.returns.remove(north)) == rule
   expect refusal(confirmed(), "ann", state => file_return(edit state, 8, "ann")) == rule
 }
 
 fn set_tries(edit state: State, tries: Tries) {
-  expect state.returns.update(("e", 0), sent => { sent.tries = tries })
+  expect state.returns.update(north, sent => { sent.tries = tries })
 }
 
 fn miss(edit state: State, recorded_under: Str, tally: Tally = Tally { tries: 1, misses: 1 }) {
   set_tries(edit state, 1)
-  state.tallies.put(("e", 0, recorded_under), tally)
+  state.tallies.put(officer_key(north, recorded_under), tally)
 }
 
 test "confirming takes a try, and only submitting renews them" {
@@ -169,12 +168,13 @@ test "each try is recorded for good, under the officer who made it" {
 
   var missed = submitted()
   miss(edit missed, "bo")
-  expect refusal(missed, "office", state => state.tallies.remove(("e", 0, "bo"))) == rule
-  expect refusal(missed, "office", state => state.tallies.put(("e", 0, "bo"), partial)) == rule
+  expect refusal(missed, "office", state => state.tallies.remove(officer_key(north, "bo"))) == rule
+  expect refusal(missed, "office", state => state.tallies.put(officer_key(north, "bo"), partial))
+    == rule
 }
 
 fn set_extensions_before(edit state: State, extensions: Size) {
-  expect state.returns.update(("e", 0), sent => { sent.extensions_before = extensions })
+  expect state.returns.update(north, sent => { sent.extensions_before = extensions })
 }
 
 test "a return records the extensions before its submission" {
@@ -223,5 +223,5 @@ test "a count, its election and its returns never change" {
   add_count(edit counted, 7)
   expect refusal(counted, "office", state => state.counts.remove("e")) == rule
   expect refusal(counted, "office", state => state.elections.put("e", extended(1h))) == rule
-  expect refusal(counted, "office", state => state.returns.remove(("e", 0))) == rule
+  expect refusal(counted, "office", state => state.returns.remove(north)) == rule
 }
