@@ -162,7 +162,7 @@ that's cut short by a shutdown saves nothing, and can be started again.
 ## How sure it is
 
 **Checked on every count,** by an audit. The audit is proved to pass only an outcome that keeps
-these rules (src/promises.stet has them exactly). A count that failed it would get a 500 and publish
+these rules (src/criteria.stet has them exactly). A count that failed it would get a 500 and publish
 nothing.
 - A party qualifies just if it reaches a threshold, and has some votes (or voters, where those
   count).

@@ -1,16 +1,21 @@
 // Checks an outcome as a member of the public would, without any of the count's own arithmetic.
 // The count may then be changed freely, since no outcome leaves here unless it's right.
+//
+// It also works out the published figures that an outcome doesn't hold: the voters, where each
+// party reached the district threshold, the leaders, the minimum seats and the shortage.
+// publication.stet calls those for each request, so an edit to one of them changes results that
+// have been published.
 import big { Nat }
 import ./count { Outcome, Table, count }
+import ./criteria
 import ./entitlement { Entitlement }
 import ./fraction { Fraction }
 import ./poll { Poll, Votes }
-import ./promises
 import ./rounding { Award }
 
 // Only this module can make one, so the claim follows an outcome to where it's saved.
 pub type Audited { pub readonly poll: Poll, pub readonly outcome: Outcome }
-  claim promises.is_right(@poll, @outcome)
+  claim criteria.is_right(@poll, @outcome)
 
 pub fn audited_count(poll: Poll) -> Audited {
   claim result.poll == poll
@@ -21,7 +26,7 @@ pub fn audited_count(poll: Poll) -> Audited {
 }
 
 fn passes(poll: Poll, outcome: Outcome) -> Bool {
-  claim if result { promises.is_right(poll, outcome) }
+  claim if result { criteria.is_right(poll, outcome) }
 
   match outcome {
     :awarded(found, seats) => is_entitlement(poll, found)
@@ -37,7 +42,7 @@ fn passes(poll: Poll, outcome: Outcome) -> Bool {
 
 pub fn entry_voters(poll: Poll, district: Size, party: Size) -> Int {
   require district < poll.votes.size, party < poll.election.parties.size
-  claim result == promises.entry_voters(poll, district, party)
+  claim result == criteria.entry_voters(poll, district, party)
 
   seats = poll.election.districts[district].seats
   (2 * poll.votes[district][party] + seats) / (2 * seats)
@@ -45,7 +50,7 @@ pub fn entry_voters(poll: Poll, district: Size, party: Size) -> Int {
 
 pub fn party_voters(poll: Poll, party: Size) -> Int {
   require party < poll.election.parties.size
-  claim result == promises.party_voters(poll, party)
+  claim result == criteria.party_voters(poll, party)
 
   var total = 0
   for district in 0..poll.votes.size { total += entry_voters(poll, district, party) }
@@ -53,7 +58,7 @@ pub fn party_voters(poll: Poll, party: Size) -> Int {
 }
 
 pub fn total_voters(poll: Poll) -> Int {
-  claim result == promises.total_voters(poll)
+  claim result == criteria.total_voters(poll)
 
   var total = 0
   for party in 0..poll.election.parties.size { total += party_voters(poll, party) }
@@ -62,7 +67,7 @@ pub fn total_voters(poll: Poll) -> Int {
 
 fn support(poll: Poll, party: Size) -> Int {
   require party < poll.election.parties.size
-  claim result == promises.support(poll, party)
+  claim result == criteria.support(poll, party)
 
   if poll.election.vote_per_seat { return party_voters(poll, party) }
   poll.votes.sum(row => row[party])
@@ -73,7 +78,7 @@ pub fn reached_in(poll: Poll, party: Size) -> List<Bool> {
   require party < poll.election.parties.size
   claim result.size == poll.votes.size
   claim every district, has_reached in result {
-    has_reached == promises.reached_in(poll, district, party)
+    has_reached == criteria.reached_in(poll, district, party)
   }
 
   poll.votes.map(row => {
@@ -85,7 +90,7 @@ pub fn reached_in(poll: Poll, party: Size) -> List<Bool> {
 
 fn qualifying(poll: Poll) -> List<Bool> {
   claim result.size == poll.election.parties.size
-  claim every party, qualifies in result { qualifies == promises.qualifies(poll, party) }
+  claim every party, qualifies in result { qualifies == criteria.qualifies(poll, party) }
 
   total = if poll.election.vote_per_seat {
     total_voters(poll)
@@ -105,7 +110,7 @@ fn qualifying(poll: Poll) -> List<Bool> {
 pub fn leaders(poll: Poll) -> List<List<Bool>> {
   claim result.size == poll.votes.size and every district, row in result {
     row.size == poll.election.parties.size
-      and every party, leads in row { leads == promises.leads(poll, district, party) }
+      and every party, leads in row { leads == criteria.leads(poll, district, party) }
   }
 
   qualifies = qualifying(poll)
@@ -126,7 +131,7 @@ fn leads(row: [Votes], qualifies: [Bool], party: Size) -> Bool {
 fn promised(poll: Poll) -> List<List<Int>> {
   claim result.size == poll.votes.size and every district, row in result {
     row.size == poll.election.parties.size
-      and every party, seats in row { seats == promises.promised(poll, district, party) }
+      and every party, seats in row { seats == criteria.promised(poll, district, party) }
   }
 
   if not poll.election.leader_gets_seat { return poll.votes.map(row => row.map(_ => 0)) }
@@ -147,7 +152,7 @@ fn is_only_one(marks: [Bool], at: Size) -> Bool {
 
 pub fn minimum_seats(poll: Poll) -> List<Int> {
   claim result.size == poll.election.parties.size
-  claim every party, seats in result { seats == promises.minimum_seats(poll, party) }
+  claim every party, seats in result { seats == criteria.minimum_seats(poll, party) }
 
   by_district = promised(poll)
   List.filled_by(poll.election.parties.size, party => by_district.sum(row => row[party]))
@@ -155,7 +160,7 @@ pub fn minimum_seats(poll: Poll) -> List<Int> {
 
 fn rounds_to(votes: Int, top: Nat, bottom: Nat, minimum: Int, award: Award) -> Bool {
   claim if result {
-    promises.rounds_to(votes, top.value(), bottom.value(), minimum, award)
+    criteria.rounds_to(votes, top.value(), bottom.value(), minimum, award)
   }
 
   if top.is_zero() or bottom.is_zero() or minimum < 0 or award.seats < minimum { return false }
@@ -170,7 +175,7 @@ fn rounds_to(votes: Int, top: Nat, bottom: Nat, minimum: Int, award: Award) -> B
 }
 
 fn is_entitlement(poll: Poll, found: Entitlement) -> Bool {
-  claim if result { promises.is_entitlement(poll, found) }
+  claim if result { criteria.is_entitlement(poll, found) }
 
   (parties, minimums) = (poll.election.parties.size, minimum_seats(poll))
   if found.qualifies != qualifying(poll) or found.awards.size != parties { return false }
@@ -191,14 +196,14 @@ fn is_entitlement(poll: Poll, found: Entitlement) -> Bool {
 }
 
 fn has_shape(poll: Poll, awards: [List<Award>]) -> Bool {
-  claim result == promises.has_shape(poll, awards)
+  claim result == criteria.has_shape(poll, awards)
 
   awards.size == poll.election.districts.size
     and awards.all(row => row.size == poll.election.parties.size)
 }
 
 fn totals_fit(poll: Poll, entitled: [Award], awards: [List<Award>]) -> Bool {
-  claim if result { promises.totals_fit(poll, entitled, awards) }
+  claim if result { criteria.totals_fit(poll, entitled, awards) }
 
   if not has_shape(poll, awards) or entitled.size != poll.election.parties.size { return false }
   for district, row in awards {
@@ -220,14 +225,14 @@ fn entry_rounds(
   award: Award,
 ) -> Bool {
   claim if result {
-    promises.entry_rounds(votes, district, party, minimum, award)
+    criteria.entry_rounds(votes, district, party, minimum, award)
   }
 
   rounds_to(votes, district.top.mul(party.top), district.bottom.mul(party.bottom), minimum, award)
 }
 
 fn is_reproducible(poll: Poll, found: Entitlement, seats: Table) -> Bool {
-  claim if result { promises.is_reproducible(poll, found, seats) }
+  claim if result { criteria.is_reproducible(poll, found, seats) }
 
   (districts, parties) = (poll.election.districts.size, poll.election.parties.size)
   if not has_shape(poll, seats.awards) or found.qualifies.size != parties { return false }
@@ -261,10 +266,10 @@ fn Shortage.is_real(self) -> Bool { @available < @needed }
 
 pub fn shortage(poll: Poll, entitled: [Award], short: [Bool]) -> Shortage {
   require short.size == poll.votes.size, entitled.size == poll.election.parties.size
-  claim result.needed == promises.seats_needed(poll, short)
-  claim result.available == promises.seats_available(poll, entitled, short)
+  claim result.needed == criteria.seats_needed(poll, short)
+  claim result.available == criteria.seats_available(poll, entitled, short)
   claim result.parties.size == entitled.size and every party, is_there in result.parties {
-    is_there == promises.has_votes_in(poll, short, party)
+    is_there == criteria.has_votes_in(poll, short, party)
   }
 
   (by_district, by_party) = (promised(poll), minimum_seats(poll))
@@ -286,7 +291,7 @@ pub fn shortage(poll: Poll, entitled: [Award], short: [Bool]) -> Shortage {
 
 fn ties_cant_help(poll: Poll, entitled: [Award], short: [Bool]) -> Bool {
   require short.size == poll.votes.size, entitled.size == poll.election.parties.size
-  claim result == promises.ties_cant_help(poll, entitled, short)
+  claim result == criteria.ties_cant_help(poll, entitled, short)
 
   var lost_inside = false, won_outside = false
   for party, award in entitled {
@@ -300,7 +305,7 @@ fn ties_cant_help(poll: Poll, entitled: [Award], short: [Bool]) -> Bool {
 
 fn has_votes_in(poll: Poll, districts: [Bool], party: Size) -> Bool {
   require districts.size == poll.votes.size, party < poll.election.parties.size
-  claim result == promises.has_votes_in(poll, districts, party)
+  claim result == criteria.has_votes_in(poll, districts, party)
 
   for district, row in poll.votes {
     if districts[district] and row[party] > 0 { return true }

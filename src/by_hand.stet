@@ -1,12 +1,12 @@
 // The check that a member of the public makes, from a publication alone, and a proof that it
 // passes.
 import ./count { Outcome, Table }
+import ./criteria { is_right, rounds_to }
 import ./entitlement { Entitlement }
 import ./faithful { shows, shows_district, shows_party }
 import ./fraction { Fraction }
 import ./numerals { read_number }
 import ./poll { Poll }
-import ./promises { is_right, rounds_to }
 import ./publication { DistrictResult, Entry, PartyResult, Publication }
 import ./rounding { Award }
 import ./terms_by_hand { minimum_seats, promised, shows_standing, standings_check_out, support }
@@ -86,18 +86,18 @@ pub proof fn every_published_result_checks_out(shown: Publication, poll: Poll, o
 }
 
 proof fn entitlements_check_out(shown: Publication, poll: Poll, found: Entitlement, seats: Table?) {
-  require promises.is_entitlement(poll, found), faithful.shows_parts(shown, poll, found, seats)
+  require criteria.is_entitlement(poll, found), faithful.shows_parts(shown, poll, found, seats)
   claim shows_standing(shown, poll)
   claim every party in 0..shown.parties.size { entitlement_checks_out(shown, party) }
 
   prove every at in 0..shown.parties.size { entitlement_checks_out(shown, at) } by {
     terms_by_hand.same_minimum(shown, poll, at)
     prove shows_party(shown.parties[at], poll, found, seats, at)
-    if not found.qualifies[at] { prove promises.minimum_seats(poll, at) == 0 }
+    if not found.qualifies[at] { prove criteria.minimum_seats(poll, at) == 0 }
     if read_number(shown.overall_divisor else "") is some(divisor) {
       equal_divisors_round_alike(
-        if found.qualifies[at] { promises.support(poll, at) } else { 0 },
-        promises.minimum_seats(poll, at),
+        if found.qualifies[at] { criteria.support(poll, at) } else { 0 },
+        criteria.minimum_seats(poll, at),
         found.awards[at],
         found.divisor.top.value(),
         found.divisor.bottom.value(),
@@ -115,7 +115,7 @@ proof fn a_party_adds_up(
   seats: Table,
   at: Int,
 ) {
-  require promises.totals_fit(poll, found.awards, seats.awards)
+  require criteria.totals_fit(poll, found.awards, seats.awards)
   require faithful.shows_parts(shown, poll, found, seats), 0 <= at < shown.parties.size
   claim party_adds_up(shown, at)
 
@@ -130,8 +130,8 @@ proof fn a_district_checks_out(
   seats: Table,
   at: Int,
 ) {
-  require promises.is_reproducible(poll, found, seats),
-    promises.totals_fit(poll, found.awards, seats.awards)
+  require criteria.is_reproducible(poll, found, seats),
+    criteria.totals_fit(poll, found.awards, seats.awards)
   require faithful.shows_parts(shown, poll, found, seats),
     shows_standing(shown, poll),
     0 <= at < shown.districts.size
@@ -169,7 +169,7 @@ proof fn an_entry_checks_out(
   minimum: Int,
   award: Award,
 ) {
-  require promises.entry_rounds(
+  require criteria.entry_rounds(
     if party.qualifies { entry.votes } else { 0 },
     row,
     column,

@@ -1,11 +1,11 @@
 // What it means for a publication to show a poll and its outcome, with each thing in its place.
 // Nothing here runs, or shares code with `publish`.
 import ./count { Outcome, Table }
+import ./criteria
 import ./entitlement { Entitlement }
 import ./fraction { Fraction }
 import ./numerals { spells }
 import ./poll { Poll }
-import ./promises
 import ./publication { DistrictResult, PartyResult, Publication, ShortageResult }
 import ./rounding { Award }
 
@@ -31,7 +31,7 @@ pub spec fn shows_parts(
     and shown.vote_per_seat == poll.election.vote_per_seat
     and shown.leader_gets_seat == poll.election.leader_gets_seat
     and shown.total_votes == poll.votes.sum(row => row.sum())
-    and shows_if(poll.election.vote_per_seat, shown.total_voters, promises.total_voters(poll))
+    and shows_if(poll.election.vote_per_seat, shown.total_voters, criteria.total_voters(poll))
     and (shown.outcome is :awarded) == (seats is not none)
     and shows_divisor(shown.overall_divisor, found?.divisor)
     and shown.parties.size == poll.election.parties.size
@@ -68,8 +68,8 @@ pub spec fn shows_party(
 ) -> Bool {
   award = found?.awards.get(party)
   poll.election.parties.get(party) == line.name
-    and line.votes == promises.overall_vote(poll, party)
-    and shows_if(poll.election.vote_per_seat, line.voters, promises.party_voters(poll, party))
+    and line.votes == criteria.overall_vote(poll, party)
+    and shows_if(poll.election.vote_per_seat, line.voters, criteria.party_voters(poll, party))
     and shows_reached_in(line.reached_in, poll, party)
     and line.qualifies == (found?.qualifies.get(party) else false)
     and shows_minimum(line.minimum_seats, poll, party)
@@ -85,17 +85,17 @@ pub spec fn shows_reached_in(shown: List<Text>?, poll: Poll, party: Int) -> Bool
   is_in_use = poll.election.district_threshold_percent is not none
   listed = shown else return not is_in_use
   names = poll.election.districts.map(it => it.name)
-  is_in_use and lists_just(listed, names, at => promises.reached_in(poll, at, party))
+  is_in_use and lists_just(listed, names, at => criteria.reached_in(poll, at, party))
 }
 
 pub spec fn shows_minimum(shown: Int?, poll: Poll, party: Int) -> Bool {
-  shows_if(poll.election.leader_gets_seat, shown, promises.minimum_seats(poll, party))
+  shows_if(poll.election.leader_gets_seat, shown, criteria.minimum_seats(poll, party))
 }
 
 pub spec fn shows_leaders(shown: List<Text>?, poll: Poll, district: Int) -> Bool {
   listed = shown else return not poll.election.leader_gets_seat
   poll.election.leader_gets_seat
-    and lists_just(listed, poll.election.parties, at => promises.leads(poll, district, at))
+    and lists_just(listed, poll.election.parties, at => criteria.leads(poll, district, at))
 }
 
 pub spec fn shows_district(line: DistrictResult, poll: Poll, seats: Table?, district: Int) -> Bool {
@@ -111,7 +111,7 @@ pub spec fn shows_district(line: DistrictResult, poll: Poll, seats: Table?, dist
         and shows_if(
           poll.election.vote_per_seat,
           entry.voters,
-          promises.entry_voters(poll, district, party),
+          criteria.entry_voters(poll, district, party),
         )
         and entry.seats == seats?.awards.get(district)?.get(party)?.seats
         and entry.tie == seats?.awards.get(district)?.get(party)?.tie
@@ -125,10 +125,10 @@ pub spec fn shows_shortage(
   short: [Bool],
 ) -> Bool {
   (districts, parties) = (poll.election.districts, poll.election.parties)
-  shown.seats_to_fill == promises.seats_needed(poll, short)
-    and shown.seats_available == promises.seats_available(poll, entitled, short)
+  shown.seats_to_fill == criteria.seats_needed(poll, short)
+    and shown.seats_available == criteria.seats_available(poll, entitled, short)
     and lists_just(shown.districts, districts.map(it => it.name), at => short.get(at) == true)
-    and lists_just(shown.parties, parties, at => promises.has_votes_in(poll, short, at))
+    and lists_just(shown.parties, parties, at => criteria.has_votes_in(poll, short, at))
 }
 
 // The wanted names, once each and in their order.

@@ -1,11 +1,11 @@
-// What must never happen to a voter or a party, proved from the promises that every count keeps.
+// What must never happen to a voter or a party, proved from the criteria that every count meets.
 import ./count { Outcome, Table }
-import ./entitlement { Entitlement }
-import ./poll { Poll }
-import ./promises {
+import ./criteria {
   has_votes_in, is_entitlement, is_right, is_shortage, minimum_seats, promised, qualifies, support,
   totals_fit,
 }
+import ./entitlement { Entitlement }
+import ./poll { Poll }
 import ./rounding { Award }
 import ./uniqueness { only_a_tie_moves_a_partys_seat, seats_at, totals_by_position }
 
@@ -55,7 +55,7 @@ pub proof fn more_votes_never_hurt(poll: Poll, found: Entitlement, larger: Size,
     or (poll.election.leader_gets_seat
       and found.awards[smaller].seats == minimum_seats(poll, smaller))
     or (not qualifies(poll, larger)
-      and any district in 0..poll.votes.size { promises.reached_in(poll, district, smaller) })
+      and any district in 0..poll.votes.size { criteria.reached_in(poll, district, smaller) })
 }
 
 // When districts are reported as short, no table at all has the right totals and keeps every
@@ -83,7 +83,7 @@ pub proof fn a_shortage_leaves_no_table(
   prove every district in districts {
     row_total(poll, awards, short, district)
       == if short.get(district) == true {
-        (poll.election.districts.get(district)?.seats else 0) - promises.promised_in(poll, district)
+        (poll.election.districts.get(district)?.seats else 0) - criteria.promised_in(poll, district)
       } else {
         0
       }
@@ -109,9 +109,9 @@ pub proof fn a_shortage_leaves_no_table(
 
   // The rows then come to the seats that are needed, and the columns to at most those available.
   prove districts.sum(district => row_total(poll, awards, short, district))
-    == promises.seats_needed(poll, short)
+    == criteria.seats_needed(poll, short)
   prove parties.sum(party => seats_inside(poll, entitled, short, party))
-    == promises.seats_available(poll, entitled, short)
+    == criteria.seats_available(poll, entitled, short)
   sum_le(
     parties,
     party => column_total(poll, awards, short, party),
@@ -179,9 +179,9 @@ proof fn a_shortage_outlasts_ties(
   other: Entitlement,
 ) {
   require is_entitlement(poll, found), is_entitlement(poll, other)
-  require promises.ties_cant_help(poll, found.awards, short)
-  claim promises.seats_available(poll, other.awards, short)
-    <= promises.seats_available(poll, found.awards, short)
+  require criteria.ties_cant_help(poll, found.awards, short)
+  claim criteria.seats_available(poll, other.awards, short)
+    <= criteria.seats_available(poll, found.awards, short)
 
   prove every party in 0..poll.election.parties.size {
     (other.awards[party].seats <= found.awards[party].seats
@@ -193,9 +193,9 @@ proof fn a_shortage_outlasts_ties(
   }
 
   spec parties = range_list(0, found.awards.size)
-  prove promises.seats_available(poll, found.awards, short)
+  prove criteria.seats_available(poll, found.awards, short)
     == parties.sum(party => seats_inside(poll, found.awards, short, party))
-  prove promises.seats_available(poll, other.awards, short)
+  prove criteria.seats_available(poll, other.awards, short)
     == parties.sum(party => seats_inside(poll, other.awards, short, party))
   prove parties.sum(party => seats_of(found.awards, party))
     == found.awards.sum(award => award.seats)

@@ -1,8 +1,8 @@
 // The rules that every change to the stored data follows, by subject. `State.rules` runs them all.
 // Each is tested as a change is saved, and also proved of every route, unless it says otherwise.
 import server/saved_state { Tx }
+import ./criteria
 import ./election { Election }
-import ./promises
 import ./state { DistrictKey, Return, State, office_role }
 
 pub fn on_elections_and_extensions(before: State, after: State, edit tx: Tx) {
@@ -179,7 +179,7 @@ pub fn on_counts(before: State, after: State, edit tx: Tx) {
   if not tx.skips_proof {
     proved require every id: Text {
       if after.counts.row(id) is some(count) and before.counts.row(id) is none {
-        promises.is_right(count.poll, count.outcome)
+        criteria.is_right(count.poll, count.outcome)
       }
     }
   }

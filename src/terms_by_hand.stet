@@ -1,8 +1,8 @@
 // The first half of the check in by_hand.stet. From a publication alone, a member of the public
 // works out each party's standing: its voters, whether it qualifies, and what it's promised.
+import ./criteria { per_seat }
 import ./faithful { lists_just, shows_if }
 import ./poll { Poll }
-import ./promises { per_seat }
 import ./publication { Publication }
 
 pub spec fn standings_check_out(shown: Publication) -> Bool {
@@ -88,15 +88,15 @@ pub spec fn shows_standing(shown: Publication, poll: Poll) -> Bool {
     and shown.vote_per_seat == terms.vote_per_seat
     and shown.leader_gets_seat == terms.leader_gets_seat
     and shown.total_votes == poll.votes.sum(row => row.sum())
-    and shows_if(terms.vote_per_seat, shown.total_voters, promises.total_voters(poll))
+    and shows_if(terms.vote_per_seat, shown.total_voters, criteria.total_voters(poll))
     and shown.parties.size == terms.parties.size
     and shown.districts.size == terms.districts.size
     and (every party, line in shown.parties {
       line.name == terms.parties[party]
-        and line.votes == promises.overall_vote(poll, party)
-        and shows_if(terms.vote_per_seat, line.voters, promises.party_voters(poll, party))
+        and line.votes == criteria.overall_vote(poll, party)
+        and shows_if(terms.vote_per_seat, line.voters, criteria.party_voters(poll, party))
         and faithful.shows_reached_in(line.reached_in, poll, party)
-        and line.qualifies == promises.qualifies(poll, party)
+        and line.qualifies == criteria.qualifies(poll, party)
         and faithful.shows_minimum(line.minimum_seats, poll, party)
     })
     and every district, line in shown.districts {
@@ -109,7 +109,7 @@ pub spec fn shows_standing(shown: Publication, poll: Poll) -> Bool {
             and shows_if(
               terms.vote_per_seat,
               entry.voters,
-              promises.entry_voters(poll, district, party),
+              criteria.entry_voters(poll, district, party),
             )
         }
     }
@@ -137,21 +137,21 @@ proof fn a_party_stands(shown: Publication, poll: Poll, at: Int) {
   claim party_stands(shown, at)
 
   prove every district in 0..shown.districts.size {
-    reached_in(shown, district, at) == promises.reached_in(poll, district, at)
+    reached_in(shown, district, at) == criteria.reached_in(poll, district, at)
   } by {
     prove shown.districts[district].entries.sum(entry => entry.votes) == poll.votes[district].sum()
   }
 
   prove shown.districts.sum(district => district.entries.get(at)?.votes else 0)
-    == promises.overall_vote(poll, at)
+    == criteria.overall_vote(poll, at)
   prove if shown.vote_per_seat {
     shown.districts.sum(district => district.entries.get(at)?.voters else 0)
-      == promises.party_voters(poll, at)
+      == criteria.party_voters(poll, at)
   }
 
   prove shown.districts.map(it => it.name) == poll.election.districts.map(it => it.name)
   prove reached_in_checks_out(shown, at)
-  prove support(shown, at) == promises.support(poll, at)
+  prove support(shown, at) == criteria.support(poll, at)
 
   same_minimum(shown, poll, at)
 }
@@ -167,28 +167,28 @@ proof fn a_district_stands(shown: Publication, poll: Poll, at: Int) {
 proof fn same_leaders(shown: Publication, poll: Poll, district: Int) {
   require shows_standing(shown, poll), 0 <= district < shown.districts.size
   claim every party in 0..shown.parties.size {
-    leads(shown, district, party) == promises.leads(poll, district, party)
+    leads(shown, district, party) == criteria.leads(poll, district, party)
   }
 
   prove every party in 0..shown.parties.size {
-    votes_at(shown, district, party) == promises.votes_at(poll, district, party)
+    votes_at(shown, district, party) == criteria.votes_at(poll, district, party)
   }
 }
 
 pub proof fn same_promise(shown: Publication, poll: Poll, district: Int, party: Int) {
   require shows_standing(shown, poll)
   require 0 <= district < shown.districts.size, 0 <= party < shown.parties.size
-  claim promised(shown, district, party) == promises.promised(poll, district, party)
+  claim promised(shown, district, party) == criteria.promised(poll, district, party)
 
   same_leaders(shown, poll, district)
 }
 
 pub proof fn same_minimum(shown: Publication, poll: Poll, party: Int) {
   require shows_standing(shown, poll), 0 <= party < shown.parties.size
-  claim minimum_seats(shown, party) == promises.minimum_seats(poll, party)
+  claim minimum_seats(shown, party) == criteria.minimum_seats(poll, party)
 
   prove every district in 0..shown.districts.size {
-    promised(shown, district, party) == promises.promised(poll, district, party)
+    promised(shown, district, party) == criteria.promised(poll, district, party)
   } by {
     same_promise(shown, poll, district, party)
   }

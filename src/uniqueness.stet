@@ -1,9 +1,9 @@
 // Every tie is declared: whatever its divisors, another right outcome differs only where one is.
 import ./count { Table }
+import ./criteria { is_entitlement, is_reproducible, promised, rounds_to, totals_fit }
 import ./entitlement { Entitlement }
 import ./fraction { Fraction }
 import ./poll { Poll }
-import ./promises { is_entitlement, is_reproducible, promised, rounds_to, totals_fit }
 import ./rounding { Award }
 
 pub proof fn only_a_tie_moves_a_partys_seat(
