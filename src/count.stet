@@ -1,7 +1,7 @@
 // The whole count, from opened votes to an outcome.
 import ./entitlement { Entitlement, divide_among_parties }
 import ./fraction { Fraction }
-import ./law
+import ./law { Standing }
 import ./poll { Poll }
 import ./rounding { Award }
 import ./scaling
@@ -19,17 +19,17 @@ pub type Outcome =
   | no_party_qualifies
 
 pub fn count(poll: Poll) -> Outcome {
-  match divide_among_parties(poll) {
-    :placeable(entitlement) => :awarded(entitlement, place_seats(poll, entitlement))
+  standing = Standing(poll)
+  match divide_among_parties(poll, standing) {
+    :placeable(entitlement) => :awarded(entitlement, place_seats(poll, standing, entitlement))
     :unplaceable(entitlement, short) => :unplaceable(entitlement, short)
     :no_party_qualifies => :no_party_qualifies
   }
 }
 
-fn place_seats(poll: Poll, entitlement: Entitlement) -> Table {
+fn place_seats(poll: Poll, standing: Standing, entitlement: Entitlement) -> Table {
   totals = poll.district_seats() + entitlement.awards.map(award => award.seats)
-  promised = law.promised_seats(poll, entitlement.qualifies)
-  var fitted = scaling.fit(law.counted_votes(poll, entitlement.qualifies), totals, promised)
+  var fitted = scaling.fit(standing.new_grid(), totals)
   ties.round_off_divisors(edit fitted)
   ties.settle_ties(edit fitted)
   Table {

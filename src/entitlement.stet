@@ -1,6 +1,6 @@
 // The count's first step, which divides all of the seats among the parties that qualify.
 import ./fraction { Fraction }
-import ./law
+import ./law { Standing }
 import ./placement { Placement }
 import ./poll { Poll }
 import ./rounding { Award, Tie, award, fit_divisor }
@@ -13,14 +13,13 @@ pub type Division =
   | unplaceable(Entitlement, short_districts: List<Bool>)
   | no_party_qualifies
 
-pub fn divide_among_parties(poll: Poll) -> Division {
-  (totals, qualifies) = (law.support(poll), law.qualifying(poll))
+pub fn divide_among_parties(poll: Poll, standing: Standing) -> Division {
+  (totals, qualifies) = (standing.support, standing.qualifies)
   if not qualifies.has(true) { return :no_party_qualifies }
 
   weights =
     List.filled_by(totals.size, party => Fraction(if qualifies[party] { totals[party] } else { 0 }))
-  promised = law.promised_seats(poll, qualifies)
-  minimums = List.filled_by(totals.size, party => promised.count(seat => seat.party == party))
+  minimums = List.filled_by(totals.size, party => standing.minimums.sum(row => row[party]))
   var seats = copy minimums
   divisor = fit_divisor(weights, minimums, edit seats, poll.district_seats().sum())
   var awards = List.filled_by(
@@ -28,7 +27,7 @@ pub fn divide_among_parties(poll: Poll) -> Division {
     party => award(weights[party].over(divisor), seats[party], minimums[party]),
   )
 
-  var placement = Placement(law.counted_votes(poll, qualifies), poll.district_seats(), promised)
+  var placement = Placement(standing.new_grid(), poll.district_seats())
   place_and_settle_ties(edit awards, minimums, edit placement)
   short = placement.short_districts(parties_that(:won, awards), parties_that(:lost, awards))
   entitlement = Entitlement { qualifies, divisor, awards }

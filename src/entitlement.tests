@@ -1,7 +1,9 @@
 import ./samples { poll_of }
 
+fn divide(poll: Poll) -> Division { divide_among_parties(poll, Standing(poll)) }
+
 fn awards(poll: Poll) -> List<Award> {
-  :placeable(entitlement) = divide_among_parties(poll) else panic("it should be placeable")
+  :placeable(entitlement) = divide(poll) else panic("it should be placeable")
   entitlement.awards
 }
 
@@ -17,8 +19,8 @@ test "a party qualifies at exactly the threshold, and not a vote below it" {
 }
 
 test "no party qualifies without votes, or if all are below the threshold" {
-  expect divide_among_parties(poll_of([1], [[0, 0]])) is :no_party_qualifies
-  expect divide_among_parties(poll_of([1], [[1, 1]], 50.01)) is :no_party_qualifies
+  expect divide(poll_of([1], [[0, 0]])) is :no_party_qualifies
+  expect divide(poll_of([1], [[1, 1]], 50.01)) is :no_party_qualifies
 }
 
 test "a tied seat goes to the party listed first, unless it has no room" {
@@ -30,15 +32,14 @@ test "a tied seat goes to the party listed first, unless it has no room" {
 
 test "a district can't be filled by parties that had no votes there" {
   :unplaceable(entitlement, short) =
-    divide_among_parties(poll_of([1, 3], [[90, 0], [0, 30]])) else panic("it should be unplaceable")
+    divide(poll_of([1, 3], [[90, 0], [0, 30]])) else panic("it should be unplaceable")
   expect entitlement.awards.map(it => it.seats) == [3, 1] and short == [false, true]
 }
 
 // The first party has a seat too many for its district, and the others tie for the last seat. Each
 // of their districts is short only if its own party loses that tie.
 test "a shortage stays one whoever wins a tie" {
-  :unplaceable(entitlement, short) = divide_among_parties(
-    poll_of([1, 1, 1], [[4, 0, 0], [0, 1, 0], [0, 0, 1]])
-  ) else panic("it should be unplaceable")
+  :unplaceable(entitlement, short) = divide(poll_of([1, 1, 1], [[4, 0, 0], [0, 1, 0], [0, 0, 1]]))
+    else panic("it should be unplaceable")
   expect entitlement.awards.map(it => it.seats) == [2, 1, 0] and short == [false, true, true]
 }

@@ -9,23 +9,18 @@ import graph { Graph }
 pub type Grid {
   pub readonly district_count: Size,
   pub readonly party_count: Size,
-  pub readonly votes: List<List<Int>>,  // by district, and then party
-  pub readonly minimums: List<List<Int>>,
+  pub readonly votes: List<List<Int>>,     // by district, and then party
+  pub readonly minimums: List<List<Int>>,  // the seats that are promised
   pub seats: List<List<Int>>,
 }
 
 pub data Move { from: Size, to: Size, district: Size, party: Size, is_gain: Bool }
 
-// A seat that a party has to get in a district.
-pub data Promise { district: Size, party: Size }
-
 // It starts with just the promised seats.
-pub fn Grid.new(take votes: List<List<Int>>, promised: [Promise]) -> Grid {
+pub fn Grid.new(take votes: List<List<Int>>, take minimums: List<List<Int>>) -> Grid {
   require not votes.is_empty()
 
   (district_count, party_count) = (votes.size, votes[0].size)
-  var minimums = List.filled(district_count, List.filled(party_count, 0))
-  for promise in promised { minimums[promise.district][promise.party] += 1 }
   Grid { district_count, party_count, votes, minimums, seats: minimums }
 }
 

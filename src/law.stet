@@ -1,11 +1,29 @@
 // What an election's terms make of the votes, before any seats are divided.
 import ./election { Percent }
-import ./grid { Promise }
+import ./grid { Grid }
 import ./poll { Poll }
+
+// Where each party stands as the count begins. Both of its steps work from this.
+pub data Standing {
+  support: List<Int>,
+  qualifies: List<Bool>,
+  counted_votes: List<List<Int>>,  // by district, and then party
+  minimums: List<List<Int>>,       // the seats that are promised, likewise
+}
+
+pub fn Standing.new(poll: Poll) -> Standing {
+  support = overall_support(poll)
+  qualifies = qualifying(poll, support)
+  counted_votes = votes_that_count(poll, qualifies)
+  minimums = counted_votes.map(row => promised_seats(poll, row))
+  Standing { support, qualifies, counted_votes, minimums }
+}
+
+pub fn Standing.new_grid(self) -> Grid { Grid(@counted_votes, @minimums) }
 
 // What counts for each party overall, which is its voters if each had a vote for every seat, and
 // otherwise its votes.
-pub fn support(poll: Poll) -> List<Int> {
+fn overall_support(poll: Poll) -> List<Int> {
   List.filled_by(poll.election.parties.size, party => {
     if poll.election.vote_per_seat { voters(poll, party) } else { poll.party_votes(party) }
   })
@@ -20,8 +38,7 @@ fn voters(poll: Poll, party: Int) -> Int {
   total
 }
 
-pub fn qualifying(poll: Poll) -> List<Bool> {
-  totals = support(poll)
+fn qualifying(poll: Poll, totals: [Int]) -> List<Bool> {
   List.filled_by(totals.size, party => {
     reaches(poll.election.threshold_percent, totals[party], totals.sum())
       or (totals[party] > 0 and is_strong_somewhere(poll, party))
@@ -38,7 +55,7 @@ fn reaches(threshold: Percent, part: Int, whole: Int) -> Bool {
 }
 
 // The votes that can win seats, which leaves out those for parties that don't qualify.
-pub fn counted_votes(poll: Poll, qualifies: [Bool]) -> List<List<Int>> {
+fn votes_that_count(poll: Poll, qualifies: [Bool]) -> List<List<Int>> {
   poll.votes.map(row => List.filled_by(row.size, party => if qualifies[party] {
     row[party]
   } else {
@@ -46,16 +63,12 @@ pub fn counted_votes(poll: Poll, qualifies: [Bool]) -> List<List<Int>> {
   }))
 }
 
-// A seat for each district's sole leader, if the election promises that.
-pub fn promised_seats(poll: Poll, qualifies: [Bool]) -> List<Promise> {
-  var promised = List<Promise>()
-  if not poll.election.leader_gets_seat { return promised }
-  for district, row in counted_votes(poll, qualifies) {
-    party = row.find_max_by(votes => votes) else panic("an election has a party")
-    if row[party] > 0 and row.count(votes => votes == row[party]) == 1 {
-      promised.push(Promise { district, party })
-    }
-  }
-
-  promised
+// Each party's minimum in one district: a seat for its sole leader, if the election promises that.
+fn promised_seats(poll: Poll, counted_votes: [Int]) -> List<Int> {
+  var minimums = List.filled(counted_votes.size, 0)
+  if not poll.election.leader_gets_seat { return minimums }
+  party = counted_votes.find_max_by(votes => votes) else panic("an election has a party")
+  most = counted_votes[party]
+  if most > 0 and counted_votes.count(votes => votes == most) == 1 { minimums[party] = 1 }
+  minimums
 }

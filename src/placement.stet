@@ -1,18 +1,16 @@
 // Whether seats can be placed at all, however unfairly: each party only where it had votes, and no
 // district over its size.
-import ./grid { Grid, Promise }
+import ./grid { Grid }
 
 pub type Placement { grid: Grid, vacancies: List<Int> }
 
-// The promised seats are placed already, and never move.
-pub fn Placement.new(
-  take votes: List<List<Int>>,
-  take district_seats: List<Int>,
-  promised: [Promise] = [],
-) -> Placement {
-  var vacancies = district_seats
-  for promise in promised { vacancies[promise.district] -= 1 }
-  Placement { grid: Grid(votes, promised), vacancies }
+// A new grid's promised seats are placed already, and never move.
+pub fn Placement.new(take grid: Grid, district_seats: [Int]) -> Placement {
+  vacancies = List.filled_by(
+    grid.district_count,
+    district => district_seats[district] - grid.seats[district].sum(),
+  )
+  Placement { grid, vacancies }
 }
 
 // Finds room for one more of the party's seats, moving others if it has to. Once that fails for a

@@ -1,6 +1,7 @@
-// Polls for the tests of the count.
+// Polls and grids for the tests of the count.
 import ./audit
 import ./election { District, Election, Percent }
+import ./grid { Grid }
 import ./poll { Poll, Votes }
 import ./publication { Publication, publish }
 import ./state { Count }
@@ -25,6 +26,13 @@ pub fn poll_of(
   }
 
   Poll { election, votes }
+}
+
+// `promised` has the district and the party of each promised seat.
+pub fn grid_of(take votes: List<List<Int>>, promised: [(Int, Int)] = []) -> Grid {
+  var minimums = votes.map(row => row.map(_ => 0))
+  for (district, party) in promised { minimums[district][party] = 1 }
+  Grid(votes, minimums)
 }
 
 pub fn published(poll: Poll) -> Publication {

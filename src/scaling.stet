@@ -1,15 +1,14 @@
 // The count's second step, which adjusts district and party divisors until both sets of totals fit.
 import ./fraction { Fraction }
-import ./grid { Grid, Move, Promise }
+import ./grid { Grid, Move }
 import ./rounding { fit_divisor, half_above, half_below }
 
 // Each cell of the grid is a rounding of its quotient, before and after every method here.
 // `divisors` has one for each of the grid's lines.
 pub type Scaling { pub grid: Grid, pub readonly divisors: List<Fraction> }
 
-// `totals` has the seats that each line has to get, and they have to be placeable.
-pub fn fit(take votes: List<List<Int>>, totals: [Int], promised: [Promise] = []) -> Scaling {
-  grid = Grid(votes, promised)
+// `totals` has the seats that each line of a new grid has to get, and they have to be placeable.
+pub fn fit(take grid: Grid, totals: [Int]) -> Scaling {
   var scaling = Scaling { divisors: List.filled(grid.line_count(), Fraction(1)), grid }
   scaling.alternate(totals)
 

@@ -1,13 +1,15 @@
+import ./samples { grid_of }
+
 // Returns the seats, once it has checked their totals and that the divisors round to them.
 fn fitted(
   votes: List<List<Int>>,
   district_seats: [Int],
   party_seats: [Int],
-  promised: [Promise] = [],
+  promised: [(Int, Int)] = [],
 ) -> List<List<Int>> {
-  scaling = fit(votes, district_seats + party_seats, promised)
+  scaling = fit(grid_of(votes, promised), district_seats + party_seats)
   seats = scaling.grid.seats
-  expect promised.all(promise => seats[promise.district][promise.party] >= 1)
+  expect promised.all(((district, party)) => seats[district][party] >= 1)
   expect seats.map(row => row.sum()) == district_seats
   expect List.filled_by(party_seats.size, party => seats.sum(row => row[party])) == party_seats
   overdue = scaling.grid.graph_of_moves(move => scaling.slack(move).is_below(Fraction(1)))
@@ -20,8 +22,7 @@ test "a party that's second everywhere gets its seat where it came closest" {
 }
 
 test "a party gets its seat where it came next closest, if the closest is promised to another" {
-  promised = [Promise { district: 1, party: 0 }]
-  expect fitted([[60, 40], [55, 45], [70, 30]], [1, 1, 1], [2, 1], promised)
+  expect fitted([[60, 40], [55, 45], [70, 30]], [1, 1, 1], [2, 1], promised: [(1, 0)])
     == [[0, 1], [1, 0], [1, 0]]
 }
 
@@ -40,7 +41,7 @@ type Cell = Int where 0 <= it <= 3
 test "any totals that some table has are fitted" (cells: [[(Cell, u8); 4]; 4]) {
   known = cells.map(row => row.map(((seats, votes)) => if votes > 0 { Int(seats) } else { 0 }))
   promised = List.filled_by(each(0, 4), district => district).filter_map(district => {
-    Promise { district, party: try known[district].find_where(seats => seats > 0) }
+    (district, try known[district].find_where(seats => seats > 0))
   })
 
   _ = fitted(

@@ -4,6 +4,7 @@
 import random
 import ./audit
 import ./entitlement { divide_among_parties }
+import ./law { Standing }
 import ./poll { Poll, Votes }
 import ./rounding { Award }
 import ./samples { poll_of, promised_with_no_threshold, with_leaders }
@@ -156,7 +157,8 @@ test "ties go by the order of the list among the parties of the largest election
   }))
 
   seats = List.filled_by(300, district => if 110 <= district < 160 { 9 } else { 10 })
-  :placeable(found) = divide_among_parties(poll_of(seats, votes)) else panic("a table exists")
+  poll = poll_of(seats, votes)
+  :placeable(found) = divide_among_parties(poll, Standing(poll)) else panic("a table exists")
   for party, award in found.awards {
     wins = if party % 2 == 0 { party < 20 } else { party < 80 }
     expect award

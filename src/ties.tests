@@ -1,8 +1,8 @@
-import ./grid { Promise }
+import ./samples { grid_of }
 import ./scaling { fit }
 
-fn finished(take votes: List<List<Int>>, totals: [Int], promised: [Promise] = []) -> Scaling {
-  var scaling = fit(votes, totals, promised)
+fn finished(take votes: List<List<Int>>, totals: [Int], promised: [(Int, Int)] = []) -> Scaling {
+  var scaling = fit(grid_of(votes, promised), totals)
   round_off_divisors(edit scaling)
   settle_ties(edit scaling)
   scaling
@@ -37,7 +37,6 @@ test "equal votes everywhere fill the table in the order of the lists" {
 }
 
 test "an exact half is no tie if the other table would break a promise" {
-  promised = [Promise { district: 0, party: 1 }]
-  scaling = finished([[100, 100], [100, 100]], [1, 1, 1, 1], promised)
+  scaling = finished([[100, 100], [100, 100]], [1, 1, 1, 1], promised: [(0, 1)])
   expect scaling.grid.seats == [[0, 1], [1, 0]] and tie_count(scaling) == 0
 }
