@@ -95,6 +95,22 @@ A result is final, so after the count any other later time gets 409 `counted`. A
 running when an extension is saved gets 409 `polls_open`, or `closing_changed` if the new time has
 passed too, and has to be asked for again.
 
+## What an office should know
+
+- **Stop the server before restoring its data,** or a write that it has acknowledged may be lost.
+- **Check the log when you start on a crashed server's data, or a copy of it.** After a crash, a data
+  file that's been cut short is accepted, with only a line in the log. What was in the missing part
+  is lost, even if it was an extension.
+- **`GET /healthz` doesn't show whether saving works.** It answers 200 even while every write fails.
+- **Send a discard with an `idempotency-key`.** A discard can't say which return it means, so without
+  a key, a late repeat removes the corrected return.
+- **Names that look alike can still be different names.** An account's may have a Cyrillic о, and two
+  parties' may differ by an invisible character. The names of an election's districts, and those of
+  its parties, must differ by more than case, but case goes by Unicode's default rules. So the
+  Turkish `IŞIK` and `Işık` count as two names.
+- **Contrived votes can give divisors too long for a calculator.** One chain of 100 districts gave a
+  divisor of 774 characters.
+
 ## Replacing the office
 
 If the office's password is lost or stolen, stop the server, and start it under a name that no
