@@ -1,8 +1,5 @@
 # Notes
 
-## Open questions about the spec
-None.
-
 ## Rules that must always hold
 1. Every district gets exactly its seats, and every party exactly those that it's entitled to under
    the election's terms.
@@ -27,83 +24,51 @@ None.
 12. A return that was submitted before an extension is always marked, and a later one never is. That
     leaves out extensions that were made before returns had such a mark.
 
-## Replacing the office
-- The server also refuses to start if an unused `OFFICE_NAME` can't be added, as when
-  `OFFICE_PASSWORD` is missing or too short. The earlier office then hasn't been shut out.
+## Accounts
+- Anyone may sign up under any free name, so the office should ask each officer for theirs before it
+  appoints them. That goes for an email address too, since nothing checks whose it is. Accounts
+  can't be deleted.
+- A person may be an officer of several districts. No office account can be an officer, even once
+  it's been replaced.
+- A replaced office's name stays taken, and its login gets 403 `shut_out` with the right password.
 - An empty `OFFICE_NAME` is the same as none, and the name's case doesn't matter.
-- A replaced office's login gets 403 `shut_out` with the right password. Its name stays taken, and
-  it can't be an officer.
+- The server refuses to start if an unused `OFFICE_NAME` can't be added, as when `OFFICE_PASSWORD`
+  is missing or too short. The earlier office then hasn't been shut out.
 
-## Extending polling
-- Until the count, the office may move `closes_at` to a later time in the future, as often as it
-  likes, even if polls have closed. `extended_from` is always the time that it was called with.
-- The time is judged first: 400 `already_closed`, then 400 `earlier_closing`, then 400 `too_far`,
-  then 200 with no change if it's the present closing time. Only a time that would move it gets 409
-  `counted`.
-- Officers, returns and tries stay as they are. So a confirmed return still stands, and the office
-  has to discard it if that district has more votes to report.
-- An extension that's saved while a count is running stops that count from being published. The
-  count gets 409 `polls_open`, or 409 `closing_changed` if the new time has passed too, and then it
-  can be asked for again at once.
+## Elections
+- An election has to be called with a closing time in the future, and can't be removed. To mend a
+  mistake that an extension can't, the office calls another.
+- `null` is refused for `threshold_percent` and for each optional term.
+- An extension's time is judged in this order: `already_closed`, `earlier_closing`, `too_far`, 200
+  if it's the present closing time, and only then `counted`.
 
-## The optional terms
-An election may use any of `vote_per_seat`, `district_threshold_percent` and `leader_gets_seat`.
-- `false` is the same as leaving one out, for all three. `null` is refused, as it is for
-  `threshold_percent`. A district threshold of 0 is in use, and one vote anywhere reaches it.
-- A term and its fields are shown only when it's in use, and then whatever the outcome. The result's
-  `explanation` says how to check it under those terms.
-- With `vote_per_seat`, an entry's voters are its votes divided by its district's seats, to the
-  nearest whole number. An exact half goes up, and isn't a tie. A party's voters are the sum of its
-  entries', and replace its votes for `threshold_percent` and the overall division. The table, the
-  district threshold and the leaders still go by votes.
-- A party also qualifies, everywhere, if in any one district it has a vote and at least
-  `district_threshold_percent` of all the votes. A party with no voters never qualifies, though its
-  `reached_in` still lists such districts.
-- With `leader_gets_seat`, a district's leaders are the qualifying parties with the most votes
-  there, if any has a vote. A sole leader is promised one seat there. A shared lead promises
-  nothing, and isn't a tie.
-- A promised entry is never less than 1, and a party's entitlement is never less than the seats
-  promised to it. The assembly doesn't grow, so such a party may have more seats than a larger one.
-  An exact half is a tie only if rounding it down would keep that minimum.
-- If no table keeps every promise, the result is impossible. Both figures in its `shortage` leave
-  out promised seats, wherever those were promised.
-
-## Other rules
-- Each election sets a share of all the votes that a party has to reach. A party with no votes never
-  qualifies.
-- Both steps round to the nearest seat (Sainte-Laguë). By default, a party's overall vote is the
-  plain sum of its votes in the districts.
-- A tied seat goes to whichever comes first in the election's lists. An office that wants lots draws
-  them to order those lists.
-- Returns open with the count, and not at the moment that polls close, so a late district can't see
-  the others' figures first.
-- The office is trusted. It alone appoints officers, discards confirmed returns and sees who signed
-  them.
-- Seats are never left empty, so a district with no votes for any qualifying party makes the whole
-  result impossible.
-- Apart from an extension, an election's terms can't be edited or removed, and polls have to close
-  in the future. To mend any other mistake, the office calls another election.
-- Names of districts and of parties must differ by more than case.
-- Each threshold has up to two decimal places. Exactly reaching it is enough, and the votes of
-  parties that miss it are part of the total.
-- A tied seat in the overall division passes over a party that has no room for another in the
-  districts where it had votes, so a tie never makes a table impossible when one exists.
-- Of tables that tie, the one published gives the most to the first district's first party, then its
-  second, and so on.
-- By default, a district's strongest party isn't promised a seat there.
+## Returns
 - Returns may be submitted and confirmed before or after polls close, until the count.
 - Any of a district's officers may replace its unconfirmed return, and no record of the old one is
   kept.
 - A return's three tries are shared by all of its district's officers. A request that's refused
   before its figures are compared takes none.
-- An officer's keys are shared by all districts and elections, and by submissions and tries. A wrong
-  try uses up its key too, so corrected figures need a new one. After a day a key is free again, and
-  figures under it are then a new submission or a new try.
-- A person may be an officer of several districts. The office's account can't be an officer.
-- A return can't be confirmed while its submitter isn't an officer of that district. One that was
-  already confirmed stands. One that's also `locked` keeps that status, but a try at it gets 409
-  `submitter_dismissed`.
+- A confirmed return stands if its submitter is dismissed. A `locked` one keeps that status, but a
+  try at it gets 409 `submitter_dismissed`.
+- An officer's idempotency keys are shared by all districts and elections, and by submissions and
+  tries. After a day a key is free again, and figures under it are then a new submission or a new
+  try.
+
+## The count
+- Each threshold has up to two decimal places, and exactly reaching it is enough. It's a share of
+  all the votes, including those of parties that miss it. A district threshold of 0 is in use, and
+  it takes one vote in any district to reach it.
+- With `vote_per_seat`, an exact half of a voter goes up, and isn't a tie. A party's voters are the
+  sum of its entries'. The district threshold and the leaders still go by votes, so `reached_in` may
+  list districts for a party that has no voters and can't qualify.
+- With `leader_gets_seat`, a district's `leaders` has all who share the lead, and that isn't a tie.
+  Nobody leads where no qualifying party has a vote. The assembly doesn't grow to keep a promise.
+- Ties go by the order of the election's lists, so an office that wants lots draws them to order
+  those. In the overall division, a tied seat goes to the first party that has room for it in the
+  districts where it had votes, so a tie never makes a table impossible when one exists. Of tables
+  that tie, the one published gives the most to the first district's first party, then its second,
+  and so on.
+- Seats are never left empty, and promises are never broken. So the whole result is impossible if a
+  district has no votes for any qualifying party, or if no table keeps every promise. The figures in
+  its `shortage` leave out promised seats wherever those were promised.
 - An impossible outcome is published with the votes, and is as final as any other.
-- Anyone may sign up under any free name, so the office should ask each officer for theirs before it
-  appoints them. That goes for an email address too, since nothing checks whose it is. Accounts
-  can't be deleted.
