@@ -1,21 +1,32 @@
 # Seats by Party and District
 
-An HTTP service for an election office. District officers submit sealed returns, which a second
-officer confirms. After polls close, it divides the seats among the qualifying parties by their
-overall vote, and then adjusts district and party divisors until every district and every party has
-exactly its seats. It publishes the table with those divisors, so anyone can check each entry:
+This is an HTTP service for an election office. It's for an assembly in which every district has a
+fixed number of seats, but each party's share has to follow its overall vote.
+
+The office calls an election and appoints each district's officers. One officer submits the
+district's votes, called its return, and a second confirms them. The returns stay sealed until the
+count, which the office starts after polls close, so a late district can't see the others' figures.
+
+The count adds up each party's votes, and divides the seats among the parties that qualify, rounding
+to the nearest seat (the Sainte-Laguë method). It then adjusts district and party divisors until
+every district and every party has exactly its seats. The table is published with those divisors, so
+anyone can check each entry:
 
     seats = votes ÷ (district's divisor × party's divisor), rounded to the nearest whole number
 
-NOTES.md has the choices that the spec left open.
+"How sure it is", below, says what's proved and what's only tested. NOTES.md has the rules that must
+always hold and the finer ones that this page leaves out, and AGENTS.md is for programmers.
 
 ## Running it
+
+Build the server, and start it with a name and a password for the office:
 
     stet build
     OFFICE_NAME=office OFFICE_PASSWORD='a long password' tmp/main
 
 That creates the office's account, listens on 127.0.0.1:8080 (`HOST`, `PORT`), and keeps its data in
-data/ (`DATA`). In another shell, this holds an election whose polls close in ten seconds:
+data/ (`DATA`). In another shell, this holds an election whose polls close in ten seconds. It needs
+bash, curl, python3 and GNU date.
 
 ```sh
 api=http://127.0.0.1:8080
@@ -98,15 +109,15 @@ passed too, and has to be asked for again.
 ## What an office should know
 
 - **Stop the server before restoring its data,** or a write that it has acknowledged may be lost.
-- **Check the log when you start on a crashed server's data, or a copy of it.** After a crash, a data
-  file that's been cut short is accepted, with only a line in the log. What was in the missing part
-  is lost, even if it was an extension.
+- **Check the log when you start on a crashed server's data, or a copy of it.** After a crash, a
+  data file that's been cut short is accepted, with only a line in the log. What was in the missing
+  part is lost, even if it was an extension.
 - **`GET /healthz` doesn't show whether saving works.** It answers 200 even while every write fails.
-- **Send a discard with an `idempotency-key`.** A discard can't say which return it means, so without
-  a key, a late repeat removes the corrected return.
-- **Names that look alike can still be different names.** An account's may have a Cyrillic о, and two
-  parties' may differ by an invisible character. The names of an election's districts, and those of
-  its parties, must differ by more than case, but case goes by Unicode's default rules. So the
+- **Send a discard with an `idempotency-key`.** A discard can't say which return it means, so
+  without a key, a late repeat removes the corrected return.
+- **Names that look alike can still be different names.** An account's may have a Cyrillic о, and
+  two parties' may differ by an invisible character. The names of an election's districts, and those
+  of its parties, must differ by more than case, but case goes by Unicode's default rules. So the
   Turkish `IŞIK` and `Işık` count as two names.
 - **Contrived votes can give divisors too long for a calculator.** One chain of 100 districts gave a
   divisor of 774 characters.
@@ -138,7 +149,8 @@ the election's list. A refusal is `{"error": CODE, "message": …}`.
 | Anyone | `GET /elections`, `GET E` | Lists elections (`?limit=`, and `?from=` the last page's `next`), or shows one |
 | Anyone | `GET E/districts` | Says whether each return is `missing`, `submitted`, `submitter_dismissed`, `locked` or `confirmed`, and marks one that's `before_extension` |
 | Anyone | `GET E/result` | Gives the votes, seats, divisors and ties, or 409 `sealed` before the count |
-| Signed in | `POST /logout`, `POST /password` | The second takes `old_password` and `password` |
+| Anyone | `GET /healthz` | Shows that the server is running |
+| Signed in | `POST /logout`, `POST /password` | Logs out, or takes `old_password` and `password` and changes it |
 | Office | `POST /elections` | Calls an election |
 | Office | `POST E/extension` | Moves `closes_at` later, until the count |
 | Office | `PUT` or `DELETE D/officers/NAME`, `GET D/officers` | Appoints, dismisses or lists officers |
@@ -165,7 +177,8 @@ In a result:
   divisors could make it. So an entry takes many digits to check only if the votes are very close.
   That leaves out the half below a promised seat, since the entry is 1 on either side of it.
 - A quotient of exactly a half is a tie, and its party or entry has `"tie": "won"` or `"lost"`.
-  `has_ties` says whether there are any. It's no tie if rounding it down would break a promise.
+  `has_ties` says whether there are any. It's no tie if rounding it down would break a promise. A
+  party can be marked `lost` though it had no room for the seat in the districts where it had votes.
 - If no table exists, `outcome` is `impossible`. Either no party qualifies, or `shortage` names
   districts that have more seats than all the parties with votes in them are entitled to, whoever
   wins any ties. Both of its figures leave out promised seats.
@@ -177,9 +190,31 @@ that's cut short by a shutdown saves nothing, and can be started again.
 
 ## How sure it is
 
-**Checked on every count,** by an audit. The audit is proved to pass only an outcome that keeps
-these rules (src/criteria.stet has them exactly). A count that failed it would get a 500 and publish
-nothing.
+Something is *proved* if the compiler has shown that it holds in every possible case. It's *tested*
+if it has held in the many cases that were tried.
+
+Every count is audited before it's published, and the audit is proved to pass only a right result.
+So in a published table, every district and party has exactly its seats, each entry follows from the
+votes and divisors, no party wins a seat where it had no votes, and every tie is declared. An
+election is called impossible only if it really has no table.
+
+It's also proved that only the office can count, and only after polls close, that two of a
+district's officers entered the same figures for each return that's counted, and that a saved result
+never changes. Until the count, no answer gives away a vote, except by telling an officer whether
+their try at confirming matched.
+
+Some things are only tested. The main ones are that the count always reaches a result, that ties go
+to the right party, that elections and appointments are saved as they were entered, that a replaced
+office is shut out, and that a crash loses nothing that was acknowledged.
+
+The proofs take the server's library on trust, and the few lines that connect it to the proved code.
+Nothing here protects against a dishonest office, or anyone who can read the server's files or set
+its clock. The rest of this page gives each guarantee exactly, with its limits.
+
+### Checked on every count
+
+The audit is proved to pass only an outcome that keeps these rules, which src/criteria.stet states
+exactly. A count that failed it would get a 500 and publish nothing.
 - A party qualifies just if it reaches a threshold, and has some votes (or voters, where those
   count).
 - Each qualifying party's seats are its overall votes or voters, divided by the overall divisor and
@@ -191,7 +226,9 @@ nothing.
 - A case is called impossible only if no party qualifies, or it has a shortage that no other
   settling of the ties would cure.
 
-**Proved** of any outcome that passes the audit (src/harms.stet, src/uniqueness.stet):
+### Proved of any outcome that passes the audit
+
+The proofs are in src/harms.stet and src/uniqueness.stet.
 - A party never wins a seat where it had no votes.
 - Where the election promises it, every sole leader has a seat in its district.
 - A party with more votes (or voters, where those count) is never entitled to fewer seats, unless
@@ -203,7 +240,9 @@ nothing.
   While every party keeps its seats, they could change only the entries that are marked. So if a
   party's tie went the other way, unmarked entries could change too.
 
-**Proved** of a result's JSON (src/faithful.stet, src/by_hand.stet, src/terms_by_hand.stet):
+### Proved of a result's JSON
+
+The claims are stated in src/faithful.stet, src/by_hand.stet and src/terms_by_hand.stet.
 - It reads back as that election's saved count, with each name, vote, seat, tie, divisor and
   shortage in its place. `has_ties` is true just if a tie is marked.
 - It has the right value for each term and each of its fields, and none for a term that isn't in
@@ -214,7 +253,9 @@ nothing.
   voters, who qualifies, the leaders and the minimums. Its divisors, as written, give each party's
   seats, each entry and each tie. If it has a table, the totals add up.
 
-**Proved** of every route (src/state_rules.stet):
+### Proved of every route
+
+These are the rules in src/state_rules.stet.
 - Only the office calls or extends an election, appoints or dismisses officers, discards a return or
   counts.
 - A return is submitted by one of its district's officers, and confirmed unchanged by another.
@@ -229,12 +270,14 @@ nothing.
   submission is unmarked, and nothing else changes a return's mark.
 - A saved result never changes, and nor do its election and its returns.
 
-**Proved** of the functions behind the routes (src/elections.stet, src/figures.stet,
-src/returns.stet, src/progress.stet, src/access.stet, src/secrecy.stet):
+### Proved of the functions behind the routes
+
+The claims are in src/elections.stet, src/figures.stet, src/returns.stet, src/progress.stet,
+src/access.stet and src/secrecy.stet.
 - An extension succeeds just if its time is in the future, no earlier than the present closing time,
   and at most 168 hours after the later of now and that time, except that a counted election's time
-  can't move. The election then closes at that time, and
-  the reply shows it as saved. No officer, return, try or other election changes.
+  can't move. The election then closes at that time, and the reply shows it as saved. No officer,
+  return, try or other election changes.
 - An officer's submission is taken if it names just the election's parties, unless the return is
   confirmed or counted. Each party gets the figure that was entered under its name.
 - A second officer's figures confirm a return just if they're the same, a try is left, and whoever
@@ -246,7 +289,8 @@ src/returns.stet, src/progress.stet, src/access.stet, src/secrecy.stet):
 - Only the count can open the returns, and it does so just when polls have closed and every
   district's is confirmed.
 
-**Where the proofs stop:**
+### Where the proofs stop
+
 - They trust the server library's store, sign-in, JSON and clock.
 - They don't cover the few lines of each handler that pass a request to its function and send the
   answer, or the routes for accounts. Any code can test a complete guess at a sealed return, so a
@@ -258,28 +302,36 @@ src/returns.stet, src/progress.stet, src/access.stet, src/secrecy.stet):
   overall tie, its shortage may name too few districts. Its divisors may also take more digits to
   check than a calculator has.
 
-**Only tested:**
-- That a new office account shuts out every earlier one, and which names the server starts under.
-- That the count always ends with an outcome that passes the audit, and that the route saves it.
-- That an election is saved as it was sent, with its closing time, districts, seats, parties and
-  terms. The proofs start from the saved election.
-- That appointing or dismissing an officer takes effect, for just that person and district, and that
-  the office can't be one. The proofs start from the saved list of officers.
-- What's shown of a return: which of the other statuses it has, that the list gives each district
-  its own status and mark, who signed it, and each officer's numbers of tries and misses.
-- That unused terms are left out of the JSON's text, and the words of the `explanation`. Those words
-  aren't saved with a result, so a later release could change them.
-- Which refusal an extension gets, or a count that it overtakes, and where `extended_from` is shown.
-- That each marked tie could really go the other way, and that ties are settled as NOTES.md says.
-  Elections of up to 4 districts and 4 parties are compared with a search of every table, and those
-  of up to 14 and 10 with a search of their ties, with and without promised seats. The scripts in
-  test/ check the largest elections from their JSON alone, which covers the order of ties in the
-  table. Their order among 100 parties is tested on one election with a known answer.
-- That the divisors keep quotients clear of a half, by a model of the best that any could do.
-- That the running server keeps the seal, handlers and all, before and after polls close, even from
+### Only tested
+
+- A new office account shuts out every earlier one, and the server starts under just the names that
+  it should.
+- The count always ends with an outcome that passes the audit, and the route saves it.
+- An election is saved as it was sent, with its closing time, districts, seats, parties and terms.
+  The proofs start from the saved election.
+- Appointing or dismissing an officer takes effect, for just that person and district, and the
+  office can't be one. The proofs start from the saved list of officers.
+- What's shown of a return is right. That covers its statuses other than `submitted`, that the list
+  gives each district its own status and mark, who signed it, and each officer's numbers of tries
+  and misses.
+- Unused terms are left out of the JSON's text, and the `explanation` has the right words. Those
+  words aren't saved with a result, so a later release could change them.
+- An extension gets the right refusal, as does a count that it overtakes, and `extended_from` is
+  shown just where it should be.
+- Each tie that's marked in the table could really go the other way. A party's tie could do so in
+  the overall division, but there may then be no table, if the party has no room for the seat.
+- Ties are settled as NOTES.md says. For this and the line above, elections of up to 4 districts and
+  4 parties are compared with a search of every table, and those of up to 14 and 10 with a search of
+  their ties, with and without promised seats. The scripts in test/ check the largest elections from
+  their JSON alone, which covers the order of ties in the table. Their order among 100 parties is
+  tested on one election with a known answer.
+- The divisors keep quotients clear of a half, as judged by a model of the best that any could do.
+- The running server keeps the seal, handlers and all, before and after polls close, even from
   someone with an officer's login and key.
-- That a wrong try is saved before it's answered, even with a full disk or many tries at once, and
-  that nothing acknowledged is lost in a crash.
+- A wrong try is saved before it's answered, even with a full disk or many tries at once, and
+  nothing acknowledged is lost in a crash.
+
+### What isn't prevented
 
 The seal isn't encryption: whoever can read the data folder or set the machine's clock can break it.
 A second officer who guesses all of the figures within three tries does confirm them, and each new
